@@ -1,0 +1,110 @@
+// The rules of the puzzle. A Heist is a whole night's work that keeps every one of them.
+import ./street { Grade, Grid, House, Street }
+
+// The two maps.
+pub type Time = before | after
+
+pub type Heist {
+  pub readonly street: Street,
+  pub readonly before: Grid<Grade>,
+  pub readonly after: Grid<Grade>,
+  // The houses in the order of their visits. From the last, the thief returns to the first.
+  pub readonly round: List<House>,
+}
+  claim is_sound_map(@street, @before) and is_sound_map(@street, @after)
+  claim is_one_loop(@street, @round)
+  claim moved_pots_gain_one(@before, @after, @round)
+  claim the_rest_are_unchanged(@street, @before, @after, @round)
+
+// Every grade is on the street's scale, and none repeats in a row or a column.
+spec fn is_sound_map(street: Street, map: Grid<Grade>) -> Bool {
+  every house: House {
+    if street.has(house) {
+      map.at(house) <= street.top_grade() and every other: House {
+        if street.has(other) and house.is_in_line_with(other) { map.at(house) != map.at(other) }
+      }
+    }
+  }
+}
+
+// The round goes from neighbor to neighbor and back to its start, and calls at no house twice.
+// Going next door and straight back isn't a loop.
+spec fn is_one_loop(street: Street, round: [House]) -> Bool {
+  round.size > 2 and every stop in 0..round.size {
+    street.has(round[stop])
+      and round[stop].is_beside(round[stop_after(stop, round.size)])
+      and every earlier in 0..stop { round[earlier] != round[stop] }
+  }
+}
+
+// This is plain addition, so the top grade can't wrap around to the lowest.
+spec fn moved_pots_gain_one(before: Grid<Grade>, after: Grid<Grade>, round: [House]) -> Bool {
+  every stop in 0..round.size {
+    after.at(round[stop_after(stop, round.size)]) == before.at(round[stop]) + 1
+  }
+}
+
+spec fn the_rest_are_unchanged(
+  street: Street,
+  before: Grid<Grade>,
+  after: Grid<Grade>,
+  round: [House],
+) -> Bool {
+  every house: House {
+    if street.has(house) and not round.has(house) { after.at(house) == before.at(house) }
+  }
+}
+
+pub fn stop_after(stop: Size, stop_count: Size) -> Size {
+  if stop + 1 < stop_count { stop + 1 } else { 0 }
+}
+
+// This is the only way to make a Heist.
+pub fn Heist.of(street: Street, before: Grid<Grade>, after: Grid<Grade>, round: [House]) -> Heist? {
+  claim (result is not none)
+    == (is_sound_map(street, before)
+      and is_sound_map(street, after)
+      and is_one_loop(street, round)
+      and moved_pots_gain_one(before, after, round)
+      and the_rest_are_unchanged(street, before, after, round))
+  claim if result is some(heist) { heist == Heist { street, before, after, round } }
+
+  if not check_map(street, before) or not check_map(street, after) { return none }
+  if round.size <= 2 { return none }
+  for stop, house in round {
+    next = round[stop_after(stop, round.size)]
+    if not street.has(house) or not house.is_beside(next) or round[..stop].has(house) {
+      return none
+    }
+
+    if after.at(next) != before.at(house) + 1 { return none }
+  }
+
+  if street.houses().any(house => not round.has(house) and after.at(house) != before.at(house)) {
+    return none
+  }
+
+  Heist { street, before, after, round }
+}
+
+fn check_map(street: Street, map: Grid<Grade>) -> Bool {
+  claim result == is_sound_map(street, map)
+
+  houses = street.houses()
+  houses.all(house => {
+    map.at(house) <= street.top_grade()
+      and not houses.any(other => house.is_in_line_with(other) and map.at(house) == map.at(other))
+  })
+}
+
+pub fn Heist.grade(self, time: Time, house: House) -> Grade {
+  if time == :before { @before.at(house) } else { @after.at(house) }
+}
+
+pub fn Heist.visits(self, house: House) -> Bool { @round.has(house) }
+
+// Where the pot from this house went, or none if it stayed.
+pub fn Heist.next(self, house: House) -> House? {
+  stop = try @round.find(house)
+  @round[stop_after(stop, @round.size)]
+}

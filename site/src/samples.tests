@@ -1,0 +1,46 @@
+// A night's work that was checked by hand, and short ways to write others.
+import ./heist { Heist }
+import ./street { Grade, Grid, House, Street }
+
+pub const lane = Street { width: 4 }
+
+// D1, D3 and A2 are visited, and yet end the night with the grade that they began with.
+pub const sample_before = "2134 4312 1523 3451"
+pub const sample_after = "5324 4235 1543 3451"
+pub const sample_round = "A1 B1 C1 D1 D2 D3 C3 C2 B2 A2"
+
+pub fn sample_heist() -> Heist {
+  heist_of(sample_before, sample_after, sample_round) else panic("the sample keeps the rules")
+}
+
+pub fn heist_of(before: Str, after: Str, round: Str) -> Heist? {
+  Heist.of(lane, full_map(before), full_map(after), houses(round))
+}
+
+pub fn at(name: Str) -> House {
+  House { row: Int(name[1] - '1'), column: Int(name[0] - 'A') }
+}
+
+pub fn houses(names: Str) -> List<House> { names.words().list().map(name => at(name)) }
+
+// Rows are separated by spaces, and a dot is a blank.
+pub fn partial_map(rows: Str) -> Grid<Grade?> {
+  var map = Grid<Grade?>.filled(none)
+  for row, digits in rows.words().list() {
+    for column, digit in digits.bytes {
+      if digit != '.' { map.set(House { row, column }, Int(digit - '0')) }
+    }
+  }
+
+  map
+}
+
+fn full_map(rows: Str) -> Grid<Grade> {
+  written = partial_map(rows)
+  var map = Grid<Grade>.filled(1)
+  for house in lane.houses() {
+    map.set(house, written.at(house) else panic("the map is full"))
+  }
+
+  map
+}
