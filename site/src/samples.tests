@@ -1,5 +1,6 @@
 // A night's work that was checked by hand, and short ways to write others.
 import ./heist { Heist }
+import ./sheet { Place, Sheet }
 import ./street { Grade, Grid, House, Street }
 
 pub const lane = Street { width: 4 }
@@ -44,3 +45,18 @@ fn full_map(rows: Str) -> Grid<Grade> {
 
   map
 }
+
+// A sheet with these maps, and with a line drawn through each list of houses.
+pub fn sheet_of(before: Str = "", after: Str = "", lines: [Str] = []) -> Sheet {
+  var sheet = Sheet { street: lane, before: partial_map(before), after: partial_map(after) }
+  for line in lines {
+    stops = houses(line)
+    for stop in 1..stops.size { sheet.write(:step(stops[stop - 1], stops[stop])) }
+  }
+
+  sheet
+}
+
+pub fn before_at(name: Str) -> Place { Place { time: :before, house: at(name) } }
+
+pub fn after_at(name: Str) -> Place { Place { time: :after, house: at(name) } }

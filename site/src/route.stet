@@ -1,0 +1,92 @@
+// The thief's route, as far as it has been drawn.
+import ./street { Grid, House }
+
+pub type Visit = unknown | visited | skipped
+
+pub type Route {
+  exits: Grid<House?> = Grid.filled(none),
+  entries: Grid<House?> = Grid.filled(none),
+  marks: Grid<Visit> = Grid.filled(:unknown),
+}
+  // Each step is recorded at both of its ends, so a route never forks or merges.
+  claim every from: House {
+    every to: House { (@exits.at(from) == to) == (@entries.at(to) == from) }
+  }
+  // A step goes next door, doesn't go straight back, and avoids the houses marked as skipped.
+  claim every from: House {
+    if @exits.at(from) is some(to) {
+      from.is_beside(to)
+        and @exits.at(to) != from
+        and @marks.at(from) != :skipped
+        and @marks.at(to) != :skipped
+    }
+  }
+
+pub fn Route.new() -> Route { Route {} }
+
+pub fn Route.next(self, house: House) -> House? { @exits.at(house) }
+
+pub fn Route.previous(self, house: House) -> House? { @entries.at(house) }
+
+// A house at either end of a step is visited, whether or not it has been marked.
+pub fn Route.visit(self, house: House) -> Visit {
+  if @next(house) is not none or @previous(house) is not none { :visited } else { @marks.at(house) }
+}
+
+// Draws a step, in place of any steps and marks that contradict it.
+pub fn Route.draw(edit self, from: House, to: House) {
+  require from.is_beside(to)
+  claim @next(from) == to
+
+  @erase_exit(from)
+  @erase_entry(to)
+  if @next(to) == from { @erase_exit(to) }
+  if @marks.at(from) == :skipped { @marks.set(from, :unknown) }
+  if @marks.at(to) == :skipped { @marks.set(to, :unknown) }
+  @exits.set(from, to)
+  @entries.set(to, from)
+}
+
+pub fn Route.erase_exit(edit self, from: House) {
+  to = @next(from) else return
+  @exits.set(from, none)
+  @entries.set(to, none)
+}
+
+fn Route.erase_entry(edit self, to: House) {
+  if @previous(to) is some(from) { @erase_exit(from) }
+}
+
+// Any mark but `visited` also rubs out the steps to and from the house.
+pub fn Route.mark(edit self, house: House, visit: Visit) {
+  claim @visit(house) == visit
+
+  if visit != :visited {
+    @erase_exit(house)
+    @erase_entry(house)
+  }
+
+  @marks.set(house, visit)
+}
+
+// The houses that the steps lead through from `start`, until they end or come back to it.
+pub fn Route.trail(self, start: House) -> List<House> {
+  claim result.first() == start
+  claim every stop in 1..result.size { @next(result[stop - 1]) == result[stop] }
+
+  var trail: List<House> = [start], last = start
+  while @next(last) is some(next) and next != start {
+    invariant trail.first() == start and trail.last() == last
+    invariant every stop in 1..trail.size { @next(trail[stop - 1]) == trail[stop] }
+    trail.push(next)
+    last = next
+  }
+
+  trail
+}
+
+// The houses of the closed loop that this house is on, if it's on one.
+pub fn Route.loop_through(self, house: House) -> List<House>? {
+  trail = @trail(house)
+  if @next(trail[trail.size - 1]) == house { trail } else { none }
+}
