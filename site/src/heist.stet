@@ -4,6 +4,10 @@ import ./street { Grade, Grid, House, Street }
 // The two maps.
 pub type Time = before | after
 
+pub fn Time.other(self) -> Time {
+  if self == :before { :after } else { :before }
+}
+
 pub type Heist {
   pub readonly street: Street,
   pub readonly before: Grid<Grade>,

@@ -1,5 +1,5 @@
 // The thief's route, as far as it has been drawn.
-import ./street { Grid, House }
+import ./street { Grid, House, Street }
 
 pub type Visit = unknown | visited | skipped
 
@@ -78,6 +78,7 @@ pub fn Route.trail(self, start: House) -> List<House> {
   while @next(last) is some(next) and next != start {
     invariant trail.first() == start and trail.last() == last
     invariant every stop in 1..trail.size { @next(trail[stop - 1]) == trail[stop] }
+
     trail.push(next)
     last = next
   }
@@ -89,4 +90,13 @@ pub fn Route.trail(self, start: House) -> List<House> {
 pub fn Route.loop_through(self, house: House) -> List<House>? {
   trail = @trail(house)
   if @next(trail[trail.size - 1]) == house { trail } else { none }
+}
+
+// The first closed loop, if any has been drawn.
+pub fn Route.closed_loop(self, street: Street) -> List<House>? {
+  for house in street.houses() {
+    if @next(house) is not none and @loop_through(house) is some(houses) { return houses }
+  }
+
+  none
 }

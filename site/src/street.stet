@@ -36,6 +36,15 @@ pub data Street { width: Width }
 // the same total, and so no pot could ever have been improved.
 pub fn Street.top_grade(self) -> Grade { @width + 1 }
 
+pub fn Street.grades(self) -> List<Grade> {
+  claim every grade: Grade { result.has(grade) == (grade <= @top_grade()) }
+
+  var grades = List<Grade>()
+  for grade in 1..=@top_grade() { grades.push(grade) }
+
+  grades
+}
+
 pub fn Street.has(self, house: House) -> Bool { house.row < @width and house.column < @width }
 
 pub fn Street.house_at(self, row: Int, column: Int) -> House? {

@@ -1,0 +1,175 @@
+// The reasoning that solves a puzzle. Each deduction adds one fact, and uses only what's already
+// written on the sheet, so the same rules can test a set of clues and explain a hint.
+import ./sheet { Fact, Place, Sheet }
+import ./street { Grade, House }
+
+pub type Reason =
+  // The same pot has been graded on the other map.
+  | same_pot(twin: Place)
+  | only_grade_left
+  // Only one grade suits both of the pot's places.
+  | only_grade_for_both(twin: Place)
+  | pot_changed
+  | no_way_out
+  | no_way_in
+  // The only way in and the only way out are through the same neighbor.
+  | dead_end(neighbor: House)
+  | only_way_out
+  | only_way_in
+  | outside_the_loop
+
+pub data Deduction { fact: Fact, reason: Reason }
+
+// Why the thief can't have taken a step.
+pub type Obstacle =
+  | skipped
+  | already_left
+  | already_entered
+  | turns_back
+  | wrong_grade
+  | closes_too_soon
+
+// Whether this grade could still be written here, going by this map alone.
+pub fn could_hold(sheet: Sheet, place: Place, grade: Int) -> Bool {
+  if sheet.grade(place) is some(written) { return grade == written }
+  if not 1 <= grade <= sheet.street.top_grade() { return false }
+  if grade == impossible_if_visited(sheet, place) { return false }
+  not is_in_line(sheet, place, grade)
+}
+
+// Grades don't wrap around, so the thief never takes the top grade, and never leaves the lowest.
+pub fn impossible_if_visited(sheet: Sheet, place: Place) -> Grade? {
+  if sheet.route.visit(place.house) != :visited { return none }
+  if place.time == :before { sheet.street.top_grade() } else { 1 }
+}
+
+pub fn is_in_line(sheet: Sheet, place: Place, grade: Int) -> Bool {
+  map = if place.time == :before { sheet.before } else { sheet.after }
+  House { row, column } = place.house
+  for line in 0..sheet.street.width {
+    if line != column and map.at(House { row, column: line }) == grade { return true }
+    if line != row and map.at(House { row: line, column }) == grade { return true }
+  }
+
+  false
+}
+
+// Where a pot is on the other map, and how much higher its grade is there.
+pub data Twin { place: Place, gain: Int }
+
+pub fn twin_of(sheet: Sheet, place: Place) -> Twin? {
+  house = place.house
+  if sheet.route.visit(house) == :skipped {
+    return Twin { place: Place { time: place.time.other(), house }, gain: 0 }
+  }
+
+  match place.time {
+    :before => Twin { place: after(try sheet.route.next(house)), gain: 1 }
+    :after => Twin { place: before(try sheet.route.previous(house)), gain: -1 }
+  }
+}
+
+fn before(house: House) -> Place { Place { time: :before, house } }
+
+fn after(house: House) -> Place { Place { time: :after, house } }
+
+pub fn options(sheet: Sheet, place: Place) -> List<Grade> {
+  sheet.street.grades().filter(grade => could_hold(sheet, place, grade))
+}
+
+pub fn deduce_grade(sheet: Sheet, place: Place) -> Deduction? {
+  if sheet.grade(place) is not none { return none }
+  grades = options(sheet, place)
+  if twin_of(sheet, place) is some(twin) {
+    [grade] =
+      grades.filter(grade => could_hold(sheet, twin.place, grade + twin.gain)) else return none
+    if sheet.grade(twin.place) is not none {
+      return Deduction { fact: :grade(place, grade), reason: :same_pot(twin.place) }
+    }
+
+    if grades.size > 1 {
+      return Deduction { fact: :grade(place, grade), reason: :only_grade_for_both(twin.place) }
+    }
+  }
+
+  [only] = grades else return none
+  Deduction { fact: :grade(place, only), reason: :only_grade_left }
+}
+
+// Whether a pot could have been at `from` before, and at `to` after, this many grades better.
+fn could_be_one_pot(sheet: Sheet, from: House, to: House, gain: Int) -> Bool {
+  for grade in 1..=sheet.street.top_grade() {
+    if could_hold(sheet, before(from), grade) and could_hold(sheet, after(to), grade + gain) {
+      return true
+    }
+  }
+
+  false
+}
+
+pub fn obstacle(sheet: Sheet, from: House, to: House) -> Obstacle? {
+  route = sheet.route
+  if route.next(from) == to { return none }
+  if route.visit(from) == :skipped or route.visit(to) == :skipped { return :skipped }
+  if route.next(to) == from { return :turns_back }
+  if route.next(from) is not none { return :already_left }
+  if route.previous(to) is not none { return :already_entered }
+  if not could_be_one_pot(sheet, from, to, 1) { return :wrong_grade }
+  if closes_too_soon(sheet, from, to) { return :closes_too_soon }
+  none
+}
+
+// Whether this step would close a loop that leaves out a visited house.
+fn closes_too_soon(sheet: Sheet, from: House, to: House) -> Bool {
+  if sheet.route.previous(from) is none or sheet.route.next(to) is none { return false }
+  trail = sheet.route.trail(to)
+  trail.last() == from
+    and sheet.street.houses()
+      .any(house => sheet.route.visit(house) == :visited and not trail.has(house))
+}
+
+fn ways_out(sheet: Sheet, house: House) -> List<House> {
+  sheet.street.neighbors(house).filter(to => obstacle(sheet, house, to) is none)
+}
+
+fn ways_in(sheet: Sheet, house: House) -> List<House> {
+  sheet.street.neighbors(house).filter(from => obstacle(sheet, from, house) is none)
+}
+
+pub fn deduce_route(sheet: Sheet, house: House) -> Deduction? {
+  match sheet.route.visit(house) {
+    :unknown => deduce_visit(sheet, house)
+    :visited => deduce_step(sheet, house)
+    :skipped => none
+  }
+}
+
+fn deduce_visit(sheet: Sheet, house: House) -> Deduction? {
+  if not could_be_one_pot(sheet, house, house, 0) {
+    return Deduction { fact: :visited(house), reason: :pot_changed }
+  }
+
+  Deduction { fact: :skipped(house), reason: try why_skipped(sheet, house) }
+}
+
+fn why_skipped(sheet: Sheet, house: House) -> Reason? {
+  if sheet.route.closed_loop(sheet.street) is not none { return :outside_the_loop }
+  exits = ways_out(sheet, house)
+  if exits.is_empty() { return :no_way_out }
+  entries = ways_in(sheet, house)
+  if entries.is_empty() { return :no_way_in }
+  if exits is [neighbor] and entries == exits { return :dead_end(neighbor) }
+  none
+}
+
+fn deduce_step(sheet: Sheet, house: House) -> Deduction? {
+  if sheet.route.next(house) is none and ways_out(sheet, house) is [to] {
+    return Deduction { fact: :step(house, to), reason: :only_way_out }
+  }
+
+  if sheet.route.previous(house) is none and ways_in(sheet, house) is [from] {
+    return Deduction { fact: :step(from, house), reason: :only_way_in }
+  }
+
+  none
+}
