@@ -1,5 +1,6 @@
 // The reasoning that solves a puzzle. Each deduction adds one fact, and uses only what's already
 // written on the sheet, so the same rules can test a set of clues and explain a hint.
+import ./heist { Heist, has_one_loop }
 import ./sheet { Fact, Place, Sheet }
 import ./street { Grade, House }
 
@@ -29,8 +30,23 @@ pub type Obstacle =
   | wrong_grade
   | closes_too_soon
 
+// The fact is true of every heist that fits the sheet, so it's no guess.
+pub spec fn follows_from(sheet: Sheet, fact: Fact) -> Bool {
+  every heist: Heist {
+    if sheet.fits(heist) { fact.is_true_of(heist) }
+  }
+}
+
 // Whether this grade could still be written here, going by this map alone.
 pub fn could_hold(sheet: Sheet, place: Place, grade: Int) -> Bool {
+  claim every heist: Heist {
+    if sheet.fits(heist)
+        and sheet.street.has(place.house)
+        and heist.grade(place.time, place.house) == grade {
+      result
+    }
+  }
+
   if sheet.grade(place) is some(written) { return grade == written }
   if not 1 <= grade <= sheet.street.top_grade() { return false }
   if grade == impossible_if_visited(sheet, place) { return false }
@@ -44,6 +60,13 @@ pub fn impossible_if_visited(sheet: Sheet, place: Place) -> Grade? {
 }
 
 pub fn is_in_line(sheet: Sheet, place: Place, grade: Int) -> Bool {
+  claim if result {
+    any other: House {
+      place.house.is_in_line_with(other)
+        and sheet.grade(Place { time: place.time, house: other }) == grade
+    }
+  }
+
   map = if place.time == :before { sheet.before } else { sheet.after }
   House { row, column } = place.house
   for line in 0..sheet.street.width {
@@ -78,6 +101,9 @@ pub fn options(sheet: Sheet, place: Place) -> List<Grade> {
 }
 
 pub fn deduce_grade(sheet: Sheet, place: Place) -> Deduction? {
+  require sheet.street.has(place.house)
+  claim if result is some(found) { follows_from(sheet, found.fact) }
+
   if sheet.grade(place) is not none { return none }
   grades = options(sheet, place)
   if twin_of(sheet, place) is some(twin) {
@@ -98,6 +124,15 @@ pub fn deduce_grade(sheet: Sheet, place: Place) -> Deduction? {
 
 // Whether a pot could have been at `from` before, and at `to` after, this many grades better.
 fn could_be_one_pot(sheet: Sheet, from: House, to: House, gain: Int) -> Bool {
+  claim every heist: Heist {
+    if sheet.fits(heist)
+        and sheet.street.has(from)
+        and sheet.street.has(to)
+        and heist.after.at(to) == heist.before.at(from) + gain {
+      result
+    }
+  }
+
   for grade in 1..=sheet.street.top_grade() {
     if could_hold(sheet, before(from), grade) and could_hold(sheet, after(to), grade + gain) {
       return true
@@ -108,6 +143,12 @@ fn could_be_one_pot(sheet: Sheet, from: House, to: House, gain: Int) -> Bool {
 }
 
 pub fn obstacle(sheet: Sheet, from: House, to: House) -> Obstacle? {
+  claim if result is not none {
+    every heist: Heist {
+      if sheet.fits(heist) { heist.next(from) != to }
+    }
+  }
+
   route = sheet.route
   if route.next(from) == to { return none }
   if route.visit(from) == :skipped or route.visit(to) == :skipped { return :skipped }
@@ -121,22 +162,49 @@ pub fn obstacle(sheet: Sheet, from: House, to: House) -> Obstacle? {
 
 // Whether this step would close a loop that leaves out a visited house.
 fn closes_too_soon(sheet: Sheet, from: House, to: House) -> Bool {
+  claim if result {
+    every heist: Heist {
+      if sheet.fits(heist) { heist.next(from) != to }
+    }
+  }
+
   if sheet.route.previous(from) is none or sheet.route.next(to) is none { return false }
   trail = sheet.route.trail(to)
+  prove every heist: Heist {
+    if sheet.fits(heist) and trail.last() == from and heist.next(from) == to {
+      every house: House {
+        if heist.visits(house) { trail.has(house) }
+      }
+    }
+  } by {
+    has_one_loop(heist, trail)
+  }
+
   trail.last() == from
     and sheet.street.houses()
       .any(house => sheet.route.visit(house) == :visited and not trail.has(house))
 }
 
 fn ways_out(sheet: Sheet, house: House) -> List<House> {
+  claim every heist: Heist {
+    if sheet.fits(heist) and heist.next(house) is some(to) { result.has(to) }
+  }
+
   sheet.street.neighbors(house).filter(to => obstacle(sheet, house, to) is none)
 }
 
 fn ways_in(sheet: Sheet, house: House) -> List<House> {
+  claim every heist: Heist {
+    if sheet.fits(heist) and heist.previous(house) is some(from) { result.has(from) }
+  }
+
   sheet.street.neighbors(house).filter(from => obstacle(sheet, from, house) is none)
 }
 
 pub fn deduce_route(sheet: Sheet, house: House) -> Deduction? {
+  require sheet.street.has(house)
+  claim if result is some(found) { follows_from(sheet, found.fact) }
+
   match sheet.route.visit(house) {
     :unknown => deduce_visit(sheet, house)
     :visited => deduce_step(sheet, house)
@@ -145,6 +213,9 @@ pub fn deduce_route(sheet: Sheet, house: House) -> Deduction? {
 }
 
 fn deduce_visit(sheet: Sheet, house: House) -> Deduction? {
+  require sheet.street.has(house) and sheet.route.visit(house) == :unknown
+  claim if result is some(found) { follows_from(sheet, found.fact) }
+
   if not could_be_one_pot(sheet, house, house, 0) {
     return Deduction { fact: :visited(house), reason: :pot_changed }
   }
@@ -153,7 +224,21 @@ fn deduce_visit(sheet: Sheet, house: House) -> Deduction? {
 }
 
 fn why_skipped(sheet: Sheet, house: House) -> Reason? {
-  if sheet.route.closed_loop(sheet.street) is not none { return :outside_the_loop }
+  require sheet.route.visit(house) == :unknown
+  claim if result is not none { follows_from(sheet, :skipped(house)) }
+
+  if sheet.route.closed_loop(sheet.street) is some(houses) {
+    prove not houses.has(house)
+    prove every heist: Heist {
+      if sheet.fits(heist) { not heist.visits(house) }
+    } by {
+      has_one_loop(heist, houses)
+    }
+
+    return :outside_the_loop
+  }
+
+  prove every heist: Heist { (heist.previous(house) is not none) == heist.visits(house) }
   exits = ways_out(sheet, house)
   if exits.is_empty() { return :no_way_out }
   entries = ways_in(sheet, house)
@@ -163,6 +248,9 @@ fn why_skipped(sheet: Sheet, house: House) -> Reason? {
 }
 
 fn deduce_step(sheet: Sheet, house: House) -> Deduction? {
+  require sheet.street.has(house) and sheet.route.visit(house) == :visited
+  claim if result is some(found) { follows_from(sheet, found.fact) }
+
   if sheet.route.next(house) is none and ways_out(sheet, house) is [to] {
     return Deduction { fact: :step(house, to), reason: :only_way_out }
   }

@@ -109,6 +109,46 @@ pub fn Heist.visits(self, house: House) -> Bool { @round.has(house) }
 
 // Where the pot from this house went, or none if it stayed.
 pub fn Heist.next(self, house: House) -> House? {
+  claim (result is not none) == @visits(house)
+  claim if result is some(to) {
+    @street.has(house)
+      and @street.has(to)
+      and house.is_beside(to)
+      and @visits(to)
+      and @after.at(to) == @before.at(house) + 1
+  }
+
   stop = try @round.find(house)
   @round[stop_after(stop, @round.size)]
+}
+
+// Where this house's pot came from. Only the proofs need it.
+pub spec fn Heist.previous(self, house: House) -> House? {
+  claim (result is not none) == @visits(house)
+  claim every from: House { (result == from) == (@next(from) == house) }
+  claim if result is not none { result != @next(house) }
+
+  stop = try @round.find(house)
+  @round[if stop == 0 { @round.size - 1 } else { stop - 1 }]
+}
+
+// A loop made of the thief's own steps is his whole round.
+pub proof fn has_one_loop(heist: Heist, houses: [House]) {
+  require houses.size > 0 and heist.next(houses[houses.size - 1]) == houses[0]
+  require every stop in 1..houses.size { heist.next(houses[stop - 1]) == houses[stop] }
+  claim every house: House {
+    if heist.visits(house) { houses.has(house) }
+  }
+
+  round = heist.round
+  prove every stop in 0..round.size {
+    heist.next(round[stop]) == round[stop_after(stop, round.size)]
+  }
+
+  prove every house in houses { heist.next(house) is some(next) and houses.has(next) }
+  start = round.find(houses[0]) else return
+  prove every stop in start..round.size { houses.has(round[stop]) }
+  prove houses.has(round[round.size - 1])
+  prove houses.has(round[0])
+  prove every stop in 0..round.size { houses.has(round[stop]) }
 }

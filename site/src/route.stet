@@ -94,6 +94,12 @@ pub fn Route.loop_through(self, house: House) -> List<House>? {
 
 // The first closed loop, if any has been drawn.
 pub fn Route.closed_loop(self, street: Street) -> List<House>? {
+  claim if result is some(houses) {
+    houses.size > 0
+      and @next(houses[houses.size - 1]) == houses[0]
+      and every stop in 1..houses.size { @next(houses[stop - 1]) == houses[stop] }
+  }
+
   for house in street.houses() {
     if @next(house) is not none and @loop_through(house) is some(houses) { return houses }
   }

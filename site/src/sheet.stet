@@ -15,6 +15,10 @@ pub type Fact =
 // Every fact is about either the maps or the route.
 pub type Side = maps | route
 
+pub fn Side.other(self) -> Side {
+  if self == :maps { :route } else { :maps }
+}
+
 pub fn Fact.side(self) -> Side {
   if self is :grade(_, _) { :maps } else { :route }
 }
@@ -57,6 +61,10 @@ pub fn Sheet.set_grade(edit self, place: Place, grade: Grade?) {
 }
 
 pub fn Sheet.write(edit self, fact: Fact) {
+  claim every heist: Heist {
+    if (old self).fits(heist) and fact.is_true_of(heist) { @fits(heist) }
+  }
+
   match fact {
     :grade(place, grade) => @set_grade(place, grade)
     :step(from, to) => @route.draw(from, to)
