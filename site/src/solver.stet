@@ -8,6 +8,7 @@ pub data Work { sheet: Sheet, turns: Int }
 
 // Takes turns at the two sides, beginning with `first`, until neither gives anything more.
 pub fn work_through(clues: Sheet, first: Side) -> Work {
+  claim result.sheet.street == clues.street
   claim every heist: Heist {
     if clues.fits(heist) { result.sheet.fits(heist) }
   }

@@ -1,0 +1,92 @@
+// A puzzle is a heist, and clues that lead to it and to no other.
+import ./heist { Heist, has_one_loop, stop_after }
+import ./sheet { Place, Sheet }
+import ./street { House }
+import ./solver
+
+// Each side has to be worked on, left, and come back to.
+pub const least_turns = 4
+
+pub type Puzzle {
+  pub readonly heist: Heist,
+  pub readonly clues: Sheet,
+  // The fewest turns at the maps and the route in which the solver's deductions can finish.
+  pub readonly turns: Int,
+}
+  claim @clues.fits(@heist)
+  // There's only one answer.
+  claim every other: Heist {
+    if @clues.fits(other) { is_same_night(other, @heist) }
+  }
+  claim @turns >= least_turns
+
+// The same maps and the same route. A round can be listed from any of its houses.
+pub spec fn is_same_night(a: Heist, b: Heist) -> Bool {
+  a.street == b.street and every house: House {
+    if a.street.has(house) {
+      a.before.at(house) == b.before.at(house)
+        and a.after.at(house) == b.after.at(house)
+        and a.next(house) == b.next(house)
+    }
+  }
+}
+
+// Makes the puzzle whose clues are the heist's grades at these places. Returns none unless
+// deduction alone solves it, and has to alternate between the maps and the route to do so.
+pub fn Puzzle.of(heist: Heist, given: [Place]) -> Puzzle? {
+  clues = clues_at(heist, given)
+  if not is_solvable(heist, clues) { return none }
+  turns = solver.fewest_turns(clues)
+  if turns < least_turns { return none }
+  Puzzle { heist, clues, turns }
+}
+
+pub fn clues_at(heist: Heist, given: [Place]) -> Sheet {
+  claim result.fits(heist)
+
+  var clues = Sheet { street: heist.street }
+  for place in given {
+    invariant clues.fits(heist)
+
+    if heist.street.has(place.house) {
+      clues.write(:grade(place, heist.grade(place.time, place.house)))
+    }
+  }
+
+  clues
+}
+
+pub fn is_solvable(heist: Heist, clues: Sheet) -> Bool {
+  require clues.street == heist.street
+  claim if result {
+    every other: Heist {
+      if clues.fits(other) { is_same_night(other, heist) }
+    }
+  }
+
+  sheet = solver.work_through(clues, :maps).sheet
+  if not sheet.tells(heist) { return false }
+  prove every other: Heist {
+    if sheet.fits(other) { is_same_night(other, heist) }
+  } by {
+    has_one_answer(sheet, heist, other)
+  }
+
+  true
+}
+
+proof fn has_one_answer(sheet: Sheet, heist: Heist, other: Heist) {
+  require sheet.street == heist.street and sheet.tells(heist) and sheet.fits(other)
+  claim is_same_night(other, heist)
+
+  round = heist.round
+  prove every stop in 0..round.size {
+    heist.next(round[stop]) == round[stop_after(stop, round.size)]
+  }
+
+  prove every stop in 0..round.size {
+    other.next(round[stop]) == round[stop_after(stop, round.size)]
+  }
+
+  has_one_loop(other, round)
+}
