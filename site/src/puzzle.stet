@@ -1,4 +1,5 @@
 // A puzzle is a heist, and clues that lead to it and to no other.
+import ./decoys { needs_both_sides }
 import ./heist { Heist, has_one_loop, stop_after }
 import ./sheet { Place, Sheet }
 import ./street { House }
@@ -35,7 +36,7 @@ pub spec fn is_same_night(a: Heist, b: Heist) -> Bool {
 // deduction alone solves it, and has to alternate between the maps and the route to do so.
 pub fn Puzzle.of(heist: Heist, given: [Place]) -> Puzzle? {
   clues = clues_at(heist, given)
-  if not is_solvable(heist, clues) { return none }
+  if not is_solvable(heist, clues) or not needs_both_sides(heist, clues) { return none }
   turns = solver.fewest_turns(clues)
   if turns < least_turns { return none }
   Puzzle { heist, clues, turns }

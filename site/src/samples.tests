@@ -1,5 +1,5 @@
 // A night's work that was checked by hand, and short ways to write others.
-import ./heist { Heist }
+import ./heist { Heist, Time }
 import ./sheet { Place, Sheet }
 import ./street { Grade, Grid, House, Street }
 
@@ -60,3 +60,10 @@ pub fn sheet_of(before: Str = "", after: Str = "", lines: [Str] = []) -> Sheet {
 pub fn before_at(name: Str) -> Place { Place { time: :before, house: at(name) } }
 
 pub fn after_at(name: Str) -> Place { Place { time: :after, house: at(name) } }
+
+// The opposite of `partial_map`.
+pub fn map_text(sheet: Sheet, time: Time) -> Text {
+  cells = sheet.street.houses()
+    .map(house => sheet.grade(Place { time, house }).map(grade => "{grade}") else ".")
+  cells.chunks(sheet.street.width).list().map(row => row.join("")).join(" ")
+}

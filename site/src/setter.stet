@@ -8,7 +8,7 @@ import ./street { Street, Width }
 
 // `stops` is how many houses the thief may visit. A loop on a grid always has an even number.
 pub table Level | title: Str | width: Width | stops: [Int] | fewest_clues: Int | fewest_turns: Int {
-  mews          | "Mews"     | 4            | [8, 10]      | 17                | 4
+  mews          | "Mews"     | 4            | [10, 12]     | 17                | 4
   lane          | "Lane"     | 4            | [10, 12]     | 10                | 6
   crescent      | "Crescent" | 5            | [14, 16]     | 15                | 8
   square        | "Square"   | 6            | [18, 20]     | 0                 | 12
