@@ -2,7 +2,10 @@
 import ./street { Grade, Grid, House, Street }
 
 // The two maps.
-pub type Time = before | after
+pub table Time | title: Str {
+  before       | "Before"
+  after        | "After"
+}
 
 pub fn Time.other(self) -> Time {
   if self == :before { :after } else { :before }

@@ -14,7 +14,8 @@ pub type Puzzle {
   // The fewest turns at the maps and the route in which the solver's deductions can finish.
   pub readonly turns: Int,
 }
-  claim @clues.fits(@heist)
+  // The clues are true, and give away nothing of the route.
+  claim @clues.fits(@heist) and every house: House { @clues.route.visit(house) == :unknown }
   // There's only one answer.
   claim every other: Heist {
     if @clues.fits(other) { is_same_night(other, @heist) }
@@ -43,14 +44,14 @@ pub fn Puzzle.of(heist: Heist, given: [Place]) -> Puzzle? {
 }
 
 pub fn clues_at(heist: Heist, given: [Place]) -> Sheet {
-  claim result.fits(heist)
+  claim result.fits(heist) and every house: House { result.route.visit(house) == :unknown }
 
   var clues = Sheet { street: heist.street }
   for place in given {
-    invariant clues.fits(heist)
+    invariant clues.fits(heist) and every house: House { clues.route.visit(house) == :unknown }
 
     if heist.street.has(place.house) {
-      clues.write(:grade(place, heist.grade(place.time, place.house)))
+      clues.set_grade(place, heist.grade(place.time, place.house))
     }
   }
 

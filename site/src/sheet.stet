@@ -33,6 +33,13 @@ pub fn Fact.is_true_of(self, heist: Heist) -> Bool {
   }
 }
 
+// Both maps and every step of a heist.
+pub fn answer_facts(heist: Heist) -> List<Fact> {
+  grades =
+    places(heist.street).map(place => Fact.grade(place, heist.grade(place.time, place.house)))
+  grades + heist.round.filter_map(house => heist.next(house).map(next => Fact.step(house, next)))
+}
+
 pub data Sheet {
   street: Street,
   before: Grid<Grade?> = Grid.filled(none),
@@ -70,6 +77,14 @@ pub fn Sheet.write(edit self, fact: Fact) {
     :step(from, to) => @route.draw(from, to)
     :visited(house) => @route.mark(house, :visited)
     :skipped(house) => @route.mark(house, :skipped)
+  }
+}
+
+pub fn Sheet.rub_out(edit self, fact: Fact) {
+  match fact {
+    :grade(place, _) => @set_grade(place, none)
+    :step(from, to) => if @route.next(from) == to { @route.erase_exit(from) }
+    :visited(house) | :skipped(house) => @route.mark(house, :unknown)
   }
 }
 
@@ -111,6 +126,14 @@ pub spec fn Sheet.fits(self, heist: Heist) -> Bool {
 // Whether both maps and the route are all there, and are this heist's. Marks are only working, so
 // they aren't judged.
 pub fn Sheet.tells(self, heist: Heist) -> Bool {
+  claim result == every house: House {
+    if heist.street.has(house) {
+      @before.at(house) == heist.before.at(house)
+        and @after.at(house) == heist.after.at(house)
+        and @route.next(house) == heist.next(house)
+    }
+  }
+
   heist.street.houses().all(house => {
     @before.at(house) == heist.before.at(house)
       and @after.at(house) == heist.after.at(house)
