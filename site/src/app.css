@@ -1,0 +1,19 @@
+.page { min-height: 100dvh; padding: 0 1.5rem 1.5rem; background: none }
+
+main {
+  /* The street is as large as will leave room for the heading and the shelf. */
+  --street: clamp(22rem, min(100dvh - 14.5rem, 42vw), 46rem);
+  display: grid;
+  grid-template:
+    "before street after" auto
+    "rules street desk" 1fr
+    "rules controls desk" auto
+    / minmax(0, 27rem) var(--street) minmax(0, 27rem);
+  gap: 1rem 1.75rem;
+  justify-content: center;
+  align-items: start;
+}
+
+.before { grid-area: before }
+.after { grid-area: after }
+.controls { grid-area: controls }

@@ -1,0 +1,78 @@
+.map {
+  display: grid;
+  grid-template: "title title" auto ". columns" auto "rows plots" auto / 1.1rem 1fr;
+  padding: 0.7rem 1.1rem 1.1rem 0.35rem;
+  border-radius: 4px;
+  background: linear-gradient(160deg, #fbf5e6, var(--paper) 55%, #efe3c6);
+  box-shadow: 0 12px 30px #0007;
+  color: var(--ink);
+}
+
+h2 {
+  grid-area: title;
+  display: flex;
+  gap: 0.4rem;
+  align-items: center;
+  margin: 0 0 0.2rem 1.1rem;
+  color: inherit;
+  font-size: 1.35rem;
+}
+
+small { margin-left: auto; color: #6d6048; font-size: 0.9rem; font-style: italic; font-weight: 400 }
+
+.columns-key, .rows-key {
+  display: grid;
+  grid-auto-columns: 1fr;
+  grid-auto-rows: 1fr;
+  place-items: center;
+  color: #6d6048;
+  font-size: 0.7rem;
+}
+
+.columns-key { grid-area: columns; grid-auto-flow: column }
+.rows-key { grid-area: rows }
+
+.plots {
+  grid-area: plots;
+  position: relative;
+  display: grid;
+  grid-template-columns: repeat(var(--width), minmax(0, 1fr));
+  gap: 1px;
+  border: 2px solid var(--ink);
+  background: #b3a27c;
+}
+
+.plot {
+  position: relative;
+  display: grid;
+  place-items: center;
+  width: 100%;
+  min-height: 0;
+  aspect-ratio: 1;
+  padding: 0;
+  border: 0;
+  border-radius: 0;
+  outline: 0;
+  background: #fffcf3;
+  cursor: pointer;
+  touch-action: manipulation;
+}
+
+.plot.clue { background: #e3d4ae }
+.plot.in-line { box-shadow: inset 0 0 0 100px #4a6fe01f }
+.plot.at-cursor { box-shadow: inset 0 0 0 2px #3450b888 }
+.plot.selected { box-shadow: inset 0 0 0 3px #3450b8, inset 0 0 0 100px #4a6fe030 }
+.plot.faulty { background: repeating-linear-gradient(135deg, #ffb3ab 0 5px, #ff8f85 5px 10px) }
+
+.pot { position: relative; z-index: 1; width: 88% }
+.plot:not(.clue) .pot { animation: set-down 0.2s ease-out }
+
+@keyframes set-down { from { opacity: 0; transform: translateY(-18%) scale(1.15) } }
+
+@media (max-width: 640px) {
+  .map { grid-template-columns: 0.8rem 1fr; padding: 0.3rem 0.4rem 0.45rem 0.05rem }
+  h2 { margin: 0 0 0 0.8rem; font-size: 1rem }
+  small { font-size: 0.75rem }
+  .columns-key, .rows-key { font-size: 0.6rem }
+  .pot { width: 98% }
+}

@@ -1,0 +1,58 @@
+// One of the two paper maps.
+import ../deduction { options, twin_of }
+import ../game
+import ../heist { Time }
+import ../sheet { Place }
+import ../street { column_name }
+import ./teapot { TeapotIcon }
+import icons { Icon }
+
+pub view MapSheet(time: Time) {
+  live street = game.sheet.street
+
+  <section class="map {time.name}" aria-label="{time.title} map" style.--width={@street.width}>
+    <h2>
+      <Icon name={if time == :before { icons.moon } else { icons.sunrise }}/>
+      {time.title}
+      <small>if time == :before { "at dusk" } else { "at dawn" }</small>
+    </h2>
+    <div class="columns-key" aria-hidden="true">
+      for column in 0..@street.width { <span>{column_name(column)}</span> }
+    </div>
+    <div class="rows-key" aria-hidden="true">
+      for row in 1..=@street.width { <span>"{row}"</span> }
+    </div>
+    <div class="plots">
+      for house in @street.houses() key house.name() { <Plot place={Place { time, house }}/> }
+    </div>
+  </section>
+}
+
+view Plot(place: Place) {
+  live grade = game.sheet.grade(place)
+  live is_clue = game.board.is_clue(place)
+  live is_at_cursor = place.house == game.cursor
+  live is_in_line = game.selected is some(chosen) and chosen.time == place.time
+    and chosen.house.is_in_line_with(place.house)
+
+  <button
+    id="plot-{place.time.name}-{place.house.name()}"
+    class="plot plain"
+    class.clue={@is_clue}
+    class.in-line={@is_in_line}
+    class.at-cursor={@is_at_cursor}
+    class.selected={game.selected == place}
+    class.faulty={game.faults.any(fault => fault.is_at_place(place))}
+    tabindex={if @is_at_cursor { 0 } else { -1 }}
+    aria-label="{place.time.title} {place.house.name()}: {describe(@grade, @is_clue)}"
+    on.focus={game.select(:map(place.time), place.house)}
+    on.click={game.select(:map(place.time), place.house)}
+  >
+    if @grade is some(written) { <span class="pot" key={written}><TeapotIcon grade={written}/></span> }
+  </button>
+}
+
+fn describe(grade: Int?, is_clue: Bool) -> Text {
+  written = grade else return "blank"
+  if is_clue { "{written}, a clue" } else { "{written}" }
+}
