@@ -17,3 +17,10 @@ main {
 .before { grid-area: before }
 .after { grid-area: after }
 .controls { grid-area: controls }
+
+.street {
+  grid-area: street;
+  border-radius: 18px;
+  background: radial-gradient(circle at 50% 35%, #2b3770, #1d2550 75%);
+  box-shadow: 0 0 0 1px var(--edge), 0 16px 40px #0007;
+}

@@ -26,3 +26,46 @@ pub fn enter(tab: BrowserTab, map: Str, house: Str, grade: Int) {
   tab.click(plot(map, house))
   tab.click("Grade {grade}")
 }
+
+pub const street = css("#street")
+
+// Moves the pointer to the middle of a house, or to some way beside it.
+pub fn point_at(tab: BrowserTab, house: Str, east: F64 = 0.0, south: F64 = 0.0) {
+  tab.point_at(street, 100.0 * F64(house[0] - 'A') + east, 100.0 * F64(house[1] - '1') + south)
+}
+
+pub fn tap(tab: BrowserTab, house: Str, east: F64 = 0.0) {
+  point_at(tab, house, east: east)
+  tab.pointer_down()
+  tab.pointer_up()
+}
+
+pub fn drag_through(tab: BrowserTab, houses: Str) {
+  for stop, house in houses.words().list() {
+    point_at(tab, house)
+    if stop == 0 { tab.pointer_down() }
+  }
+
+  tab.pointer_up()
+}
+
+// The steps that are drawn, such as "A1>B1", going by where each road begins and ends.
+pub fn read_route(tab: BrowserTab) -> Text {
+  var steps = List<Text>()
+  for index in 1..=tab.count(css(".step")) {
+    road = css(".steps > :nth-child({index}) .road")
+    steps.push("{house_at(tab, road, "x1", "y1")}>{house_at(tab, road, "x2", "y2")}")
+  }
+
+  steps.join(" ")
+}
+
+fn house_at(tab: BrowserTab, element: Str, x: Str, y: Str) -> Text {
+  column = whole_number(tab, element, x) / 100
+  "{"ABCDEF"[column..column + 1]}{whole_number(tab, element, y) / 100 + 1}"
+}
+
+fn whole_number(tab: BrowserTab, element: Str, name: Str) -> Int {
+  text = tab.attribute(element, name) else panic("there's no {name}")
+  text.to_int() else panic("{name} is {text}")
+}

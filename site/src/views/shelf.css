@@ -22,7 +22,7 @@ button {
 }
 
 button:hover { background: none }
-.ware { width: 88%; margin-bottom: -8%; transition: transform 0.15s, opacity 0.15s }
+.ware { width: 88%; margin-bottom: -13%; transition: transform 0.15s, opacity 0.15s }
 button:enabled:hover .ware { transform: translateY(-6px) rotate(-5deg) }
 button:disabled .ware { opacity: 0.7 }
 button.taken .ware { opacity: 0.3 }

@@ -1,0 +1,56 @@
+// Drawing on the street, by pointer or by key. The pen is always at the game's cursor.
+import ./game
+import ./gesture { Point }
+import ./street { Direction }
+
+// A press that strays further than this many houses is a drag, even if it draws nothing.
+const tap_distance = 0.25
+
+// A press on the street, from when it begins until it's let go.
+data Stroke { pointer: Int, start: Point, is_tap: Bool = true }
+
+var stroke: Stroke? = none
+
+pub fn press(pointer: Int, start: Point) {
+  if @stroke is not none { return }
+  game.select(:street, gesture.nearest_house(game.sheet.street, start) else return)
+  @stroke = Stroke { pointer, start }
+}
+
+pub fn drag(pointer: Int, point: Point) {
+  var held = @stroke else return
+  if held.pointer != pointer { return }
+  if not point.is_within(tap_distance, held.start) { held.is_tap = false }
+  if not held.is_tap and gesture.house_under(game.sheet.street, point) is some(target) {
+    for house in gesture.houses_passed(game.cursor, target) {
+      game.play(gesture.step_move(game.sheet.route, game.cursor, house))
+      game.select(:street, house)
+    }
+  }
+
+  @stroke = held
+}
+
+pub fn release(pointer: Int) {
+  held = @stroke else return
+  if held.pointer != pointer { return }
+  lift()
+  if held.is_tap { game.play(gesture.tap_move(game.sheet.street, game.sheet.route, held.start) else return) }
+}
+
+// Ends a stroke that's been interrupted. What it has drawn stays.
+pub fn lift() { @stroke = none }
+
+pub fn step(direction: Direction) {
+  to = game.sheet.street.next_door(game.cursor, direction) else return
+  game.play(gesture.step_move(game.sheet.route, game.cursor, to))
+  game.select(:street, to)
+}
+
+pub fn mark() { game.play(gesture.next_mark(game.sheet.route, game.cursor) else return) }
+
+// Rubs out the step from the house at the cursor, or else its mark.
+pub fn rub_out() {
+  house = game.cursor
+  game.play(:rub_out(if game.sheet.route.next(house) is some(to) { :step(house, to) } else { :visited(house) }))
+}

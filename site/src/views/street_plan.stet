@@ -1,0 +1,84 @@
+// The street, on which the player draws the route.
+import ../game
+import ../gesture { Point, middle_of }
+import ../pen
+import ../sheet { Sheet }
+import ../street { House }
+import ./ground { Ground, picture_size, picture_start, view_box }
+import ./house { Arrowhead, Cottage, Road, Windows, spacing, translate }
+
+pub view StreetPlan() {
+  live street = game.sheet.street
+
+  <svg
+    id="street"
+    viewBox={view_box(@street)}
+    role="application"
+    aria-label="The street. Arrow keys move, Shift with an arrow draws a step, and Space marks a house."
+    tabindex="0"
+    on.focus={game.select(:street, game.cursor)}
+    on.pointerdown={if event.button == 0 { pen.press(event.id, point_of(event)) }}
+    on.pointermove={pen.drag(event.id, point_of(event))}
+    on.pointerup={pen.release(event.id)}
+    on.pointercancel={pen.lift()}
+    on.keydown.space.prevent={pen.mark()}
+  >
+    <Ground street={@street}/>
+    <rect
+      class="cursor"
+      class.active={game.panel == :street}
+      transform={translate(middle_of(game.cursor))}
+      x="-44"
+      y="-45"
+      width="88"
+      height="84"
+      rx="14"
+    />
+    <g class="steps">
+      for from in @street.houses() key from.name() {
+        to = game.sheet.route.next(from) else continue
+        <g class="step" class.faulty={game.faults.any(fault => fault.is_at_step(from))}>
+          <title>"{from.name()} to {to.name()}"</title>
+          <Road class="road" from={from} to={to}/>
+          <Arrowhead class="arrowhead" from={from} to={to}/>
+        </g>
+      }
+    </g>
+    for house in @street.houses() key house.name() { <Home house={house}/> }
+  </svg>
+  <p class="sr-only" aria-live="polite">
+    if game.panel == :street { {describe(game.sheet, game.cursor)} }
+  </p>
+}
+
+view Home(house: House) {
+  live sheet = game.sheet
+
+  <g id="house-{house.name()}" class="home" transform={translate(middle_of(house))}>
+    if game.faults.any(fault => fault.is_at_house(house)) {
+      <rect class="alarm" x="-41" y="-42" width="82" height="78" rx="12"/>
+    }
+    <Cottage house={house} visit={@sheet.route.visit(house)}>
+      <Windows before={@sheet.before.at(house)} after={@sheet.after.at(house)}/>
+    </Cottage>
+  </g>
+}
+
+fn point_of(event: PointerEvent) -> Point {
+  scale = picture_size(game.sheet.street) / event.width
+  Point {
+    x: (picture_start + event.x * scale) / spacing,
+    y: (picture_start + event.y * scale) / spacing,
+  }
+}
+
+fn describe(sheet: Sheet, house: House) -> Text {
+  before = sheet.before.at(house).map(grade => "{grade}") else "blank"
+  after = sheet.after.at(house).map(grade => "{grade}") else "blank"
+  visit = match sheet.route.next(house) {
+    some(next) => "leads to {next.name()}"
+    none => sheet.route.visit(house).name
+  }
+
+  "{house.name()}: {before} before, {after} after, {visit}"
+}

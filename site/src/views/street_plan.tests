@@ -1,0 +1,92 @@
+import test_tabs { css, open_tab }
+import ../playing { drag_through, enter, point_at, read_route, street, tap }
+
+with test_tabs
+
+test "a house's windows show its grades from both maps" {
+  tab = open_tab("/")
+  expect tab.texts(css("#house-A2 .pane text")) == ["2", "4"]
+  enter(tab, "after", "B2", 3)
+  expect tab.texts(css("#house-B2 .pane text")) == ["1", "3"]
+}
+
+test "a drag draws steps, fills in the houses that it hurried past, and is taken back by backing up" {
+  tab = open_tab("/")
+  drag_through(tab, "C4 C1 B1 A1 B1")
+  expect read_route(tab) == "C1>B1 C2>C1 C3>C2 C4>C3"
+}
+
+test "each arrowhead points along its step" {
+  tab = open_tab("/")
+  drag_through(tab, "A1 B1 B2 A2 A1")
+  arrows = List.filled_by(
+    4,
+    i => tab.attribute(css(".step:nth-child({i + 1}) .arrowhead"), "transform") else "",
+  )
+  expect arrows == [
+    "translate(50.0 0.0) rotate(0)", "translate(100.0 50.0) rotate(90)",
+    "translate(0.0 50.0) rotate(-90)", "translate(50.0 100.0) rotate(180)",
+  ]
+}
+
+test "a drag that cuts a corner or leaves the street draws nothing, and marks nothing" {
+  tab = open_tab("/")
+  drag_through(tab, "A1 B2")
+  drag_through(tab, "D1 E1")
+  expect read_route(tab) == "" and tab.count(css(".cottage.unknown")) == 16
+}
+
+test "taps mark a house as visited, then skipped, then neither" {
+  tab = open_tab("/")
+  for mark in ["visited", "skipped", "unknown"] {
+    tap(tab, "B2")
+    expect tab.count(css("#house-B2 .cottage.{mark}")) == 1
+  }
+}
+
+test "a tap rubs out an arrow, but leaves a house on the route alone" {
+  tab = open_tab("/")
+  drag_through(tab, "A1 C1")
+  tap(tab, "B1")
+  expect read_route(tab) == "A1>B1 B1>C1"
+  tap(tab, "B1", east: 50.0)
+  expect read_route(tab) == "A1>B1"
+}
+
+test "a step or a mark that breaks a rule turns red" {
+  tab = open_tab("/")
+  drag_through(tab, "B2 A2")
+  drag_through(tab, "C3 C2")
+  expect tab.count(css(".step.faulty")) == 1 and tab.count(css(".step:first-child.faulty")) == 1
+  drag_through(tab, "A2 B2")
+  tap(tab, "A2")
+  tap(tab, "A2")
+  expect tab.count(css(".alarm")) == 1 and tab.count(css("#house-A2 .alarm")) == 1
+}
+
+test "the keys can draw, mark and rub out" {
+  tab = open_tab("/")
+  tab.focus(street)
+  for key in ["shift+right", "shift+down", "shift+right", "shift+left", "down", "space"] {
+    tab.press(key)
+  }
+
+  expect read_route(tab) == "A1>B1 B1>B2"
+  expect tab.texts(css("[aria-live]")).has("B3: 3 before, blank after, visited")
+  for key in ["delete", "up", "up", "delete"] { tab.press(key) }
+
+  expect read_route(tab) == "A1>B1" and tab.count(css(".cottage.visited")) == 2
+}
+
+test "a second finger is ignored, and an interrupted touch keeps what it drew" {
+  tab = open_tab("/")
+  tab.finger_down(street, 0.0, 0.0)
+  tab.finger_down(street, 300.0, 300.0, finger: 2)
+  tab.finger_move(street, 200.0, 300.0, finger: 2)
+  tab.finger_move(street, 100.0, 0.0)
+  tab.cancel_touch()
+  point_at(tab, "C1")
+  expect read_route(tab) == "A1>B1"
+  drag_through(tab, "C3 C4")
+  expect read_route(tab) == "A1>B1 C3>C4"
+}
