@@ -24,3 +24,5 @@ main {
   background: radial-gradient(circle at 50% 35%, #2b3770, #1d2550 75%);
   box-shadow: 0 0 0 1px var(--edge), 0 16px 40px #0007;
 }
+
+.desk { grid-area: desk }

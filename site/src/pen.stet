@@ -7,7 +7,7 @@ import ./street { Direction }
 const tap_distance = 0.25
 
 // A press on the street, from when it begins until it's let go.
-data Stroke { pointer: Int, start: Point, is_tap: Bool = true }
+data Stroke { pointer: Int, start: Point, is_tap: Bool = true, has_drawn: Bool = false }
 
 var stroke: Stroke? = none
 
@@ -23,7 +23,8 @@ pub fn drag(pointer: Int, point: Point) {
   if not point.is_within(tap_distance, held.start) { held.is_tap = false }
   if not held.is_tap and gesture.house_under(game.sheet.street, point) is some(target) {
     for house in gesture.houses_passed(game.cursor, target) {
-      game.play(gesture.step_move(game.sheet.route, game.cursor, house))
+      move = gesture.step_move(game.sheet.route, game.cursor, house)
+      if game.play(move, joins_last: held.has_drawn) { held.has_drawn = true }
       game.select(:street, house)
     }
   }

@@ -35,6 +35,7 @@ small { margin-left: auto; color: #6d6048; font-size: 0.9rem; font-style: italic
 .plots {
   grid-area: plots;
   position: relative;
+  container-type: inline-size;
   display: grid;
   grid-template-columns: repeat(var(--width), minmax(0, 1fr));
   gap: 1px;
@@ -62,10 +63,28 @@ small { margin-left: auto; color: #6d6048; font-size: 0.9rem; font-style: italic
 .plot.in-line { box-shadow: inset 0 0 0 100px #4a6fe01f }
 .plot.at-cursor { box-shadow: inset 0 0 0 2px #3450b888 }
 .plot.selected { box-shadow: inset 0 0 0 3px #3450b8, inset 0 0 0 100px #4a6fe030 }
+.plot.twin { outline: 2px dashed #3450b8; outline-offset: -3px }
 .plot.faulty { background: repeating-linear-gradient(135deg, #ffb3ab 0 5px, #ff8f85 5px 10px) }
 
 .pot { position: relative; z-index: 1; width: 88% }
 .plot:not(.clue) .pot { animation: set-down 0.2s ease-out }
+
+.pencil {
+  position: absolute;
+  z-index: 1;
+  inset: 8%;
+  display: flex;
+  flex-wrap: wrap;
+  place-content: center;
+  column-gap: 0.3em;
+  color: #4d4660;
+  font-size: calc(19cqw / var(--width) + 0.2rem);
+  line-height: 1.1;
+}
+
+.tracing { position: absolute; inset: 0; width: 100%; height: 100%; opacity: 0.42; pointer-events: none }
+.trace { stroke: #e0a23c; stroke-width: 7; stroke-linecap: round }
+.trace-head { fill: #a85a10 }
 
 @keyframes set-down { from { opacity: 0; transform: translateY(-18%) scale(1.15) } }
 

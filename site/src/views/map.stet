@@ -1,9 +1,11 @@
 // One of the two paper maps.
 import ../deduction { options, twin_of }
+import ../deduction { options, twin_of }
 import ../game
 import ../heist { Time }
 import ../sheet { Place }
 import ../street { column_name }
+import ./house { Arrowhead, Road, spacing }
 import ./teapot { TeapotIcon }
 import icons { Icon }
 
@@ -24,8 +26,23 @@ pub view MapSheet(time: Time) {
     </div>
     <div class="plots">
       for house in @street.houses() key house.name() { <Plot place={Place { time, house }}/> }
+      <Tracing/>
     </div>
   </section>
+}
+
+// The route so far, traced faintly over the map.
+view Tracing() {
+  live street = game.sheet.street
+  live size = F64(@street.width) * spacing
+
+  <svg class="tracing" viewBox="{-spacing / 2.0} {-spacing / 2.0} {@size} {@size}" aria-hidden="true">
+    for from in @street.houses() key from.name() {
+      to = game.sheet.route.next(from) else continue
+      <Road class="trace" from={from} to={to}/>
+      <Arrowhead class="trace-head" from={from} to={to}/>
+    }
+  </svg>
 }
 
 view Plot(place: Place) {
@@ -42,13 +59,18 @@ view Plot(place: Place) {
     class.in-line={@is_in_line}
     class.at-cursor={@is_at_cursor}
     class.selected={game.selected == place}
+    class.twin={game.selected is some(chosen) and twin_of(game.sheet, chosen)?.place == place}
     class.faulty={game.faults.any(fault => fault.is_at_place(place))}
     tabindex={if @is_at_cursor { 0 } else { -1 }}
     aria-label="{place.time.title} {place.house.name()}: {describe(@grade, @is_clue)}"
     on.focus={game.select(:map(place.time), place.house)}
     on.click={game.select(:map(place.time), place.house)}
   >
-    if @grade is some(written) { <span class="pot" key={written}><TeapotIcon grade={written}/></span> }
+    if @grade is some(written) {
+      <span class="pot" key={written}><TeapotIcon grade={written}/></span>
+    } else if game.shows_pencil {
+      <span class="pencil">for option in options(game.sheet, place) { <span>"{option}"</span> }</span>
+    }
   </button>
 }
 

@@ -1,0 +1,30 @@
+// What the tool buttons and the keyboard shortcuts do.
+import ./game
+import ./keys { focus_cursor }
+import ./pen
+import widgets/shortcuts
+
+pub type Command = undo | redo | start_over | pencil | go_to(panel: game.Panel)
+
+pub const all: List<shortcuts.Command<Command>> = [
+  shortcuts.Command { id: :go_to(:map(:before)), label: "Go to the Before map", keys: "b" },
+  shortcuts.Command { id: :go_to(:street), label: "Go to the street", keys: "s" },
+  shortcuts.Command { id: :go_to(:map(:after)), label: "Go to the After map", keys: "a" },
+  shortcuts.Command { id: :pencil, label: "Pencil in what fits", keys: "p" },
+  shortcuts.Command { id: :undo, label: "Undo", keys: "mod+z" },
+  shortcuts.Command { id: :redo, label: "Redo", keys: "mod+shift+z" },
+]
+
+pub fn run(command: Command) {
+  pen.lift()
+  match command {
+    :undo => game.undo()
+    :redo => game.redo()
+    :start_over => game.start_over()
+    :pencil => game.toggle_pencil()
+    :go_to(panel) => {
+      game.select(panel, game.cursor)
+      focus_cursor()
+    }
+  }
+}

@@ -1,0 +1,83 @@
+// The tools, and a note on how the case is going.
+import icons { Icon }
+import ../commands { Command, run }
+import ../game
+import ../heist { Time }
+import ../sheet { Place, Sheet }
+
+pub view Desk() {
+  <section class="desk" aria-label="Your desk">
+    <div class="tools">
+      <button
+        aria-pressed={game.shows_pencil}
+        data-tip="Show the grades that each blank could hold"
+        on.click={run(:pencil)}
+      >
+        <Icon name={icons.pencil}/><span>"Pencil"</span>
+      </button>
+      <button
+        class="icon"
+        aria-label="Undo"
+        data-tip="Undo"
+        disabled={not game.can_undo}
+        on.click={run(:undo)}
+      >
+        <Icon name={icons.undo_2}/>
+      </button>
+      <button
+        class="icon"
+        aria-label="Redo"
+        data-tip="Redo"
+        disabled={not game.can_redo}
+        on.click={run(:redo)}
+      >
+        <Icon name={icons.redo_2}/>
+      </button>
+      <button
+        class="icon"
+        aria-label="Start over"
+        data-tip="Start over"
+        disabled={game.board.entries().is_empty()}
+        on.click={run(:start_over)}
+      >
+        <Icon name={icons.rotate_ccw}/>
+      </button>
+    </div>
+    <dl class="progress">
+      for time in Time.all {
+        <div><dt>{time.title}</dt><dd>"{blanks(game.sheet, time)} blank"</dd></div>
+      }
+      <div><dt>"Route"</dt><dd>{route_progress(game.sheet)}</dd></div>
+    </dl>
+    <div class="note" class.fault={not game.faults.is_empty()} role="status">
+      if game.faults.first() is some(fault) {
+        <p>{fault.text()}</p>
+      } else {
+        <p>{advice(game.sheet, game.board.entries().is_empty())}</p>
+      }
+    </div>
+  </section>
+}
+
+fn blanks(sheet: Sheet, time: Time) -> Int {
+  sheet.street.houses().count(house => sheet.grade(Place { time, house }) is none)
+}
+
+fn route_progress(sheet: Sheet) -> Text {
+  if sheet.route.closed_loop(sheet.street) is some(round) { return "loop of {round.size}" }
+  sheet.street.houses()
+    .count(house => sheet.route.next(house) is not none)
+    .with_noun("step", "steps")
+}
+
+fn advice(sheet: Sheet, is_untouched: Bool) -> Str {
+  if is_untouched {
+    "Pick a blank on a map, and give it a pot from the shelf. Drag from house to house to draw his round."
+  } else if sheet.route.closed_loop(sheet.street) is not none {
+    "The loop is closed. Follow the pots around it to finish the maps."
+  } else if Time.all.all(time => blanks(sheet, time) == 0) {
+    "Both maps are full. Now close the loop."
+  } else {
+    "When the maps run dry, look at the street. When the street does, go back to the maps."
+  }
+}
