@@ -8,6 +8,12 @@ pub type Move = write(fact: Fact) | rub_out(fact: Fact)
 
 pub type Board { pub readonly puzzle: Puzzle, pub readonly sheet: Sheet }
   claim @sheet.street == @puzzle.heist.street
+  // Nothing is written beyond the end of the street.
+  claim every house: House {
+    if not @sheet.street.has(house) {
+      @sheet.before.at(house) is none and @sheet.after.at(house) is none and @sheet.route.visit(house) == :unknown
+    }
+  }
   // No move can change a clue.
   claim every house: House {
     (if @puzzle.clues.before.at(house) is some(clue) { @sheet.before.at(house) == clue })
@@ -38,6 +44,14 @@ fn Board.allows(self, fact: Fact) -> Bool {
 
 // What the player has written. Writing it on a new board brings this one back.
 pub fn Board.entries(self) -> List<Fact> { @sheet.facts().filter(fact => @allows(fact)) }
+
+pub fn Board.first_mistake(self) -> Fact? {
+  claim if result is some(fact) { not fact.is_true_of(@puzzle.heist) } else { @sheet.fits(@puzzle.heist) }
+
+  houses = @sheet.street.houses()
+  house = houses.first_where(house => @sheet.mistake_at(house, @puzzle.heist) is not none) else return none
+  @sheet.mistake_at(house, @puzzle.heist)
+}
 
 // A board is solved exactly when what's written on it is a heist that keeps the rules.
 pub fn Board.is_solved(self) -> Bool {

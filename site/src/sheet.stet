@@ -23,6 +23,14 @@ pub fn Fact.side(self) -> Side {
   if self is :grade(_, _) { :maps } else { :route }
 }
 
+// For a step, this is where it starts.
+pub fn Fact.house(self) -> House {
+  match self {
+    :grade(place, _) => place.house
+    :step(house, _) | :visited(house) | :skipped(house) => house
+  }
+}
+
 pub fn Fact.is_true_of(self, heist: Heist) -> Bool {
   match self {
     :grade(place, grade) =>
@@ -108,6 +116,22 @@ pub fn Sheet.facts(self) -> List<Fact> {
   }
 
   facts
+}
+
+// Something that's written about this house, and is false of the heist.
+pub fn Sheet.mistake_at(self, house: House, heist: Heist) -> Fact? {
+  for time in Time.all {
+    place = Place { time, house }
+    if @grade(place) is some(grade) and grade != heist.grade(time, house) { return :grade(place, grade) }
+  }
+
+  if @route.next(house) is some(next) and heist.next(house) != next { return :step(house, next) }
+  if @route.previous(house) is some(previous) and heist.next(previous) != house { return :step(previous, house) }
+  match @route.visit(house) {
+    :visited if not heist.visits(house) => :visited(house)
+    :skipped if heist.visits(house) => :skipped(house)
+    else => none
+  }
 }
 
 // Nothing that's written here is false of the heist.

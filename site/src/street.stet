@@ -13,9 +13,11 @@ pub fn House.name(self) -> Text { "{column_name(@column)}{@row + 1}" }
 
 pub fn column_name(column: Line) -> Str { "ABCDEF"[column..column + 1] }
 
-pub fn House.is_beside(self, other: House) -> Bool {
-  (@row - other.row).abs() + (@column - other.column).abs() == 1
+pub fn House.distance_to(self, other: House) -> Int {
+  (@row - other.row).abs() + (@column - other.column).abs()
 }
+
+pub fn House.is_beside(self, other: House) -> Bool { @distance_to(other) == 1 }
 
 // Whether these are two different houses in one row or one column.
 pub fn House.is_in_line_with(self, other: House) -> Bool {

@@ -1,0 +1,53 @@
+// Chooses the next thing to tell a player who's stuck.
+import ./board { Board }
+import ./deduction { Deduction, Reason, deduce_grade, deduce_route, follows_from }
+import ./heist { Heist }
+import ./sheet { Fact, Sheet, places }
+import ./street { House }
+
+pub type Hint = mistake(fact: Fact) | next(deduction: Deduction)
+
+pub fn Hint.fact(self) -> Fact {
+  match self {
+    :mistake(fact) => fact
+    :next(found) => found.fact
+  }
+}
+
+// A mistake comes first, since anything that's deduced from one may be wrong too. After that comes
+// the easiest deduction, and among equals the one that's nearest to where the player is looking.
+pub fn hint_for(board: Board, near: House) -> Hint? {
+  claim if result is some(:next(found)) { follows_from(board.sheet, found.fact) }
+
+  // A hint never leads a player astray, or has them rub out something that's right.
+  claim if result is some(:next(found)) { found.fact.is_true_of(board.puzzle.heist) }
+  claim if result is some(:mistake(fact)) { not fact.is_true_of(board.puzzle.heist) }
+
+  if board.first_mistake() is some(fact) { return :mistake(fact) }
+  useful = deductions(board.sheet).filter(found => not is_idle(board.sheet, found))
+  :next(try useful.min_by(found => (effort(found.reason), found.fact.house().distance_to(near))))
+}
+
+// Once the loop is closed, marking a house as skipped only helps if it still has a blank.
+fn is_idle(sheet: Sheet, found: Deduction) -> Bool {
+  house = found.fact.house()
+  found.reason == :outside_the_loop
+    and sheet.before.at(house) is not none
+    and sheet.after.at(house) is not none
+}
+
+// Every deduction that can be made straight away.
+pub fn deductions(sheet: Sheet) -> List<Deduction> {
+  claim every found in result { follows_from(sheet, found.fact) }
+
+  places(sheet.street).filter_map(place => deduce_grade(sheet, place))
+    + sheet.street.houses().filter_map(house => deduce_route(sheet, house))
+}
+
+table effort(reason: Reason) -> Int {
+  :same_pot(_) or :outside_the_loop       => 0
+  :only_grade_left or :pot_changed        => 1
+  :only_way_out or :only_way_in           => 2
+  :no_way_out or :no_way_in               => 3
+  :dead_end(_) or :only_grade_for_both(_) => 4
+}

@@ -1,0 +1,185 @@
+// Puts a hint into words.
+import ./deduction { Deduction, impossible_if_visited, is_in_line, obstacle, options }
+import ./hints { Hint, deductions }
+import ./sheet { Fact, Place, Sheet }
+import ./street { House }
+
+// Says where to look, and no more.
+pub fn nudge(sheet: Sheet, hint: Hint) -> Text {
+  fact = hint.fact()
+  panel = if fact is :grade(place, _) { "the {place.time.title} map" } else { "the street" }
+  spot = "{subject(hint).name()} on {panel}"
+  if hint is :mistake(_) { return "Something has gone astray. Look again at {spot}." }
+  if deductions(sheet).any(found => found.fact.side() != fact.side()) { return "Look at {spot}." }
+  match fact.side() {
+    :maps => "The street has run dry for now. Look at {spot}."
+    :route => "The maps have run dry for now. Look at {spot}."
+  }
+}
+
+// The house that the reasoning starts from.
+pub fn subject(hint: Hint) -> House {
+  if hint is :next(found) and found.reason == :only_way_in and found.fact is :step(_, to) {
+    return to
+  }
+
+  hint.fact().house()
+}
+
+// `details` has a line for each neighbor that's ruled out.
+pub data Explanation { summary: Text, details: List<Text> = [] }
+
+pub fn explain(sheet: Sheet, hint: Hint) -> Explanation {
+  match hint {
+    :mistake(fact) => Explanation { summary: denial(fact) }
+    :next(found) => if found.fact is :grade(place, grade) {
+      Explanation { summary: explain_grade(sheet, place, grade, found.reason) }
+    } else {
+      explain_route(sheet, subject(hint), found)
+    }
+  }
+}
+
+fn denial(fact: Fact) -> Text {
+  match fact {
+    :grade(place, grade) => "{place.house.name()} isn't a {grade} on the {place.time.title} map."
+    :step(from, to) => "He didn't go from {from.name()} to {to.name()}."
+    :visited(house) => "He didn't call at {house.name()}."
+    :skipped(house) => "He didn't skip {house.name()}."
+  }
+}
+
+fn explain_grade(sheet: Sheet, place: Place, grade: Int, reason: deduction.Reason) -> Text {
+  (:same_pot(twin) | :only_grade_for_both(twin)) =
+    reason else return explain_last_grade(sheet, place, grade)
+  (before, after) = if place.time == :before { (place, twin) } else { (twin, place) }
+  link = if twin.house == place.house {
+    "He skipped {place.house.name()}, and left its pot alone."
+  } else {
+    "He carried a pot from {before.house.name()} to {after.house.name()}, adding one grade."
+  }
+
+  known = if reason is :same_pot(_) {
+    holding(sheet, twin)
+  } else {
+    both_holdings(sheet, before, after)
+  }
+
+  who = if twin.house == place.house { "it" } else { place.house.name() }
+  "{link} {known}, so {who} {verb(place)} with a {grade}."
+}
+
+fn explain_last_grade(sheet: Sheet, place: Place, grade: Int) -> Text {
+  name = place.house.name()
+  in_line = sheet.street.grades().filter(other => is_in_line(sheet, place, other))
+  ruled_out = "The row and column of {name} already have {listed(in_line, "and")}."
+  if impossible_if_visited(sheet, place) is some(extreme) and not in_line.has(extreme) {
+    deed = if place.time == :before { "takes" } else { "leaves" }
+    return "{ruled_out} He called there, and he never {deed} a {extreme}. That leaves {grade}."
+  }
+
+  "{ruled_out} That leaves {grade}."
+}
+
+fn explain_route(sheet: Sheet, house: House, found: Deduction) -> Explanation {
+  name = house.name()
+  (before, after) = (Place { time: :before, house }, Place { time: :after, house })
+  (exits, entries) = (closed_exits(sheet, house), closed_entries(sheet, house))
+  match (found.reason, found.fact) {
+    (:pot_changed, _) => Explanation {
+      summary: "{both_holdings(sheet, before, after)}. The pot changed, so he called there.",
+    }
+    (:no_way_out, _) if options(sheet, before) == [sheet.street.top_grade()] => Explanation {
+      summary: "{holding(sheet, before)}, which can't be improved. So he skipped it.",
+    }
+    (:no_way_in, _) if options(sheet, after) == [1] => Explanation {
+      summary: "{holding(sheet, after)}, and no polished pot is that poor. So he skipped it.",
+    }
+    (:no_way_out, _) => Explanation {
+      summary: "The pot from {name} has nowhere to go, so he skipped it.",
+      details: exits,
+    }
+    (:no_way_in, _) => Explanation {
+      summary: "No pot could have come to {name}, so he skipped it.",
+      details: entries,
+    }
+    (:dead_end(neighbor), _) => Explanation {
+      summary: "He could only reach and leave {name} by way of {neighbor.name()}. He never doubles back, so he skipped it.",
+      details: entries + exits,
+    }
+    (:only_way_out, :step(_, to)) => Explanation {
+      summary: "He called at {name}, and can only have gone on to {to.name()}.",
+      details: exits,
+    }
+    (:only_way_in, :step(from, _)) => Explanation {
+      summary: "He called at {name}, and can only have come from {from.name()}.",
+      details: entries,
+    }
+    else => Explanation { summary: "The loop is closed without {name}, so he skipped it." }
+  }
+}
+
+fn closed_exits(sheet: Sheet, from: House) -> List<Text> {
+  sheet.street.neighbors(from).filter_map(to => {
+    why = match try obstacle(sheet, from, to) {
+      :skipped => "he skipped it"
+      :turns_back => "he came from there"
+      :already_left | :already_entered => "its pot came from elsewhere"
+      :closes_too_soon => "the loop would close too soon"
+      :wrong_grade => {
+        gifts = options(sheet, Place { time: :before, house: from }).map(grade => grade + 1)
+        "it ended with {choices(sheet, Place { time: :after, house: to })}, not {on_scale(sheet, gifts)}"
+      }
+    }
+
+    "Not to {to.name()}: {why}."
+  })
+}
+
+fn closed_entries(sheet: Sheet, to: House) -> List<Text> {
+  sheet.street.neighbors(to).filter_map(from => {
+    why = match try obstacle(sheet, from, to) {
+      :skipped => "he skipped it"
+      :turns_back => "he went there next"
+      :already_left | :already_entered => "its pot went elsewhere"
+      :closes_too_soon => "the loop would close too soon"
+      :wrong_grade => {
+        needs = options(sheet, Place { time: :after, house: to }).map(grade => grade - 1)
+        "it began with {choices(sheet, Place { time: :before, house: from })}, not {on_scale(sheet, needs)}"
+      }
+    }
+
+    "Not from {from.name()}: {why}."
+  })
+}
+
+// As in "B2 began with a 3 or 4". For a blank, those are the grades that the pencil shows.
+fn holding(sheet: Sheet, place: Place) -> Text {
+  "{place.house.name()} {verb(place)} with {choices(sheet, place)}"
+}
+
+fn both_holdings(sheet: Sheet, before: Place, after: Place) -> Text {
+  if before.house != after.house {
+    return "{holding(sheet, before)} and {holding(sheet, after)}"
+  }
+
+  "{holding(sheet, before)} and ended with {choices(sheet, after)}"
+}
+
+fn verb(place: Place) -> Str {
+  if place.time == :before { "began" } else { "ended" }
+}
+
+fn choices(sheet: Sheet, place: Place) -> Text {
+  "a {listed(options(sheet, place).map(grade => Int(grade)), "or")}"
+}
+
+fn on_scale(sheet: Sheet, grades: [Int]) -> Text {
+  "a {listed(grades.filter(grade => 1 <= grade <= sheet.street.top_grade()), "or")}"
+}
+
+fn listed(numbers: [Int], conjunction: Str) -> Text {
+  words = numbers.map(number => "{number}")
+  if words.size < 2 { return words.join("") }
+  "{words[..words.size - 1].join(", ")} {conjunction} {words[words.size - 1]}"
+}

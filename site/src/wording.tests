@@ -1,0 +1,63 @@
+import ./board { Board }
+import ./deduction { deduce_grade, deduce_route }
+import ./hints { hint_for }
+import ./samples { after_at, at, before_at, sheet_of }
+import ./setter { set_puzzle }
+
+fn told(sheet: Sheet, found: Deduction?) -> List<Text> {
+  explanation = explain(sheet, :next(found else panic("there's a deduction")))
+  [explanation.summary] + explanation.details
+}
+
+fn about_house(sheet: Sheet, name: Str) -> List<Text> { told(sheet, deduce_route(sheet, at(name))) }
+
+fn about_place(sheet: Sheet, place: Place) -> List<Text> { told(sheet, deduce_grade(sheet, place)) }
+
+test "a grade is explained by its row and column, or by the pot's other place" {
+  expect about_place(sheet_of(".134 5..."), before_at("A1"))
+    == ["The row and column of A1 already have 1, 3, 4 and 5. That leaves 2."]
+  expect about_place(sheet_of(after: ".324", lines: ["A1 A2"]), after_at("A1")) == [
+    "The row and column of A1 already have 2, 3 and 4. He called there, and he never leaves a 1. That leaves 5.",
+  ]
+  expect about_place(sheet_of(after: ".3", lines: ["A1 B1"]), before_at("A1")) == [
+    "He carried a pot from A1 to B1, adding one grade. B1 ended with a 3, so A1 began with a 2.",
+  ]
+  expect about_place(sheet_of(".13.", "5...", ["A1 B1"]), after_at("B1")) == [
+    "He carried a pot from A1 to B1, adding one grade. A1 began with a 2 or 4 and B1 ended with a 2, 3 or 4, so B1 ended with a 3.",
+  ]
+}
+
+test "a skipped house is explained" {
+  expect about_house(sheet_of("5"), "A1")
+    == ["A1 began with a 5, which can't be improved. So he skipped it."]
+  expect about_house(sheet_of(after: "1"), "A1")
+    == ["A1 ended with a 1, and no polished pot is that poor. So he skipped it."]
+  expect about_house(sheet_of("2", ".4.. 5..."), "A1") == [
+    "The pot from A1 has nowhere to go, so he skipped it.",
+    "Not to B1: it ended with a 4, not a 3.",
+    "Not to A2: it ended with a 5, not a 3.",
+  ]
+}
+
+test "a step is explained by ruling out the other neighbors" {
+  expect about_house(sheet_of(lines: ["C1 B1", "B3 B2"]), "B1") == [
+    "He called at B1, and can only have gone on to A1.",
+    "Not to C1: he came from there.",
+    "Not to B2: its pot came from elsewhere.",
+  ]
+  expect about_house(sheet_of(".... .1..", ".3", ["B1 C1"]), "B1") == [
+    "He called at B1, and can only have come from A1.",
+    "Not from C1: he went there next.",
+    "Not from B2: it began with a 1, not a 2.",
+  ]
+}
+
+test "no hint has a gap in its words" (number: u16) {
+  var board = Board(set_puzzle(:lane, number))
+  while hint_for(board, at("A1")) is some(hint) {
+    explanation = explain(board.sheet, hint)
+    words = "{nudge(board.sheet, hint)} {explanation.summary} {explanation.details.join(" ")}"
+    expect not words.contains(" .") and not words.contains(" ,") and not words.contains("  ")
+    board.play(:write(hint.fact()))
+  }
+}
