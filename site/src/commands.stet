@@ -1,15 +1,17 @@
 // What the tool buttons and the keyboard shortcuts do.
+import ./coach
 import ./game
 import ./keys { focus_cursor }
 import ./pen
 import widgets/shortcuts
 
-pub type Command = undo | redo | start_over | pencil | go_to(panel: game.Panel)
+pub type Command = hint | undo | redo | start_over | pencil | go_to(panel: game.Panel)
 
 pub const all: List<shortcuts.Command<Command>> = [
   shortcuts.Command { id: :go_to(:map(:before)), label: "Go to the Before map", keys: "b" },
   shortcuts.Command { id: :go_to(:street), label: "Go to the street", keys: "s" },
   shortcuts.Command { id: :go_to(:map(:after)), label: "Go to the After map", keys: "a" },
+  shortcuts.Command { id: :hint, label: "Hint", keys: "h" },
   shortcuts.Command { id: :pencil, label: "Pencil in what fits", keys: "p" },
   shortcuts.Command { id: :undo, label: "Undo", keys: "mod+z" },
   shortcuts.Command { id: :redo, label: "Redo", keys: "mod+shift+z" },
@@ -18,6 +20,7 @@ pub const all: List<shortcuts.Command<Command>> = [
 pub fn run(command: Command) {
   pen.lift()
   match command {
+    :hint => coach.go_on()
     :undo => game.undo()
     :redo => game.redo()
     :start_over => game.start_over()

@@ -14,6 +14,12 @@ pub fn Hint.fact(self) -> Fact {
   }
 }
 
+// The house that the reasoning starts from.
+pub fn Hint.subject(self) -> House {
+  if self is :next(found) and found.reason == :only_way_in and found.fact is :step(_, to) { return to }
+  @fact().house()
+}
+
 // A mistake comes first, since anything that's deduced from one may be wrong too. After that comes
 // the easiest deduction, and among equals the one that's nearest to where the player is looking.
 pub fn hint_for(board: Board, near: House) -> Hint? {

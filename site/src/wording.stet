@@ -8,22 +8,13 @@ import ./street { House }
 pub fn nudge(sheet: Sheet, hint: Hint) -> Text {
   fact = hint.fact()
   panel = if fact is :grade(place, _) { "the {place.time.title} map" } else { "the street" }
-  spot = "{subject(hint).name()} on {panel}"
+  spot = "{hint.subject().name()} on {panel}"
   if hint is :mistake(_) { return "Something has gone astray. Look again at {spot}." }
   if deductions(sheet).any(found => found.fact.side() != fact.side()) { return "Look at {spot}." }
   match fact.side() {
     :maps => "The street has run dry for now. Look at {spot}."
     :route => "The maps have run dry for now. Look at {spot}."
   }
-}
-
-// The house that the reasoning starts from.
-pub fn subject(hint: Hint) -> House {
-  if hint is :next(found) and found.reason == :only_way_in and found.fact is :step(_, to) {
-    return to
-  }
-
-  hint.fact().house()
 }
 
 // `details` has a line for each neighbor that's ruled out.
@@ -35,7 +26,7 @@ pub fn explain(sheet: Sheet, hint: Hint) -> Explanation {
     :next(found) => if found.fact is :grade(place, grade) {
       Explanation { summary: explain_grade(sheet, place, grade, found.reason) }
     } else {
-      explain_route(sheet, subject(hint), found)
+      explain_route(sheet, hint.subject(), found)
     }
   }
 }

@@ -21,3 +21,6 @@ dd { margin: 0; font-weight: 600 }
 .note { min-height: 4.6rem; padding-left: 0.7rem; border-left: 3px solid var(--edge); line-height: 1.4 }
 .note p { margin: 0 }
 .note.fault { border-color: var(--fault); color: #ffd2ce }
+.note.hint { border-color: var(--hint); color: #d5fbf3 }
+.note ul { margin: 0.3rem 0 0; padding: 0; color: #a9d8d4; font-size: 0.85rem; list-style: none }
+.note li { margin: 0 }

@@ -1,5 +1,7 @@
 // The tools, and a note on how the case is going.
 import icons { Icon }
+import ../wording
+import ../coach { Advice }
 import ../commands { Command, run }
 import ../game
 import ../heist { Time }
@@ -8,12 +10,17 @@ import ../sheet { Place, Sheet }
 pub view Desk() {
   <section class="desk" aria-label="Your desk">
     <div class="tools">
+      <button class="primary" on.click={run(:hint)}>
+        <Icon name={icons.lightbulb}/>{hint_label(coach.advice)}
+      </button>
       <button
+        class="icon"
+        aria-label="Pencil"
         aria-pressed={game.shows_pencil}
-        data-tip="Show the grades that each blank could hold"
+        data-tip="Pencil in the grades that each blank could hold"
         on.click={run(:pencil)}
       >
-        <Icon name={icons.pencil}/><span>"Pencil"</span>
+        <Icon name={icons.pencil}/>
       </button>
       <button
         class="icon"
@@ -49,14 +56,44 @@ pub view Desk() {
       }
       <div><dt>"Route"</dt><dd>{route_progress(game.sheet)}</dd></div>
     </dl>
-    <div class="note" class.fault={not game.faults.is_empty()} role="status">
-      if game.faults.first() is some(fault) {
-        <p>{fault.text()}</p>
-      } else {
-        <p>{advice(game.sheet, game.board.entries().is_empty())}</p>
-      }
-    </div>
+    <Note/>
   </section>
+}
+
+view Note() {
+  <div
+    class="note"
+    class.hint={coach.advice is not none}
+    class.fault={not game.faults.is_empty()}
+    role="status"
+  >
+    if coach.advice is some(shown) {
+      if shown.is_explained {
+        explanation = wording.explain(shown.sheet, shown.hint)
+        <p>{explanation.summary}</p>
+        <ul>
+          for detail in explanation.details { <li>{detail}</li> }
+        </ul>
+      } else {
+        <p>{wording.nudge(shown.sheet, shown.hint)}</p>
+      }
+    } else if game.faults.first() is some(fault) {
+      <p>{fault.text()}</p>
+    } else {
+      <p>{guidance(game.sheet, game.board.entries().is_empty())}</p>
+    }
+  </div>
+}
+
+fn hint_label(advice: Advice?) -> Str {
+  shown = advice else return "Hint"
+  if not shown.is_explained {
+    "Why?"
+  } else if shown.hint is :mistake(_) {
+    "Rub it out"
+  } else {
+    "Write it in"
+  }
 }
 
 fn blanks(sheet: Sheet, time: Time) -> Int {
@@ -70,7 +107,7 @@ fn route_progress(sheet: Sheet) -> Text {
     .with_noun("step", "steps")
 }
 
-fn advice(sheet: Sheet, is_untouched: Bool) -> Str {
+fn guidance(sheet: Sheet, is_untouched: Bool) -> Str {
   if is_untouched {
     "Pick a blank on a map, and give it a pot from the shelf. Drag from house to house to draw his round."
   } else if sheet.route.closed_loop(sheet.street) is not none {

@@ -66,6 +66,10 @@ small { margin-left: auto; color: #6d6048; font-size: 0.9rem; font-style: italic
 .plot.twin { outline: 2px dashed #3450b8; outline-offset: -3px }
 .plot.faulty { background: repeating-linear-gradient(135deg, #ffb3ab 0 5px, #ff8f85 5px 10px) }
 
+.plot.hinted { z-index: 1; outline: 4px solid #0fb59a; outline-offset: 0; animation: beckon 1s 3 }
+
+@keyframes beckon { 50% { outline-offset: 5px } }
+
 .pot { position: relative; z-index: 1; width: 88% }
 .plot:not(.clue) .pot { animation: set-down 0.2s ease-out }
 

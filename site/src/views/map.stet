@@ -1,4 +1,5 @@
 // One of the two paper maps.
+import ../coach
 import ../deduction { options, twin_of }
 import ../deduction { options, twin_of }
 import ../game
@@ -60,6 +61,7 @@ view Plot(place: Place) {
     class.at-cursor={@is_at_cursor}
     class.selected={game.selected == place}
     class.twin={game.selected is some(chosen) and twin_of(game.sheet, chosen)?.place == place}
+    class.hinted={coach.points_at(:map(place.time), place.house)}
     class.faulty={game.faults.any(fault => fault.is_at_place(place))}
     tabindex={if @is_at_cursor { 0 } else { -1 }}
     aria-label="{place.time.title} {place.house.name()}: {describe(@grade, @is_clue)}"

@@ -13,6 +13,10 @@ svg {
 .cursor.active { fill: #8fb0ff22; stroke: #a9c1ff; stroke-width: 2; stroke-dasharray: none }
 .alarm { fill: #ff6b6244; stroke: var(--fault); stroke-width: 3 }
 
+.hinted { fill: #4fe0c633; stroke: var(--hint); stroke-width: 4; animation: beckon 1s 3 }
+
+@keyframes beckon { 50% { transform: scale(1.12) } }
+
 .step { color: var(--lamp) }
 .step.faulty { color: var(--fault) }
 .road { stroke: currentColor; stroke-width: 8 }

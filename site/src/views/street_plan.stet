@@ -1,4 +1,5 @@
 // The street, on which the player draws the route.
+import ../coach
 import ../game
 import ../gesture { Point, middle_of }
 import ../pen
@@ -57,6 +58,9 @@ view Home(house: House) {
   <g id="house-{house.name()}" class="home" transform={translate(middle_of(house))}>
     if game.faults.any(fault => fault.is_at_house(house)) {
       <rect class="alarm" x="-41" y="-42" width="82" height="78" rx="12"/>
+    }
+    if coach.points_at(:street, house) {
+      <rect class="hinted" x="-44" y="-45" width="88" height="84" rx="14"/>
     }
     <Cottage house={house} visit={@sheet.route.visit(house)}>
       <Windows before={@sheet.before.at(house)} after={@sheet.after.at(house)}/>

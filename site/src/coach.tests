@@ -1,0 +1,48 @@
+import test_tabs { css, open_tab }
+import ./playing { drag_through, enter, first_after, first_before, plot, read_map, read_route }
+
+with test_tabs
+
+const note = css(".note")
+
+test "a hint says where to look, then why, and only then makes the move" {
+  tab = open_tab("/")
+  tab.click("Hint")
+  expect tab.texts(note) == ["The maps have run dry for now. Look at A2 on the street."]
+  expect tab.count(css(".hinted")) == 1 and tab.count(css("#house-A2 .hinted")) == 1
+  tab.click("Why?")
+  expect tab.texts(note)
+    == ["A2 began with a 2 and ended with a 4. The pot changed, so he called there."]
+  expect tab.count(css(".cottage.visited")) == 0
+  tab.click("Write it in")
+  expect tab.count(css("#house-A2 .visited")) == 1 and tab.count(css(".hinted")) == 0
+  tab.click("Undo")
+  expect tab.count(css(".cottage.visited")) == 0 and tab.is_visible("Hint")
+}
+
+test "a hint goes away when the player moves first" {
+  tab = open_tab("/")
+  tab.click("Hint")
+  tab.click("Why?")
+  enter(tab, "before", "A1", 3)
+  expect tab.is_visible("Hint") and tab.count(css(".hinted")) == 0
+}
+
+test "a wrong grade that breaks no rule yet is found by a hint" {
+  tab = open_tab("/")
+  enter(tab, "after", "B3", 3)
+  expect tab.count(css(".faulty")) == 0
+  tab.click("Hint")
+  expect tab.texts(note) == ["Something has gone astray. Look again at B3 on the After map."]
+  tab.click("Why?")
+  expect tab.texts(note) == ["B3 isn't a 3 on the After map."]
+  tab.click("Rub it out")
+  expect tab.name_of(plot("after", "B3")) == "After B3: blank"
+}
+
+test "hints alone solve the case, and more presses then do nothing" {
+  tab = open_tab("/")
+  for _ in 0..120 { tab.press("h") }
+
+  expect read_map(tab, "before") == first_before and read_map(tab, "after") == first_after
+}
