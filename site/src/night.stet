@@ -1,0 +1,73 @@
+// Acts a heist out, one call at a time, beginning from the Before map.
+import ./heist { Heist }
+import ./street { Grade, Grid, House }
+
+pub data Scene { pots: Grid<Grade?>, carried: Grade? }
+
+// He calls at each house on his round, and then at the first one again.
+pub fn call_count(heist: Heist) -> Int { heist.round.size + 1 }
+
+pub fn house_of_call(heist: Heist, call: Size) -> House {
+  heist.round[if call < heist.round.size { call } else { 0 }]
+}
+
+// At each call he leaves the pot that he's carrying, one grade better, and takes the one he finds.
+pub fn scene_after(heist: Heist, calls: Size) -> Scene {
+  require calls <= call_count(heist)
+
+  // The night ends with the After map, and he keeps nothing for himself.
+  claim if calls == call_count(heist) {
+    result.carried is none and every house: House {
+      if heist.street.has(house) { result.pots.at(house) == heist.after.at(house) }
+    }
+  }
+
+  var pots = Grid<Grade?>.filled(none), carried: Grade? = none
+  for house in heist.street.houses() { pots.set(house, heist.before.at(house)) }
+
+  for call in 0..calls {
+    invariant carried
+      == if 0 < call < call_count(heist) {
+        some(heist.before.at(heist.round[call - 1]))
+      } else {
+        none
+      }
+
+    invariant every house: House {
+      if heist.street.has(house) { pots.at(house) == pot_at(heist, house, call) }
+    }
+
+    house = house_of_call(heist, call)
+    found = pots.at(house)
+    pots.set(house, if carried is some(grade) { grade + 1 } else { none })
+    carried = found
+  }
+
+  Scene { pots, carried }
+}
+
+spec fn pot_at(heist: Heist, house: House, calls: Int) -> Grade? {
+  if heist.round.find(house) is some(stop) and stop < calls {
+    if stop == 0 and calls <= heist.round.size { none } else { heist.after.at(house) }
+  } else {
+    heist.before.at(house)
+  }
+}
+
+// What happens at this call. Past the last one, it's morning.
+pub fn caption(heist: Heist, call: Size) -> Text {
+  if call >= call_count(heist) {
+    return "Dawn. {heist.round.size} pots have changed hands, each one grade better. Nobody complains."
+  }
+
+  name = house_of_call(heist, call).name()
+  found = scene_after(heist, call).pots.at(house_of_call(heist, call))
+  left = scene_after(heist, call + 1).pots.at(house_of_call(heist, call))
+  match (found, left) {
+    (some(taken), some(given)) =>
+      "At {name} he leaves the pot, now a {given}, and takes their {taken}."
+    (some(taken), none) => "Dusk. He wipes his feet at {name}, and takes their {taken}."
+    (none, some(given)) => "Back at {name} he leaves the last pot, now a {given}."
+    (none, none) => panic("he takes or leaves a pot at every call")
+  }
+}
