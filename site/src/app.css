@@ -20,6 +20,7 @@ main {
 
 .street {
   grid-area: street;
+  position: relative;
   border-radius: 18px;
   background: radial-gradient(circle at 50% 35%, #2b3770, #1d2550 75%);
   box-shadow: 0 0 0 1px var(--edge), 0 16px 40px #0007;

@@ -24,8 +24,8 @@ pub live can_redo = @history.can_redo()
 pub live sheet = @board.sheet
 pub live faults = faults_in(@sheet)
 pub live is_solved = @board.is_solved()
-pub live selected: Place? = if @panel is :map(time) { Place { time, house: @cursor } } else { none }
-pub live can_grade = @selected is some(place) and not @board.is_clue(place) and not @is_solved
+pub live selected: Place? = if @panel is :map(time) and not @is_solved { Place { time, house: @cursor } } else { none }
+pub live can_grade = @selected is some(place) and not @board.is_clue(place)
 
 pub fn select(to_panel: Panel, house: House) {
   @panel = to_panel

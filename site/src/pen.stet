@@ -12,7 +12,7 @@ data Stroke { pointer: Int, start: Point, is_tap: Bool = true, has_drawn: Bool =
 var stroke: Stroke? = none
 
 pub fn press(pointer: Int, start: Point) {
-  if @stroke is not none { return }
+  if @stroke is some(held) and held.pointer != pointer { return }
   game.select(:street, gesture.nearest_house(game.sheet.street, start) else return)
   @stroke = Stroke { pointer, start }
 }

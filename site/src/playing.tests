@@ -69,3 +69,21 @@ fn whole_number(tab: BrowserTab, element: Str, name: Str) -> Int {
   text = tab.attribute(element, name) else panic("there's no {name}")
   text.to_int() else panic("{name} is {text}")
 }
+
+// Fills in both maps of the first case by the keys.
+pub fn fill_first_maps(tab: BrowserTab) {
+  for (map, answer) in [("before", first_before), ("after", first_after)] {
+    for row, grades in answer.words().list() {
+      tab.click(plot(map, "A{row + 1}"))
+      for column in 0..4 {
+        tab.press(grades[column..column + 1])
+        tab.press("right")
+      }
+    }
+  }
+}
+
+pub fn solve_first_case(tab: BrowserTab) {
+  fill_first_maps(tab)
+  drag_through(tab, first_round)
+}

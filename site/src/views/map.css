@@ -63,6 +63,7 @@ small { margin-left: auto; color: #6d6048; font-size: 0.9rem; font-style: italic
 .plot.in-line { box-shadow: inset 0 0 0 100px #4a6fe01f }
 .plot.at-cursor { box-shadow: inset 0 0 0 2px #3450b888 }
 .plot.selected { box-shadow: inset 0 0 0 3px #3450b8, inset 0 0 0 100px #4a6fe030 }
+.plot.handled { background: #ffe27a; box-shadow: inset 0 0 0 3px #c77d14 }
 .plot.twin { outline: 2px dashed #3450b8; outline-offset: -3px }
 .plot.faulty { background: repeating-linear-gradient(135deg, #ffb3ab 0 5px, #ff8f85 5px 10px) }
 

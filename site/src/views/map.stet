@@ -4,6 +4,7 @@ import ../deduction { options, twin_of }
 import ../deduction { options, twin_of }
 import ../game
 import ../heist { Time }
+import ../replay
 import ../sheet { Place }
 import ../street { column_name }
 import ./house { Arrowhead, Road, spacing }
@@ -58,7 +59,8 @@ view Plot(place: Place) {
     class="plot plain"
     class.clue={@is_clue}
     class.in-line={@is_in_line}
-    class.at-cursor={@is_at_cursor}
+    class.at-cursor={@is_at_cursor and not game.is_solved}
+    class.handled={replay.is_handling(place)}
     class.selected={game.selected == place}
     class.twin={game.selected is some(chosen) and twin_of(game.sheet, chosen)?.place == place}
     class.hinted={coach.points_at(:map(place.time), place.house)}

@@ -11,6 +11,9 @@ import ./house { Arrowhead, Cottage, Road, Windows, spacing, translate }
 pub view StreetPlan() {
   live street = game.sheet.street
 
+  // The stroke that solves a case takes this view away, and so is never heard to end.
+  task forget_last_stroke { pen.lift() }
+
   <svg
     id="street"
     viewBox={view_box(@street)}

@@ -1,0 +1,71 @@
+import test_tabs { BrowserTab, css, open_tab, wait }
+import ./playing {
+  drag_through, fill_first_maps, first_after, first_before, plot, read_map, read_route,
+  solve_first_case,
+}
+
+with test_tabs
+
+const caption = css(".caption")
+
+// The pots in the windows, a row at a time, with a dot where there's none.
+fn read_windows(tab: BrowserTab) -> Text {
+  rows = [1, 2, 3, 4].map(row => {
+    ["A", "B", "C", "D"]
+      .map(column => tab.texts(css("#home-{column}{row} .pot text")).first() else ".")
+      .join("")
+  })
+
+  rows.join(" ")
+}
+
+test "full maps don't close the case, and nor does the round drawn backward" {
+  tab = open_tab("/")
+  fill_first_maps(tab)
+  expect tab.texts(css(".note")) == ["Both maps are full. Now close the loop."]
+  drag_through(tab, "B3 B2 A2 A1 B1 C1 C2 C3 C4 B4 B3")
+
+  // Only the step from A2 to A1 happens to gain a grade this way round.
+  expect tab.count(css(".verdict")) == 0 and tab.count(css(".step.faulty")) == 9
+}
+
+test "closing the case plays the night through, from one map to the other" {
+  set_time_limit(120s)
+  tab = open_tab("/")
+  tab.set_frame_rate(10)
+  solve_first_case(tab)
+  expect tab.has_text(css(".verdict"), "From 17 clues, you traced him to 10 of the 16 houses.")
+  expect tab.texts(caption) == ["Dusk. He wipes his feet at B3, and takes their 3."]
+  wait(900ms)
+  expect read_windows(tab) == "3241 2135 5.14 1423" and tab.texts(css(".loose text")) == ["3"]
+  wait(500ms)
+  expect tab.texts(css(".loose text")) == ["4"]
+  wait(17s)
+  expect read_windows(tab) == first_after and tab.count(css(".loose, .thief")) == 0
+  tab.click("Watch again")
+  expect tab.has_text(caption, "Dusk.") and tab.is_visible("Pause")
+}
+
+test "the replay can be paused, and moved to any call" {
+  tab = open_tab("/")
+  solve_first_case(tab)
+  tab.click("Pause")
+  wait(5s)
+  expect tab.value("Calls made") == "0"
+  tab.type("Calls made", "3")
+  expect tab.texts(caption) == ["At C3 he leaves the pot, now a 3, and takes their 1."]
+  expect read_windows(tab) == "3241 2135 5..4 1453"
+  expect tab.texts(css(".loose text")) == ["1", "3"] and tab.count(css(".step.walked")) == 3
+  expect tab.count(css(".handled")) == 2
+    and tab.count(css("#plot-before-C3.handled, #plot-after-C3.handled")) == 2
+}
+
+test "a solved case can't be spoiled by a stray key, but can be played again" {
+  tab = open_tab("/")
+  solve_first_case(tab)
+  tab.press_in(plot("before", "A1"), "1")
+  expect read_map(tab, "before") == first_before
+  tab.click("Start over")
+  drag_through(tab, "A1 A2")
+  expect read_route(tab) == "A1>A2" and read_map(tab, "before") == "..4. 2135 5314 ...3"
+}
