@@ -27,3 +27,17 @@ main {
 }
 
 .desk { grid-area: desk }
+
+/* Most cases are set at once, so the wait only shows after a moment. */
+main[inert] { opacity: 0.25; transition: opacity 0.2s 0.15s }
+
+.loading {
+  position: fixed;
+  z-index: 2;
+  inset: 40% 0 auto;
+  font: italic 1.5rem var(--font-heading);
+  text-align: center;
+  animation: appear 0.2s 0.25s backwards;
+}
+
+@keyframes appear { from { opacity: 0 } }

@@ -1,19 +1,22 @@
+import widgets/shortcuts
+import widgets/tooltips { Tooltips }
 import ./commands
 import ./game
 import ./keys
+import ./navigation
 import ./views/desk { Desk }
 import ./views/map { MapSheet }
+import ./views/masthead { Masthead }
 import ./views/replay_controls { ReplayControls }
 import ./views/shelf { Shelf }
 import ./views/stage { Stage }
 import ./views/street_plan { StreetPlan }
 import ./views/verdict { Verdict }
-import widgets/shortcuts
-import widgets/tooltips { Tooltips }
 
 var listener = shortcuts.Listener()
 
 fn press(event: KeyEvent) {
+  if navigation.is_loading { return }
   if @listener.press(event, commands.all) is some(command) {
     commands.run(command)
   } else if keys.press_at_cursor(event) {
@@ -22,14 +25,29 @@ fn press(event: KeyEvent) {
 }
 
 view Page() {
+  <title>
+    "The Improving Thief: {navigation.wanted.level.title}, case {navigation.wanted.number}"
+  </title>
   <div class="page dark" on.keydown={press(event)}>
-    <main>
-      <div class="before"><MapSheet time={:before}/></div>
-      <div class="street">if game.is_solved { <Stage/> } else { <StreetPlan/> }</div>
-      <div class="after"><MapSheet time={:after}/></div>
-      <div class="controls">if game.is_solved { <ReplayControls/> } else { <Shelf/> }</div>
-      <div class="desk">if game.is_solved { <Verdict/> } else { <Desk/> }</div>
-    </main>
+    <Masthead case={navigation.wanted}></Masthead>
+    if navigation.is_loading { <p class="loading" role="status">"Casing the street…"</p> }
+    if game.case is not none { <Table/> }
     <Tooltips/>
   </div>
+}
+
+view Table() {
+  <main inert={navigation.is_loading}>
+    <div class="before"><MapSheet time={:before}/></div>
+    <div class="street">
+      if game.is_solved { <Stage/> } else { <StreetPlan/> }
+    </div>
+    <div class="after"><MapSheet time={:after}/></div>
+    <div class="controls">
+      if game.is_solved { <ReplayControls/> } else { <Shelf/> }
+    </div>
+    <div class="desk">
+      if game.is_solved { <Verdict/> } else { <Desk/> }
+    </div>
+  </main>
 }

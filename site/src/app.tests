@@ -1,10 +1,10 @@
-import test_tabs { css, open_tab }
-import ./playing { enter, plot, read_map }
+import test_tabs { css }
+import ./playing { enter, open_game, plot, read_map }
 
 with test_tabs
 
 test "the maps open with their clues" {
-  tab = open_tab("/")
+  tab = open_game()
   expect read_map(tab, "before") == "..4. 2135 5314 ...3"
   expect read_map(tab, "after") == ".5.1 4..5 ...4 1..3"
   expect tab.name_of(plot("after", "B1")) == "After B1: 5, a clue"
@@ -12,7 +12,7 @@ test "the maps open with their clues" {
 }
 
 test "a grade is written from the shelf, changed and rubbed out, on one map only" {
-  tab = open_tab("/")
+  tab = open_game()
   enter(tab, "after", "A1", 3)
   expect read_map(tab, "after") == "35.1 4..5 ...4 1..3"
   expect read_map(tab, "before") == "..4. 2135 5314 ...3"
@@ -23,7 +23,7 @@ test "a grade is written from the shelf, changed and rubbed out, on one map only
 }
 
 test "the keys move and write, but can't leave the map, change a clue or go off the scale" {
-  tab = open_tab("/")
+  tab = open_game()
   for key in ["up", "left", "3", "right", "6", "right", "1", "backspace", "right", "right", "1"] {
     tab.press(key)
   }
@@ -35,7 +35,7 @@ test "the keys move and write, but can't leave the map, change a clue or go off 
 }
 
 test "the shelf fades the grades that are in line, and a repeat is marked at both ends" {
-  tab = open_tab("/")
+  tab = open_game()
   tab.click(plot("before", "A1"))
   expect tab.texts(css(".shelf .taken text")) == ["2", "4", "5"]
   tab.click("Grade 5")

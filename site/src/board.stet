@@ -11,7 +11,9 @@ pub type Board { pub readonly puzzle: Puzzle, pub readonly sheet: Sheet }
   // Nothing is written beyond the end of the street.
   claim every house: House {
     if not @sheet.street.has(house) {
-      @sheet.before.at(house) is none and @sheet.after.at(house) is none and @sheet.route.visit(house) == :unknown
+      @sheet.before.at(house) is none
+        and @sheet.after.at(house) is none
+        and @sheet.route.visit(house) == :unknown
     }
   }
   // No move can change a clue.
@@ -46,10 +48,15 @@ fn Board.allows(self, fact: Fact) -> Bool {
 pub fn Board.entries(self) -> List<Fact> { @sheet.facts().filter(fact => @allows(fact)) }
 
 pub fn Board.first_mistake(self) -> Fact? {
-  claim if result is some(fact) { not fact.is_true_of(@puzzle.heist) } else { @sheet.fits(@puzzle.heist) }
+  claim if result is some(fact) {
+    not fact.is_true_of(@puzzle.heist)
+  } else {
+    @sheet.fits(@puzzle.heist)
+  }
 
   houses = @sheet.street.houses()
-  house = houses.first_where(house => @sheet.mistake_at(house, @puzzle.heist) is not none) else return none
+  house = houses.first_where(house => @sheet.mistake_at(house, @puzzle.heist) is not none)
+    else return none
   @sheet.mistake_at(house, @puzzle.heist)
 }
 

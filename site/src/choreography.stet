@@ -1,10 +1,10 @@
 // Where the thief and the pots are at each moment of the replay. Time is counted in calls, so at
 // 2.0 he has made two, and has just arrived for the third.
+import math { pi }
 import ./gesture { Point, middle_of }
 import ./heist { Heist }
 import ./night { call_count, house_of_call, scene_after }
 import ./street { Grade, Grid }
-import math { pi }
 
 // The share of each call that's spent swapping pots. He walks on for the rest.
 const swap_share = 0.45
@@ -21,7 +21,9 @@ pub data Pose {
   gleam: F64 = 0.0,
 }
 
-pub fn call_at(heist: Heist, time: F64) -> Size { time.floor().to_int_clamped(0, call_count(heist)) }
+pub fn call_at(heist: Heist, time: F64) -> Size {
+  time.floor().to_int_clamped(0, call_count(heist))
+}
 
 pub fn pose_at(heist: Heist, time: F64) -> Pose {
   call = call_at(heist, time)

@@ -1,12 +1,14 @@
-import test_tabs { css, open_tab }
-import ./playing { drag_through, enter, first_after, first_before, plot, read_map, read_route }
+import test_tabs { css }
+import ./playing {
+  drag_through, enter, first_after, first_before, open_game, plot, read_map, read_route,
+}
 
 with test_tabs
 
 const note = css(".note")
 
 test "a hint says where to look, then why, and only then makes the move" {
-  tab = open_tab("/")
+  tab = open_game()
   tab.click("Hint")
   expect tab.texts(note) == ["The maps have run dry for now. Look at A2 on the street."]
   expect tab.count(css(".hinted")) == 1 and tab.count(css("#house-A2 .hinted")) == 1
@@ -21,7 +23,7 @@ test "a hint says where to look, then why, and only then makes the move" {
 }
 
 test "a hint goes away when the player moves first" {
-  tab = open_tab("/")
+  tab = open_game()
   tab.click("Hint")
   tab.click("Why?")
   enter(tab, "before", "A1", 3)
@@ -29,7 +31,7 @@ test "a hint goes away when the player moves first" {
 }
 
 test "a wrong grade that breaks no rule yet is found by a hint" {
-  tab = open_tab("/")
+  tab = open_game()
   enter(tab, "after", "B3", 3)
   expect tab.count(css(".faulty")) == 0
   tab.click("Hint")
@@ -41,7 +43,7 @@ test "a wrong grade that breaks no rule yet is found by a hint" {
 }
 
 test "hints alone solve the case, and more presses then do nothing" {
-  tab = open_tab("/")
+  tab = open_game()
   for _ in 0..120 { tab.press("h") }
 
   expect read_map(tab, "before") == first_before and read_map(tab, "after") == first_after

@@ -1,9 +1,9 @@
 // What the tool buttons and the keyboard shortcuts do.
+import widgets/shortcuts
 import ./coach
 import ./game
 import ./keys { focus_cursor }
 import ./pen
-import widgets/shortcuts
 
 pub type Command = hint | undo | redo | start_over | pencil | go_to(panel: game.Panel)
 

@@ -1,31 +1,68 @@
 // The case that's open, and where the player is in it.
+import storage
+import extra/undo { History }
 import ./board { Board, Move }
+import ./casebook { Case, Casebook }
 import ./faults { faults_in }
 import ./heist { Time }
+import ./puzzle { Puzzle }
 import ./setter { set_puzzle }
 import ./sheet { Place }
 import ./street { Direction, Grade, House }
-import extra/undo { History }
 
 // One house is picked out on all three panels, and the keys act on it in just one of them.
 pub type Panel = map(time: Time) | street
 
-const first_puzzle = set_puzzle(:mews, 1)
+// This stands in, unseen, until the first case is opened.
+const placeholder = set_puzzle(:mews, 1)
 
-pub var board = Board(first_puzzle)
+pub var case: Case? = none
+pub var board = Board(placeholder)
 pub var cursor = House { row: 0, column: 0 }
 pub var panel = Panel.map(:before)
 
 pub var shows_pencil = false
 var history = History<Board>.new()
 
+live saved = storage.slot("casebook", Casebook {}, on.outside_change: adopt_saved_work())
+
+pub live book = @saved.value
 pub live can_undo = @history.can_undo()
 pub live can_redo = @history.can_redo()
 pub live sheet = @board.sheet
 pub live faults = faults_in(@sheet)
 pub live is_solved = @board.is_solved()
-pub live selected: Place? = if @panel is :map(time) and not @is_solved { Place { time, house: @cursor } } else { none }
+
+pub live selected: Place? = if @panel is :map(time) and not @is_solved {
+  Place { time, house: @cursor }
+} else {
+  none
+}
+
 pub live can_grade = @selected is some(place) and not @board.is_clue(place)
+
+pub fn open(opened: Case, take puzzle: Puzzle) {
+  @case = opened
+  @board = @book.board_for(opened, puzzle)
+  @history.clear()
+  first_blank = @sheet.street.houses().first_where(house => @sheet.before.at(house) is none)
+  select(:map(:before), first_blank else House { row: 0, column: 0 })
+  @saved.change(it => it.latest = opened)
+}
+
+fn save() {
+  open_case = @case else return
+  current = @board
+  @saved.change(it => it.record(open_case, current))
+}
+
+// If another tab has worked on this case, Undo here would wipe that work out, so it starts afresh.
+fn adopt_saved_work() {
+  theirs = @book.board_for(@case else return, @board.puzzle)
+  if theirs.entries() == @board.entries() or (theirs.is_solved() and @is_solved) { return }
+  @board = theirs
+  @history.clear()
+}
 
 pub fn select(to_panel: Panel, house: House) {
   @panel = to_panel
@@ -36,21 +73,30 @@ pub fn move_cursor(direction: Direction) {
   @cursor = @sheet.street.next_door(@cursor, direction) else return
 }
 
-// Returns whether the move changed anything. A move that `joins_last` is undone with the one before.
+// Returns whether the move changed anything. A move that `joins_last` is undone with the one
+// before.
 pub fn play(move: Move, joins_last: Bool = false) -> ignorable Bool {
   if @is_solved { return false }
   before = copy @board
   @board.play(move)
   if @board == before { return false }
   if not joins_last { @history.record(before) }
+  save()
   true
 }
 
-pub fn undo() { @history.undo(edit @board) }
+pub fn undo() {
+  if @history.undo(edit @board) { save() }
+}
 
-pub fn redo() { @history.redo(edit @board) }
+pub fn redo() {
+  if @history.redo(edit @board) { save() }
+}
 
-pub fn start_over() { @history.change(edit @board, it => it = Board(it.puzzle)) }
+pub fn start_over() {
+  @history.change(edit @board, it => it = Board(it.puzzle))
+  save()
+}
 
 pub fn toggle_pencil() { @shows_pencil = not @shows_pencil }
 

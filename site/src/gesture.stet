@@ -50,7 +50,9 @@ pub fn step_move(route: Route, from: House, to: House) -> Move {
 pub fn tap_move(street: Street, route: Route, point: Point) -> Move? {
   for from in street.houses() {
     to = route.next(from) else continue
-    if point.is_within(0.18, middle_of(from).toward(middle_of(to), 0.5)) { return :rub_out(:step(from, to)) }
+    if point.is_within(0.18, middle_of(from).toward(middle_of(to), 0.5)) {
+      return :rub_out(:step(from, to))
+    }
   }
 
   next_mark(route, try house_under(street, point))

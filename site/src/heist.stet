@@ -1,4 +1,5 @@
 // The rules of the puzzle. A Heist is a whole night's work that keeps every one of them.
+import json { Json }
 import ./street { Grade, Grid, House, Street }
 
 // The two maps.
@@ -6,6 +7,8 @@ pub table Time | title: Str {
   before       | "Before"
   after        | "After"
 }
+
+pub Time is Json
 
 pub fn Time.other(self) -> Time {
   if self == :before { :after } else { :before }

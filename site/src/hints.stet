@@ -16,7 +16,10 @@ pub fn Hint.fact(self) -> Fact {
 
 // The house that the reasoning starts from.
 pub fn Hint.subject(self) -> House {
-  if self is :next(found) and found.reason == :only_way_in and found.fact is :step(_, to) { return to }
+  if self is :next(found) and found.reason == :only_way_in and found.fact is :step(_, to) {
+    return to
+  }
+
   @fact().house()
 }
 

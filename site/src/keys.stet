@@ -7,7 +7,12 @@ import ./street { Direction, Grade }
 pub fn press_at_cursor(event: KeyEvent) -> Bool {
   if event.ctrl or event.meta or event.alt or game.is_solved { return false }
   if direction_of(event.key) is some(direction) {
-    if event.shift and game.panel == :street { pen.step(direction) } else { game.move_cursor(direction) }
+    if event.shift and game.panel == :street {
+      pen.step(direction)
+    } else {
+      game.move_cursor(direction)
+    }
+
     focus_cursor()
   } else if event.key.to_int() is some(number) and Grade.of(number) is some(grade) {
     game.write_grade(grade)
@@ -21,11 +26,11 @@ pub fn press_at_cursor(event: KeyEvent) -> Bool {
 }
 
 table direction_of(key: Str) -> Direction? {
-  "ArrowUp" => :north
+  "ArrowUp"    => :north
   "ArrowRight" => :east
-  "ArrowDown" => :south
-  "ArrowLeft" => :west
-  else => none
+  "ArrowDown"  => :south
+  "ArrowLeft"  => :west
+  else         => none
 }
 
 pub fn focus_cursor() {

@@ -36,7 +36,9 @@ pub fn release(pointer: Int) {
   held = @stroke else return
   if held.pointer != pointer { return }
   lift()
-  if held.is_tap { game.play(gesture.tap_move(game.sheet.street, game.sheet.route, held.start) else return) }
+  if held.is_tap {
+    game.play(gesture.tap_move(game.sheet.street, game.sheet.route, held.start) else return)
+  }
 }
 
 // Ends a stroke that's been interrupted. What it has drawn stays.
@@ -48,10 +50,16 @@ pub fn step(direction: Direction) {
   game.select(:street, to)
 }
 
-pub fn mark() { game.play(gesture.next_mark(game.sheet.route, game.cursor) else return) }
+pub fn mark() {
+  game.play(gesture.next_mark(game.sheet.route, game.cursor) else return)
+}
 
 // Rubs out the step from the house at the cursor, or else its mark.
 pub fn rub_out() {
   house = game.cursor
-  game.play(:rub_out(if game.sheet.route.next(house) is some(to) { :step(house, to) } else { :visited(house) }))
+  game.play(
+    :rub_out(
+      if game.sheet.route.next(house) is some(to) { :step(house, to) } else { :visited(house) }
+    )
+  )
 }

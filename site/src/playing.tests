@@ -1,10 +1,20 @@
 // Steps and questions that the page tests share.
-import test_tabs { BrowserTab, css }
+import test_tabs { BrowserTab, becomes_true, css, open_tab }
 
 // The first case of the Mews, worked out by hand.
 pub const first_before = "3241 2135 5314 1423"
 pub const first_after = "3541 4325 5234 1453"
 pub const first_round = "B3 B4 C4 C3 C2 C1 B1 A1 A2 B2 B3"
+
+pub fn open_game(address: Str = "/") -> BrowserTab {
+  tab = open_tab(address)
+  wait_for_case(tab)
+  tab
+}
+
+pub fn wait_for_case(tab: BrowserTab) {
+  expect becomes_true(1s, () => tab.count(css("main:not([inert])")) == 1)
+}
 
 pub fn plot(map: Str, house: Str) -> Text { css("#plot-{map}-{house}") }
 
@@ -16,6 +26,7 @@ pub fn read_map(tab: BrowserTab, map: Str) -> Text {
     grades = List.filled_by(width, column => {
       tab.texts(css("#plot-{map}-{"ABCDEF"[column..column + 1]}{row} .pot text")).first() else "."
     })
+
     rows.push(grades.join(""))
   }
 

@@ -1,6 +1,6 @@
-import test_tabs { BrowserTab, css, open_tab, wait }
+import test_tabs { BrowserTab, css, wait }
 import ./playing {
-  drag_through, fill_first_maps, first_after, first_before, plot, read_map, read_route,
+  drag_through, fill_first_maps, first_after, first_before, open_game, plot, read_map, read_route,
   solve_first_case,
 }
 
@@ -20,7 +20,7 @@ fn read_windows(tab: BrowserTab) -> Text {
 }
 
 test "full maps don't close the case, and nor does the round drawn backward" {
-  tab = open_tab("/")
+  tab = open_game()
   fill_first_maps(tab)
   expect tab.texts(css(".note")) == ["Both maps are full. Now close the loop."]
   drag_through(tab, "B3 B2 A2 A1 B1 C1 C2 C3 C4 B4 B3")
@@ -31,7 +31,7 @@ test "full maps don't close the case, and nor does the round drawn backward" {
 
 test "closing the case plays the night through, from one map to the other" {
   set_time_limit(120s)
-  tab = open_tab("/")
+  tab = open_game()
   tab.set_frame_rate(10)
   solve_first_case(tab)
   expect tab.has_text(css(".verdict"), "From 17 clues, you traced him to 10 of the 16 houses.")
@@ -41,13 +41,13 @@ test "closing the case plays the night through, from one map to the other" {
   wait(500ms)
   expect tab.texts(css(".loose text")) == ["4"]
   wait(17s)
-  expect read_windows(tab) == first_after and tab.count(css(".loose, .thief")) == 0
+  expect read_windows(tab) == first_after and tab.count(css(".loose, #stage .thief")) == 0
   tab.click("Watch again")
   expect tab.has_text(caption, "Dusk.") and tab.is_visible("Pause")
 }
 
 test "the replay can be paused, and moved to any call" {
-  tab = open_tab("/")
+  tab = open_game()
   solve_first_case(tab)
   tab.click("Pause")
   wait(5s)
@@ -61,7 +61,7 @@ test "the replay can be paused, and moved to any call" {
 }
 
 test "a solved case can't be spoiled by a stray key, but can be played again" {
-  tab = open_tab("/")
+  tab = open_game()
   solve_first_case(tab)
   tab.press_in(plot("before", "A1"), "1")
   expect read_map(tab, "before") == first_before

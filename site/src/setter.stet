@@ -1,4 +1,5 @@
 // Sets the puzzles. A level and a case number always give the same one, so a case can be shared.
+import json { Json }
 import random { Rng }
 import ./heist { Heist }
 import ./planner
@@ -7,12 +8,15 @@ import ./sheet { Place, places }
 import ./street { Street, Width }
 
 // `stops` is how many houses the thief may visit. A loop on a grid always has an even number.
-pub table Level | title: Str | width: Width | stops: [Int] | fewest_clues: Int | fewest_turns: Int {
-  mews          | "Mews"     | 4            | [10, 12]     | 17                | 4
-  lane          | "Lane"     | 4            | [10, 12]     | 10                | 6
-  crescent      | "Crescent" | 5            | [14, 16]     | 15                | 8
-  square        | "Square"   | 6            | [18, 20]     | 0                 | 12
+pub table Level | title: Str | difficulty: Str | width: Width | stops: [Int] | fewest_clues: Int
+    | fewest_turns: Int {
+  mews     | "Mews"     | "gentle" | 4 | [10, 12] | 17 | 4
+  lane     | "Lane"     | "tricky" | 4 | [10, 12] | 10 | 6
+  crescent | "Crescent" | "hard"   | 5 | [14, 16] | 15 | 8
+  square   | "Square"   | "wicked" | 6 | [18, 20] | 0  | 12
 }
+
+pub Level is Json
 
 pub fn set_puzzle(level: Level, number: Int) -> Puzzle {
   var rng = random.stream(number, Int(level))

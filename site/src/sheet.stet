@@ -1,16 +1,19 @@
 // What has been written down about a heist: two incomplete maps, and some of the route.
+import json { Json }
 import ./heist { Heist, Time }
 import ./route { Route }
 import ./street { Grade, Grid, House, Street }
 
 // A house on one of the two maps.
-pub data Place { time: Time, house: House }
+pub data Place is Json { time: Time, house: House }
 
 pub type Fact =
   | grade(place: Place, grade: Grade)
   | step(from: House, to: House)
   | visited(house: House)
   | skipped(house: House)
+
+pub Fact is Json
 
 // Every fact is about either the maps or the route.
 pub type Side = maps | route
@@ -122,11 +125,16 @@ pub fn Sheet.facts(self) -> List<Fact> {
 pub fn Sheet.mistake_at(self, house: House, heist: Heist) -> Fact? {
   for time in Time.all {
     place = Place { time, house }
-    if @grade(place) is some(grade) and grade != heist.grade(time, house) { return :grade(place, grade) }
+    if @grade(place) is some(grade) and grade != heist.grade(time, house) {
+      return :grade(place, grade)
+    }
   }
 
   if @route.next(house) is some(next) and heist.next(house) != next { return :step(house, next) }
-  if @route.previous(house) is some(previous) and heist.next(previous) != house { return :step(previous, house) }
+  if @route.previous(house) is some(previous) and heist.next(previous) != house {
+    return :step(previous, house)
+  }
+
   match @route.visit(house) {
     :visited if not heist.visits(house) => :visited(house)
     :skipped if heist.visits(house) => :skipped(house)

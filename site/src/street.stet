@@ -1,12 +1,14 @@
 // The houses, where they stand, and a grid that holds one value for each.
 
+import json { Json }
+
 pub const max_width = 6
 
 pub type Width = Int where 4 <= it <= max_width
 pub type Line = Int where 0 <= it < max_width
 pub type Grade = Int where 1 <= it <= max_width + 1
 
-pub data House { row: Line, column: Line }
+pub data House is Json { row: Line, column: Line }
 
 // Houses are named as on a town plan, so B3 is in the second column and the third row.
 pub fn House.name(self) -> Text { "{column_name(@column)}{@row + 1}" }

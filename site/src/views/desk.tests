@@ -1,12 +1,12 @@
-import test_tabs { css, open_tab }
-import ../playing { drag_through, enter, plot, point_at, read_map, read_route, tap }
+import test_tabs { css }
+import ../playing { drag_through, enter, open_game, plot, point_at, read_map, read_route, tap }
 
 with test_tabs
 
 const note = css(".note")
 
 test "the desk counts the blanks and the steps" {
-  tab = open_tab("/")
+  tab = open_game()
   expect tab.texts(css(".progress dd")) == ["6 blank", "9 blank", "0 steps"]
   enter(tab, "after", "A1", 3)
   drag_through(tab, "A1 A2 B2 B1")
@@ -17,7 +17,7 @@ test "the desk counts the blanks and the steps" {
 }
 
 test "a broken rule is put into words until it's mended" {
-  tab = open_tab("/")
+  tab = open_game()
   enter(tab, "before", "A1", 4)
   expect tab.texts(note) == ["The 4 at A1 is repeated in its row or column of the Before map."]
   tab.click("Grade 3")
@@ -25,7 +25,7 @@ test "a broken rule is put into words until it's mended" {
 }
 
 test "a whole drag is one step to undo, and a move that changes nothing is none" {
-  tab = open_tab("/")
+  tab = open_game()
   expect tab.is_disabled("Undo") and tab.is_disabled("Redo")
   enter(tab, "before", "A1", 3)
   tab.click("Grade 3")
@@ -40,7 +40,7 @@ test "a whole drag is one step to undo, and a move that changes nothing is none"
 }
 
 test "Undo in the middle of a drag ends the drag" {
-  tab = open_tab("/")
+  tab = open_game()
   point_at(tab, "A1")
   tab.pointer_down()
   point_at(tab, "B1")
@@ -51,7 +51,7 @@ test "Undo in the middle of a drag ends the drag" {
 }
 
 test "starting over can be undone" {
-  tab = open_tab("/")
+  tab = open_game()
   expect tab.is_disabled("Start over")
   enter(tab, "before", "A1", 3)
   tab.click("Start over")
@@ -61,7 +61,7 @@ test "starting over can be undone" {
 }
 
 test "the pencil shows what fits, and follows the route" {
-  tab = open_tab("/")
+  tab = open_game()
   options = css("#plot-after-B2 .pencil span")
   expect tab.texts(options) == []
   tab.click("Pencil")
@@ -71,7 +71,7 @@ test "the pencil shows what fits, and follows the route" {
 }
 
 test "a letter moves to the same house on another panel, where the pot's other place is ringed" {
-  tab = open_tab("/")
+  tab = open_game()
   drag_through(tab, "B2 A2")
   tab.press("a")
   expect tab.is_focused(plot("after", "A2"))

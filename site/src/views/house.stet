@@ -23,12 +23,21 @@ pub view Cottage(house: House, visit: Visit, children: view()) {
 
   <g class="cottage {visit.name} paint-{paint}">
     <ellipse class="shadow" cy="29" rx="37" ry="5"/>
-    <rect class="chimney" x={if paint % 2 == 0 { 14 } else { -23 }} y="-37" width="9" height="18" rx="1"/>
+    <rect
+      class="chimney"
+      x={if paint % 2 == 0 { 14 } else { -23 }}
+      y="-37"
+      width="9"
+      height="18"
+      rx="1"
+    />
     <rect class="wall" x="-31" y="-13" width="62" height="42" rx="2"/>
     <path class="roof" d={roofs[roof]}/>
     match visit {
       :visited => <path class="hat" d="M-9,-15 V-18 H-5.5 L-6.5,-29 H6.5 L5.5,-18 H9 V-15 Z"/>
-      :skipped => <text class="snore" x="-9" y="-16">"z" <tspan dy="-4">"z"</tspan> <tspan dy="-4">"z"</tspan></text>
+      :skipped => <text class="snore" x="-9" y="-16">
+        "z" <tspan dy="-4">"z"</tspan> <tspan dy="-4">"z"</tspan>
+      </text>
       :unknown => <circle class="attic" cy="-21" r="3.5"/>
     }
     children()
@@ -53,11 +62,21 @@ view Pane(grade: Grade?, x: F64) {
 pub view Road(from: House, to: House, ...line) {
   (start, end) = (middle_of(from), middle_of(to))
 
-  <line x1={start.x * spacing} y1={start.y * spacing} x2={end.x * spacing} y2={end.y * spacing} .../>
+  <line
+    x1={start.x * spacing}
+    y1={start.y * spacing}
+    x2={end.x * spacing}
+    y2={end.y * spacing}
+    ...
+  />
 }
 
 pub view Arrowhead(from: House, to: House, ...path) {
-  degrees = if from.row == to.row { 90 - 90 * (to.column - from.column) } else { 90 * (to.row - from.row) }
+  degrees = if from.row == to.row {
+    90 - 90 * (to.column - from.column)
+  } else {
+    90 * (to.row - from.row)
+  }
 
   <path
     d="M-8,-12 L11,0 L-8,12 L-4,0 Z"

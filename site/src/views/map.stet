@@ -1,4 +1,5 @@
 // One of the two paper maps.
+import icons { Icon }
 import ../coach
 import ../deduction { options, twin_of }
 import ../deduction { options, twin_of }
@@ -9,7 +10,6 @@ import ../sheet { Place }
 import ../street { column_name }
 import ./house { Arrowhead, Road, spacing }
 import ./teapot { TeapotIcon }
-import icons { Icon }
 
 pub view MapSheet(time: Time) {
   live street = game.sheet.street
@@ -18,7 +18,9 @@ pub view MapSheet(time: Time) {
     <h2>
       <Icon name={if time == :before { icons.moon } else { icons.sunrise }}/>
       {time.title}
-      <small>if time == :before { "at dusk" } else { "at dawn" }</small>
+      <small>
+        if time == :before { "at dusk" } else { "at dawn" }
+      </small>
     </h2>
     <div class="columns-key" aria-hidden="true">
       for column in 0..@street.width { <span>{column_name(column)}</span> }
@@ -38,7 +40,11 @@ view Tracing() {
   live street = game.sheet.street
   live size = F64(@street.width) * spacing
 
-  <svg class="tracing" viewBox="{-spacing / 2.0} {-spacing / 2.0} {@size} {@size}" aria-hidden="true">
+  <svg
+    class="tracing"
+    viewBox="{-spacing / 2.0} {-spacing / 2.0} {@size} {@size}"
+    aria-hidden="true"
+  >
     for from in @street.houses() key from.name() {
       to = game.sheet.route.next(from) else continue
       <Road class="trace" from={from} to={to}/>
@@ -51,7 +57,8 @@ view Plot(place: Place) {
   live grade = game.sheet.grade(place)
   live is_clue = game.board.is_clue(place)
   live is_at_cursor = place.house == game.cursor
-  live is_in_line = game.selected is some(chosen) and chosen.time == place.time
+  live is_in_line = game.selected is some(chosen)
+    and chosen.time == place.time
     and chosen.house.is_in_line_with(place.house)
 
   <button
@@ -73,7 +80,9 @@ view Plot(place: Place) {
     if @grade is some(written) {
       <span class="pot" key={written}><TeapotIcon grade={written}/></span>
     } else if game.shows_pencil {
-      <span class="pencil">for option in options(game.sheet, place) { <span>"{option}"</span> }</span>
+      <span class="pencil">
+        for option in options(game.sheet, place) { <span>"{option}"</span> }
+      </span>
     }
   </button>
 }

@@ -1,15 +1,17 @@
 // A shelf with a pot of each grade, which is both the keypad and the key to the colors.
+import icons { Icon }
 import ../deduction { is_in_line }
 import ../game
 import ./teapot { TeapotIcon, grade_name }
-import icons { Icon }
 
 pub view Shelf() {
   <div class="shelf" role="group" aria-label="Grades">
     for grade in game.sheet.street.grades() {
       <button
         class="plain"
-        class.taken={game.can_grade and game.selected is some(place) and is_in_line(game.sheet, place, grade)}
+        class.taken={
+          game.can_grade and game.selected is some(place) and is_in_line(game.sheet, place, grade)
+        }
         aria-label="Grade {grade}"
         disabled={not game.can_grade}
         on.click={game.write_grade(grade)}
@@ -18,7 +20,12 @@ pub view Shelf() {
         <small>{grade_name(grade)}</small>
       </button>
     }
-    <button class="plain" aria-label="Rub out" disabled={not game.can_grade} on.click={game.rub_out_grade()}>
+    <button
+      class="plain"
+      aria-label="Rub out"
+      disabled={not game.can_grade}
+      on.click={game.rub_out_grade()}
+    >
       <span class="ware eraser"><Icon name={icons.eraser}/></span>
       <small>"Rub out"</small>
     </button>

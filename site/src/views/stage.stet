@@ -1,4 +1,5 @@
 // The street once the case is solved, where the thief makes his round.
+import math { tau }
 import ../choreography { Pose, pose_at, sill }
 import ../gesture { Point, middle_of }
 import ../night { call_count }
@@ -9,7 +10,6 @@ import ./ground { Ground, view_box }
 import ./house { Arrowhead, Cottage, Road, translate }
 import ./teapot { Teapot, sparkle }
 import ./thief { Thief }
-import math { tau }
 
 pub view Stage() {
   live heist = replay.heist
@@ -17,7 +17,12 @@ pub view Stage() {
   live daylight = replay.time / F64(call_count(@heist))
 
   <div class="dawn" style.opacity={@daylight * @daylight * @daylight}></div>
-  <svg id="stage" viewBox={view_box(@heist.street)} role="img" aria-label="The thief making his round">
+  <svg
+    id="stage"
+    viewBox={view_box(@heist.street)}
+    role="img"
+    aria-label="The thief making his round"
+  >
     <Ground street={@heist.street}/>
     for stop, from in @heist.round key from.name() {
       to = @heist.next(from) else continue
@@ -51,7 +56,9 @@ view Home(house: House, grade: Grade?) {
 
 view Actors(pose: Pose) {
   if pose.thief is some(at) {
-    <g transform="{translate(at)} translate(-44 33)"><Thief swing={(pose.stride * 2.0 * tau).sin()}/></g>
+    <g transform="{translate(at)} translate(-44 33)">
+      <Thief swing={(pose.stride * 2.0 * tau).sin()}/>
+    </g>
   }
   for index, pot in pose.loose key index {
     <g class="loose">
@@ -59,7 +66,11 @@ view Actors(pose: Pose) {
         <circle class="flash" r={18.0 + 14.0 * pose.gleam}/>
         for ray in 0..6 {
           turn = F64(ray) * 60.0 + pose.stride * 120.0
-          <path class="glint" d={sparkle} transform="rotate({turn}) translate({pose.stride * 50.0 + 8.0}) scale(0.8)"/>
+          <path
+            class="glint"
+            d={sparkle}
+            transform="rotate({turn}) translate({pose.stride * 50.0 + 8.0}) scale(0.8)"
+          />
         }
       </g>
       <Pot grade={pot.grade} at={pot.at}/>

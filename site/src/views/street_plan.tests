@@ -1,23 +1,23 @@
-import test_tabs { css, open_tab }
-import ../playing { drag_through, enter, point_at, read_route, street, tap }
+import test_tabs { css }
+import ../playing { drag_through, enter, open_game, point_at, read_route, street, tap }
 
 with test_tabs
 
 test "a house's windows show its grades from both maps" {
-  tab = open_tab("/")
+  tab = open_game()
   expect tab.texts(css("#house-A2 .pane text")) == ["2", "4"]
   enter(tab, "after", "B2", 3)
   expect tab.texts(css("#house-B2 .pane text")) == ["1", "3"]
 }
 
 test "a drag draws steps, fills in the houses that it hurried past, and is taken back by backing up" {
-  tab = open_tab("/")
+  tab = open_game()
   drag_through(tab, "C4 C1 B1 A1 B1")
   expect read_route(tab) == "C1>B1 C2>C1 C3>C2 C4>C3"
 }
 
 test "each arrowhead points along its step" {
-  tab = open_tab("/")
+  tab = open_game()
   drag_through(tab, "A1 B1 B2 A2 A1")
   arrows = List.filled_by(
     4,
@@ -30,14 +30,14 @@ test "each arrowhead points along its step" {
 }
 
 test "a drag that cuts a corner or leaves the street draws nothing, and marks nothing" {
-  tab = open_tab("/")
+  tab = open_game()
   drag_through(tab, "A1 B2")
   drag_through(tab, "D1 E1")
   expect read_route(tab) == "" and tab.count(css(".cottage.unknown")) == 16
 }
 
 test "taps mark a house as visited, then skipped, then neither" {
-  tab = open_tab("/")
+  tab = open_game()
   for mark in ["visited", "skipped", "unknown"] {
     tap(tab, "B2")
     expect tab.count(css("#house-B2 .cottage.{mark}")) == 1
@@ -45,7 +45,7 @@ test "taps mark a house as visited, then skipped, then neither" {
 }
 
 test "a tap rubs out an arrow, but leaves a house on the route alone" {
-  tab = open_tab("/")
+  tab = open_game()
   drag_through(tab, "A1 C1")
   tap(tab, "B1")
   expect read_route(tab) == "A1>B1 B1>C1"
@@ -54,7 +54,7 @@ test "a tap rubs out an arrow, but leaves a house on the route alone" {
 }
 
 test "a step or a mark that breaks a rule turns red" {
-  tab = open_tab("/")
+  tab = open_game()
   drag_through(tab, "B2 A2")
   drag_through(tab, "C3 C2")
   expect tab.count(css(".step.faulty")) == 1 and tab.count(css(".step:first-child.faulty")) == 1
@@ -65,7 +65,7 @@ test "a step or a mark that breaks a rule turns red" {
 }
 
 test "the keys can draw, mark and rub out" {
-  tab = open_tab("/")
+  tab = open_game()
   tab.focus(street)
   for key in ["shift+right", "shift+down", "shift+right", "shift+left", "down", "space"] {
     tab.press(key)
@@ -79,7 +79,7 @@ test "the keys can draw, mark and rub out" {
 }
 
 test "a second finger is ignored, and an interrupted touch keeps what it drew" {
-  tab = open_tab("/")
+  tab = open_game()
   tab.finger_down(street, 0.0, 0.0)
   tab.finger_down(street, 300.0, 300.0, finger: 2)
   tab.finger_move(street, 200.0, 300.0, finger: 2)

@@ -10,7 +10,10 @@ pub view Thief(swing: F64 = 0.0) {
     <rect class="jersey" x="-9" y="-42" width="18" height="26" rx="7"/>
     <path class="stripes" d="M-8,-35.5 H8 M-9,-29 H9 M-8,-22.5 H8"/>
     <circle class="face" cy="-50" r="10"/>
-    <path class="mask" d="M-10.5,-55 H10.5 V-49.5 Q5,-47 1,-50 Q-4,-47 -10.5,-49.5 L-15,-47 L-14,-55 Z"/>
+    <path
+      class="mask"
+      d="M-10.5,-55 H10.5 V-49.5 Q5,-47 1,-50 Q-4,-47 -10.5,-49.5 L-15,-47 L-14,-55 Z"
+    />
     <circle class="eye" cx="-2.6" cy="-52" r="1.7"/>
     <circle class="eye" cx="5.4" cy="-52" r="1.7"/>
     <path class="mustache" d="M1.5,-45.5 q-3,2.6 -6,-0.4 M1.5,-45.5 q3,2.6 6,-0.4"/>

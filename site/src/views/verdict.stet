@@ -12,6 +12,9 @@ pub view Verdict() {
       "{@puzzle.heist.street.houses().size} houses. He would like you to know that he's very sorry."
     </p>
     <div class="buttons">
+      if game.case is some(case) {
+        <a class="button primary" href={game.book.first_unsolved(case).link()}>"Next case"</a>
+      }
       <button on.click={run(:start_over)}>"Start over"</button>
     </div>
   </section>

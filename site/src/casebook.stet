@@ -1,0 +1,62 @@
+// The player's record of their cases, which is kept in the browser.
+import json { Json }
+import ./board { Board }
+import ./puzzle { Puzzle }
+import ./setter { Level }
+import ./sheet { Fact, answer_facts }
+
+pub type CaseNumber = Int where 1 <= it <= 999_999_999
+
+pub data Case is Json { level: Level = :mews, number: CaseNumber = 1 }
+
+pub fn Case.link(self) -> Href { "?street={@level.name}&case={@number}" }
+
+// Reads the two parts of a link.
+pub fn Case.parse(level: Str, number: Str) -> Case? {
+  Case { level: try Level.from_name(level), number: try CaseNumber.of(try number.to_int()) }
+}
+
+pub fn Case.plus(self, count: Int) -> Case? {
+  Case { ..self, number: try CaseNumber.of(@number + count) }
+}
+
+pub data Casebook is Json {
+  latest: Case = Case {},
+  solved: List<Case> = [],
+  // A solved case has no entries here, unless it's being played again.
+  unfinished: Map<Case, List<Fact>> = Map(),
+}
+
+pub fn Casebook.record(edit self, case: Case, board: Board) {
+  // Nothing that's been solved is forgotten, and no other case's work is touched.
+  claim every other in old @solved { @solved.has(other) }
+  claim every other: Case {
+    if other != case { @unfinished.get(other) == (old @unfinished).get(other) }
+  }
+
+  if board.is_solved() {
+    if not @solved.has(case) { @solved.push(case) }
+    _ = @unfinished.swap_remove(case)
+  } else {
+    @unfinished[case] = board.entries()
+  }
+}
+
+// Saved entries are played as moves, so even damaged ones can't make a board that's not allowed.
+pub fn Casebook.board_for(self, case: Case, take puzzle: Puzzle) -> Board {
+  var board = Board(puzzle)
+  if @unfinished.get(case) is some(entries) {
+    for fact in entries { board.play(:write(fact)) }
+  } else if @solved.has(case) {
+    for fact in answer_facts(board.puzzle.heist) { board.play(:write(fact)) }
+  }
+
+  board
+}
+
+pub fn Casebook.first_unsolved(self, from: Case) -> Case {
+  var case = from
+  while @solved.has(case) { case = case.plus(1) else break }
+
+  case
+}

@@ -1,0 +1,27 @@
+import ./setter { set_puzzle }
+
+const first_puzzle = set_puzzle(:mews, 1)
+
+test "a link has to name a level and a case number" {
+  expect Case.parse("square", "12") == Case { level: :square, number: 12 }
+  expect Case.parse("avenue", "1") is none
+  for number in ["", "0", "-1", "two", "1000000000"] { expect Case.parse("lane", number) is none }
+}
+
+test "a solved case comes back solved, until it's started over" {
+  var book = Casebook {}, board = Board(first_puzzle)
+  for fact in answer_facts(first_puzzle.heist) { board.play(:write(fact)) }
+
+  book.record(Case {}, board)
+  book.record(Case {}, board)
+  expect book == Casebook { solved: [Case {}] }
+  expect book.board_for(Case {}, first_puzzle).is_solved()
+  book.record(Case {}, Board(first_puzzle))
+  expect book.board_for(Case {}, first_puzzle) == Board(first_puzzle) and book.solved == [Case {}]
+}
+
+test "the next case skips those of its level that are solved" {
+  book = Casebook { solved: [Case { number: 2 }, Case {}, Case { level: :lane, number: 3 }] }
+  expect book.first_unsolved(Case {}) == Case { number: 3 }
+  expect book.first_unsolved(Case { level: :lane }) == Case { level: :lane }
+}

@@ -1,0 +1,46 @@
+// The title, and the choice of case.
+import icons { Icon }
+import ../casebook { Case }
+import ../game
+import ../setter { Level }
+import ./teapot { Teapot }
+import ./thief { Thief }
+
+pub view Masthead(case: Case, children: view()) {
+  <header>
+    <div class="brand">
+      <svg viewBox="-24 -86 76 88" aria-hidden="true">
+        <Thief/>
+        <g transform="translate(27 -68) scale(0.42)"><Teapot grade={7}/></g>
+      </svg>
+      <div>
+        <h1>"The Improving Thief"</h1>
+        <p>"He takes your teapot, and leaves a neighbor's, nicely polished."</p>
+      </div>
+    </div>
+    <nav class="levels" aria-label="Streets">
+      for level in Level.all {
+        <a
+          href={game.book.first_unsolved(Case { level }).link()}
+          aria-label="{level.title}, {level.width} by {level.width}"
+          aria-current={if level == case.level { "page" }}
+        >
+          {level.title}<small>"{level.width}×{level.width} {level.difficulty}"</small>
+        </a>
+      }
+    </nav>
+    <nav class="cases" aria-label="Cases">
+      <a href={case.plus(-1)?.link()} aria-label="Earlier case">
+        <Icon name={icons.chevron_left}/>
+      </a>
+      <span class="number">
+        "Case {case.number}"
+        <small>
+          if game.book.solved.has(case) { "solved" } else { "unsolved" }
+        </small>
+      </span>
+      <a href={case.plus(1)?.link()} aria-label="Later case"><Icon name={icons.chevron_right}/></a>
+    </nav>
+    <div class="extra">children()</div>
+  </header>
+}
