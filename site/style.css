@@ -4,6 +4,7 @@
 
 :root {
   color-scheme: dark;
+  --font-size: 15px;
   --font-heading: "Iowan Old Style", "Palatino Linotype", Palatino, Georgia, "Liberation Serif", serif;
   --night: #141a36;
   --panel: #1f2750;
@@ -17,8 +18,17 @@
   --hint: #4fe0c6;
 }
 
-html { background: var(--night) }
+html {
+  min-height: 100%;
+  background: url(/stars.svg), linear-gradient(#0e132b, var(--night) 50%, #1d1f47);
+}
+
 body { background: none; color: var(--moonlight) }
+
+h1, h2, h3 { font-family: var(--font-heading) }
+
+button:not(.primary, .plain) { border-color: var(--edge); background: #2a3468; color: var(--moonlight) }
+button:not(.primary, .plain):enabled:hover { background: #364282 }
 
 /* Each grade has one color, wherever it's shown. */
 .grade-1 { --glaze: #b4b9c2 }

@@ -2,13 +2,15 @@
 
 main {
   /* The street is as large as will leave room for the heading and the shelf. */
-  --street: clamp(22rem, min(100dvh - 14.5rem, 42vw), 46rem);
+  --street: clamp(22rem, min(100dvh - 13.5rem, 43vw), 46rem);
+  /* Likewise, a map leaves room for the desk. */
+  --map: minmax(0, clamp(16rem, 100dvh - 23.5rem, 28rem));
   display: grid;
   grid-template:
     "before street after" auto
-    "rules street desk" 1fr
-    "rules controls desk" auto
-    / minmax(0, 27rem) var(--street) minmax(0, 27rem);
+    "rules street desk" auto
+    "rules controls desk" 1fr
+    / var(--map) var(--street) var(--map);
   gap: 1rem 1.75rem;
   justify-content: center;
   align-items: start;
@@ -41,3 +43,24 @@ main[inert] { opacity: 0.25; transition: opacity 0.2s 0.15s }
 }
 
 @keyframes appear { from { opacity: 0 } }
+
+.rules { grid-area: rules }
+
+@media (max-width: 900px) {
+  .page { padding: 0 0.5rem 1rem }
+
+  main {
+    grid-template:
+      "before after" "controls controls" "street street" "desk desk" "rules rules"
+      / minmax(0, 19rem) minmax(0, 19rem);
+    gap: 0.5rem;
+  }
+
+  .street { justify-self: center; width: min(100%, 32rem) }
+  .rules { padding: 0.5rem }
+}
+
+/* The note stays in sight, since it may be about either the maps or the street. */
+@media (max-width: 900px) and (min-height: 560px) {
+  .desk.in-play { position: sticky; z-index: 3; bottom: 0.25rem }
+}

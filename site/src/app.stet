@@ -5,9 +5,11 @@ import ./game
 import ./keys
 import ./navigation
 import ./views/desk { Desk }
+import ./views/help { Help }
 import ./views/map { MapSheet }
 import ./views/masthead { Masthead }
 import ./views/replay_controls { ReplayControls }
+import ./views/rules { Rules }
 import ./views/shelf { Shelf }
 import ./views/stage { Stage }
 import ./views/street_plan { StreetPlan }
@@ -29,9 +31,10 @@ view Page() {
     "The Improving Thief: {navigation.wanted.level.title}, case {navigation.wanted.number}"
   </title>
   <div class="page dark" on.keydown={press(event)}>
-    <Masthead case={navigation.wanted}></Masthead>
+    <Masthead case={navigation.wanted}/>
     if navigation.is_loading { <p class="loading" role="status">"Casing the street…"</p> }
     if game.case is not none { <Table/> }
+    if commands.shows_help { <Help on.close={commands.close_help()}/> }
     <Tooltips/>
   </div>
 }
@@ -46,8 +49,9 @@ view Table() {
     <div class="controls">
       if game.is_solved { <ReplayControls/> } else { <Shelf/> }
     </div>
-    <div class="desk">
+    <div class="desk" class.in-play={not game.is_solved}>
       if game.is_solved { <Verdict/> } else { <Desk/> }
     </div>
+    <div class="rules"><Rules top_grade={game.sheet.street.top_grade()}/></div>
   </main>
 }

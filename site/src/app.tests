@@ -42,3 +42,32 @@ test "the shelf fades the grades that are in line, and a repeat is marked at bot
   expect tab.count(css(".plot.faulty")) == 2
   expect tab.count(css("#plot-before-A1.faulty, #plot-before-A3.faulty")) == 2
 }
+
+test "the help opens by its button or its key, and keys pressed in it don't reach the maps" {
+  tab = open_game("/?street=crescent&case=1")
+  tab.click("How to play")
+  expect tab.has_text(css("dialog"), "Grades run from 1 to 6")
+  tab.press("1")
+  tab.click("To the case")
+  expect tab.count(css("dialog")) == 0 and tab.is_disabled("Undo")
+  tab.press("?")
+  expect tab.count(css("dialog")) == 1
+}
+
+test "the largest street fits a phone, a tablet and a small laptop" {
+  tab = open_game("/?street=square&case=1")
+  for (width, height) in [(340, 700), (768, 1024), (920, 700), (1366, 680)] {
+    tab.resize(width, height)
+    expect not tab.overflows_horizontally(css("html"))
+  }
+
+  for part in [".shelf", ".note"] {
+    box = tab.bounding_box(css(part))
+    expect box.y + box.height <= 680.0
+  }
+}
+
+test "the page survives random use" {
+  set_time_limit(120s)
+  open_game().run_random_steps(60)
+}

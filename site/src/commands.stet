@@ -5,7 +5,7 @@ import ./game
 import ./keys { focus_cursor }
 import ./pen
 
-pub type Command = hint | undo | redo | start_over | pencil | go_to(panel: game.Panel)
+pub type Command = hint | undo | redo | start_over | pencil | help | go_to(panel: game.Panel)
 
 pub const all: List<shortcuts.Command<Command>> = [
   shortcuts.Command { id: :go_to(:map(:before)), label: "Go to the Before map", keys: "b" },
@@ -15,12 +15,18 @@ pub const all: List<shortcuts.Command<Command>> = [
   shortcuts.Command { id: :pencil, label: "Pencil in what fits", keys: "p" },
   shortcuts.Command { id: :undo, label: "Undo", keys: "mod+z" },
   shortcuts.Command { id: :redo, label: "Redo", keys: "mod+shift+z" },
+  shortcuts.Command { id: :help, label: "How to play", keys: "?" },
 ]
+
+pub var shows_help = false
+
+pub fn close_help() { @shows_help = false }
 
 pub fn run(command: Command) {
   pen.lift()
   match command {
     :hint => coach.go_on()
+    :help => @shows_help = true
     :undo => game.undo()
     :redo => game.redo()
     :start_over => game.start_over()

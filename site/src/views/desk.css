@@ -10,8 +10,7 @@
 
 .tools { display: flex; gap: 0.35rem }
 .tools > button:not(.icon) { flex: 1; padding-inline: 0.5rem }
-.tools > button:not(.primary) { border-color: var(--edge); background: #2a3468 }
-.tools > button[aria-pressed="true"] { border-color: var(--lamp); color: var(--lamp) }
+.tools > button.icon[aria-pressed="true"] { border-color: var(--lamp); color: var(--lamp) }
 
 .progress { display: grid; grid-template-columns: repeat(3, 1fr); gap: 0; margin: 0; text-align: center }
 .progress > div { display: block }
@@ -24,3 +23,12 @@ dd { margin: 0; font-weight: 600 }
 .note.hint { border-color: var(--hint); color: #d5fbf3 }
 .note ul { margin: 0.3rem 0 0; padding: 0; color: #a9d8d4; font-size: 0.85rem; list-style: none }
 .note li { margin: 0 }
+
+@media (max-width: 900px) {
+  .desk { gap: 0.4rem; padding: 0.5rem; box-shadow: 0 -4px 16px #0008 }
+  .tools { order: 1 }
+  .progress { display: none }
+  .note { min-height: 0; font-size: 0.85rem }
+  .note ul { font-size: 0.78rem }
+  .note:has(.reminder) { display: none }
+}

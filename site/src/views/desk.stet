@@ -79,8 +79,12 @@ view Note() {
       }
     } else if game.faults.first() is some(fault) {
       <p>{fault.text()}</p>
+    } else if guidance(game.sheet, game.board.entries().is_empty()) is some(text) {
+      <p>{text}</p>
     } else {
-      <p>{guidance(game.sheet, game.board.entries().is_empty())}</p>
+      <p class="reminder">
+        "When the maps run dry, look at the street. When the street does, go back to the maps."
+      </p>
     }
   </div>
 }
@@ -107,14 +111,14 @@ fn route_progress(sheet: Sheet) -> Text {
     .with_noun("step", "steps")
 }
 
-fn guidance(sheet: Sheet, is_untouched: Bool) -> Str {
+fn guidance(sheet: Sheet, is_untouched: Bool) -> Str? {
   if is_untouched {
-    "Pick a blank on a map, and give it a pot from the shelf. Drag from house to house to draw his round."
+    "Complete both maps with pots from the shelf, and drag from house to house to draw his round."
   } else if sheet.route.closed_loop(sheet.street) is not none {
     "The loop is closed. Follow the pots around it to finish the maps."
   } else if Time.all.all(time => blanks(sheet, time) == 0) {
     "Both maps are full. Now close the loop."
   } else {
-    "When the maps run dry, look at the street. When the street does, go back to the maps."
+    none
   }
 }

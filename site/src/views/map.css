@@ -77,19 +77,19 @@ small { margin-left: auto; color: #6d6048; font-size: 0.9rem; font-style: italic
 .pencil {
   position: absolute;
   z-index: 1;
-  inset: 8%;
+  inset: 12%;
   display: flex;
   flex-wrap: wrap;
   place-content: center;
-  column-gap: 0.3em;
   color: #4d4660;
   font-size: calc(19cqw / var(--width) + 0.2rem);
   line-height: 1.1;
 }
 
-.tracing { position: absolute; inset: 0; width: 100%; height: 100%; opacity: 0.42; pointer-events: none }
-.trace { stroke: #e0a23c; stroke-width: 7; stroke-linecap: round }
-.trace-head { fill: #a85a10 }
+.pencil > span { flex: 0 0 33%; text-align: center }
+
+.tracing { position: absolute; z-index: 2; inset: 0; width: 100%; height: 100%; pointer-events: none }
+.trace { fill: #c96f12; stroke: #fffcf3; stroke-width: 2 }
 
 @keyframes set-down { from { opacity: 0; transform: translateY(-18%) scale(1.15) } }
 

@@ -8,7 +8,7 @@ import ../heist { Time }
 import ../replay
 import ../sheet { Place }
 import ../street { column_name }
-import ./house { Arrowhead, Road, spacing }
+import ./house { Arrowhead, spacing }
 import ./teapot { TeapotIcon }
 
 pub view MapSheet(time: Time) {
@@ -35,7 +35,7 @@ pub view MapSheet(time: Time) {
   </section>
 }
 
-// The route so far, traced faintly over the map.
+// The route so far, as an arrow on each boundary that it crosses.
 view Tracing() {
   live street = game.sheet.street
   live size = F64(@street.width) * spacing
@@ -47,8 +47,7 @@ view Tracing() {
   >
     for from in @street.houses() key from.name() {
       to = game.sheet.route.next(from) else continue
-      <Road class="trace" from={from} to={to}/>
-      <Arrowhead class="trace-head" from={from} to={to}/>
+      <Arrowhead class="trace" from={from} to={to}/>
     }
   </svg>
 }

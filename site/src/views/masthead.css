@@ -1,6 +1,6 @@
 header {
   display: grid;
-  grid-template: "brand levels cases extra" / 1fr auto auto auto;
+  grid-template: "brand levels cases help" / 1fr auto auto auto;
   gap: 0.4rem 1rem;
   align-items: center;
   max-width: 100rem;
@@ -9,7 +9,8 @@ header {
 }
 
 .brand { grid-area: brand; display: flex; gap: 0.7rem; align-items: center }
-.brand > svg { flex: none; width: 3.6rem; height: auto }
+.brand > svg { flex: none; width: 4.3rem; height: auto }
+.moon { fill: #dfe0f5 }
 h1 { margin: 0; color: var(--lamp); font-size: 2rem; line-height: 1.1; white-space: nowrap }
 p { margin: 0; color: var(--haze); font: italic 1rem var(--font-heading) }
 
@@ -28,19 +29,20 @@ a[href]:hover { background: #2f3a72 }
 .cases a:not([href]) { opacity: 0.3 }
 .number { min-width: 4rem; padding: 0.3rem 0 }
 
-.extra { grid-area: extra }
+.help { grid-area: help }
 
 @media (max-width: 1150px) { p { display: none } }
 
 @media (max-width: 900px) {
-  header { grid-template: "brand brand extra" "levels cases cases" / 1fr auto auto; gap: 0.4rem; padding: 0.4rem 0 0.6rem }
-  .brand > svg { width: 2.1rem }
+  header { grid-template: "brand brand help" "levels cases cases" / 1fr auto auto; gap: 0.4rem; padding: 0.4rem 0 0.6rem }
+  .brand > svg { width: 2.6rem }
   h1 { font-size: 1.5rem }
 }
 
 @media (max-width: 480px) {
-  nav { font-size: 0.8rem }
-  small { font-size: 0.6rem }
+  h1 { font-size: min(1.5rem, 6.4vw) }
+  nav { font-size: min(0.8rem, 3.3vw) }
+  small { font-size: 0.78em }
   .levels a { padding-inline: 0.2rem }
   .cases a { width: 1.6rem }
   .number { min-width: 3rem }

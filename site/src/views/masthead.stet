@@ -1,15 +1,17 @@
 // The title, and the choice of case.
 import icons { Icon }
 import ../casebook { Case }
+import ../commands { run }
 import ../game
 import ../setter { Level }
 import ./teapot { Teapot }
 import ./thief { Thief }
 
-pub view Masthead(case: Case, children: view()) {
+pub view Masthead(case: Case) {
   <header>
     <div class="brand">
-      <svg viewBox="-24 -86 76 88" aria-hidden="true">
+      <svg viewBox="-38 -88 92 92" aria-hidden="true">
+        <circle class="moon" cx="4" cy="-40" r="41"/>
         <Thief/>
         <g transform="translate(27 -68) scale(0.42)"><Teapot grade={7}/></g>
       </svg>
@@ -41,6 +43,6 @@ pub view Masthead(case: Case, children: view()) {
       </span>
       <a href={case.plus(1)?.link()} aria-label="Later case"><Icon name={icons.chevron_right}/></a>
     </nav>
-    <div class="extra">children()</div>
+    <button class="icon help" aria-label="How to play" data-tip="How to play" on.click={run(:help)}><Icon name={icons.circle_help}/></button>
   </header>
 }

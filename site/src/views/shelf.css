@@ -22,10 +22,10 @@ button {
 }
 
 button:hover { background: none }
-.ware { width: 88%; margin-bottom: -13%; transition: transform 0.15s, opacity 0.15s }
+.ware { width: 88%; margin-bottom: -9.5%; transition: transform 0.15s, opacity 0.15s }
 button:enabled:hover .ware { transform: translateY(-6px) rotate(-5deg) }
-button:disabled .ware { opacity: 0.7 }
-button.taken .ware { opacity: 0.3 }
+button:disabled .ware { opacity: 0.8 }
+button.taken .ware { opacity: 0.42 }
 
 .eraser { display: grid; place-items: center; margin-bottom: 0.3rem; color: var(--haze) }
 .eraser :global(svg) { width: 1.9rem; height: 1.9rem }
