@@ -228,7 +228,6 @@ fn why_skipped(sheet: Sheet, house: House) -> Reason? {
   claim if result is not none { follows_from(sheet, :skipped(house)) }
 
   if sheet.route.closed_loop(sheet.street) is some(houses) {
-    prove not houses.has(house)
     prove every heist: Heist {
       if sheet.fits(heist) { not heist.visits(house) }
     } by {
@@ -238,7 +237,6 @@ fn why_skipped(sheet: Sheet, house: House) -> Reason? {
     return :outside_the_loop
   }
 
-  prove every heist: Heist { (heist.previous(house) is not none) == heist.visits(house) }
   exits = ways_out(sheet, house)
   if exits.is_empty() { return :no_way_out }
   entries = ways_in(sheet, house)

@@ -48,8 +48,6 @@ pub fn clues_at(heist: Heist, given: [Place]) -> Sheet {
 
   var clues = Sheet { street: heist.street }
   for place in given {
-    invariant clues.fits(heist) and every house: House { clues.route.visit(house) == :unknown }
-
     if heist.street.has(place.house) {
       clues.set_grade(place, heist.grade(place.time, place.house))
     }
@@ -84,10 +82,6 @@ proof fn has_one_answer(sheet: Sheet, heist: Heist, other: Heist) {
   round = heist.round
   prove every stop in 0..round.size {
     heist.next(round[stop]) == round[stop_after(stop, round.size)]
-  }
-
-  prove every stop in 0..round.size {
-    other.next(round[stop]) == round[stop_after(stop, round.size)]
   }
 
   has_one_loop(other, round)

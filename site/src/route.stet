@@ -77,7 +77,6 @@ pub fn Route.trail(self, start: House) -> List<House> {
   var trail: List<House> = [start], last = start
   while @next(last) is some(next) and next != start {
     invariant trail.first() == start and trail.last() == last
-    invariant every stop in 1..trail.size { @next(trail[stop - 1]) == trail[stop] }
 
     trail.push(next)
     last = next

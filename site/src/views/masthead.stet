@@ -43,6 +43,8 @@ pub view Masthead(case: Case) {
       </span>
       <a href={case.plus(1)?.link()} aria-label="Later case"><Icon name={icons.chevron_right}/></a>
     </nav>
-    <button class="icon help" aria-label="How to play" data-tip="How to play" on.click={run(:help)}><Icon name={icons.circle_help}/></button>
+    <button class="icon help" aria-label="How to play" data-tip="How to play" on.click={run(:help)}>
+      <Icon name={icons.circle_help}/>
+    </button>
   </header>
 }

@@ -10,7 +10,11 @@ pub view Rules(top_grade: Grade) {
       <li>"He walks " <strong>"one closed loop"</strong> ", never diagonally."</li>
       <li>"Each pot goes to the next house, " <strong>"exactly one grade better"</strong> "."</li>
       <li>"The houses that he skips " <strong>"don't change"</strong> "."</li>
-      <li>"On each map, " <strong>"no row or column repeats"</strong> " a grade. Grades run from 1 to {top_grade}, so every line leaves one out."</li>
+      <li>
+        "On each map, "
+        <strong>"no row or column repeats"</strong>
+        " a grade. Grades run from 1 to {top_grade}, so every line leaves one out."
+      </li>
     </ol>
   </section>
 }
@@ -18,7 +22,11 @@ pub view Rules(top_grade: Grade) {
 view Example() {
   (from, to) = (House { row: 0, column: 0 }, House { row: 0, column: 1 })
 
-  <svg viewBox="-88 -40 276 98" role="img" aria-label="A house that held a 2 before leads to one that holds a 3 after.">
+  <svg
+    viewBox="-88 -40 276 98"
+    role="img"
+    aria-label="A house that held a 2 before leads to one that holds a 3 after."
+  >
     <Road class="road" from={from} to={to}/>
     <Arrowhead class="arrowhead" from={from} to={to}/>
     <Cottage house={from} visit={:visited}><Windows before={2} after={none}/></Cottage>
