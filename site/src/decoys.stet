@@ -1,7 +1,6 @@
 // Counting the solver's turns only shows that its own deductions have to alternate. A decoy shows
 // that nobody can finish a side by itself, since it's a wrong answer which that side can't rule
 // out.
-import ./deduction { options }
 import ./heist { Heist, Time, stop_after }
 import ./rounds { variations }
 import ./sheet { Place, Sheet }

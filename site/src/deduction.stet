@@ -55,6 +55,17 @@ pub fn could_hold(sheet: Sheet, place: Place, grade: Int) -> Bool {
 
 // Grades don't wrap around, so the thief never takes the top grade, and never leaves the lowest.
 pub fn impossible_if_visited(sheet: Sheet, place: Place) -> Grade? {
+  claim every heist: Heist {
+    if sheet.fits(heist) { result != heist.grade(place.time, place.house) }
+  }
+
+  // A visited house both gives a pot and is given one.
+  prove every heist: Heist {
+    if heist.visits(place.house) {
+      heist.next(place.house) is not none and heist.previous(place.house) is not none
+    }
+  }
+
   if sheet.route.visit(place.house) != :visited { return none }
   if place.time == :before { sheet.street.top_grade() } else { 1 }
 }

@@ -57,13 +57,17 @@ pub fn Fault.is_at_house(self, house: House) -> Bool {
 
 pub fn Fault.text(self) -> Text {
   match self {
-    :repeated(place, grade) => "The {grade} at {place.house.name()} is repeated in its row or column of the {place.time.title} map."
-    :wrong_gain(from, to, taken, left) => "The {taken} from {from.name()} would reach {to.name()} as a {taken + 1}, but the After map has a {left} there."
-    :top_grade_taken(from, _) =>
-      "The pot at {from.name()} can't be improved, so he would never have taken it."
+    :repeated(place, grade) => {
+      map = "the {place.time.title} map"
+      "The {grade} at {place.house.name()} is repeated in its row or column of {map}."
+    }
+    :wrong_gain(from, to, taken, left) => {
+      journey = "The {taken} from {from.name()} would reach {to.name()} as a {taken + 1}"
+      "{journey}, but the After map has a {left} there."
+    }
+    :top_grade_taken(from, _) => "The pot at {from.name()} can't be improved, so he'd leave it be."
     :lowest_grade_left(_, to) => "The pot at {to.name()} ends as a 1, so he can't have polished it."
-    :changed_but_skipped(house) =>
-      "The pot at {house.name()} changed, so he can't have skipped that house."
+    :changed_but_skipped(house) => "The pot at {house.name()} changed, so he can't have skipped it."
     :left_out_of_loop(house) => "He makes just one loop, and yours leaves out {house.name()}."
   }
 }

@@ -66,6 +66,8 @@ spec fn the_rest_are_unchanged(
 }
 
 pub fn stop_after(stop: Size, stop_count: Size) -> Size {
+  claim if stop < stop_count { result == (stop + 1) % stop_count }
+
   if stop + 1 < stop_count { stop + 1 } else { 0 }
 }
 

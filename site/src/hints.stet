@@ -1,7 +1,6 @@
 // Chooses the next thing to tell a player who's stuck.
 import ./board { Board }
 import ./deduction { Deduction, Reason, deduce_grade, deduce_route, follows_from }
-import ./heist { Heist }
 import ./sheet { Fact, Sheet, places }
 import ./street { House }
 

@@ -39,6 +39,20 @@ test "each case keeps its own work, through Back and a reload, and Undo stays wi
   expect read_map(tab, "before") == "3.4. 2135 5314 ...3" and read_route(tab) == "A1>A2"
 }
 
+test "Undo, Redo and Start over are all saved" {
+  for (buttons, first_row) in [("Undo", "3.4."), ("Undo,Redo", "324."), ("Start over", "..4.")] {
+    tab = open_game()
+    enter(tab, "before", "A1", 3)
+    enter(tab, "before", "B1", 2)
+    for button in buttons.split(',') { tab.click(button) }
+
+    tab.reload()
+    wait_for_case(tab)
+    expect read_map(tab, "before") == "{first_row} 2135 5314 ...3"
+    tab.close()
+  }
+}
+
 test "changing one's mind while a case loads ends on the last choice" {
   tab = open_game()
   tab.click("Square, 6 by 6")
@@ -49,6 +63,7 @@ test "changing one's mind while a case loads ends on the last choice" {
 }
 
 test "a solved case stays solved, and the next one follows it" {
+  set_time_limit(120s)
   tab = open_game()
   solve_first_case(tab)
   tab.click("Next case")

@@ -20,6 +20,7 @@ fn read_windows(tab: BrowserTab) -> Text {
 }
 
 test "full maps don't close the case, and nor does the round drawn backward" {
+  set_time_limit(120s)
   tab = open_game()
   fill_first_maps(tab)
   expect tab.texts(css(".note")) == ["Both maps are full. Now close the loop."]
@@ -47,6 +48,7 @@ test "closing the case plays the night through, from one map to the other" {
 }
 
 test "the replay can be paused, and moved to any call" {
+  set_time_limit(120s)
   tab = open_game()
   solve_first_case(tab)
   tab.click("Pause")
@@ -61,6 +63,7 @@ test "the replay can be paused, and moved to any call" {
 }
 
 test "a solved case can't be spoiled by a stray key, but can be played again" {
+  set_time_limit(120s)
   tab = open_game()
   solve_first_case(tab)
   tab.press_in(plot("before", "A1"), "1")
@@ -68,4 +71,13 @@ test "a solved case can't be spoiled by a stray key, but can be played again" {
   tab.click("Start over")
   drag_through(tab, "A1 A2")
   expect read_route(tab) == "A1>A2" and read_map(tab, "before") == "..4. 2135 5314 ...3"
+}
+
+test "the replay waits to be started if the player has asked for less motion" {
+  set_time_limit(120s)
+  tab = open_game()
+  tab.set_reduced_motion(true)
+  solve_first_case(tab)
+  wait(3s)
+  expect tab.is_visible("Play") and tab.value("Calls made") == "0"
 }

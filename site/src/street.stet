@@ -19,10 +19,18 @@ pub fn House.distance_to(self, other: House) -> Int {
   (@row - other.row).abs() + (@column - other.column).abs()
 }
 
-pub fn House.is_beside(self, other: House) -> Bool { @distance_to(other) == 1 }
+pub fn House.is_beside(self, other: House) -> Bool {
+  claim result
+    == ((@row == other.row and (@column == other.column + 1 or other.column == @column + 1))
+      or (@column == other.column and (@row == other.row + 1 or other.row == @row + 1)))
+
+  @distance_to(other) == 1
+}
 
 // Whether these are two different houses in one row or one column.
 pub fn House.is_in_line_with(self, other: House) -> Bool {
+  claim result == (self != other and (@row == other.row or @column == other.column))
+
   (@row == other.row) != (@column == other.column)
 }
 

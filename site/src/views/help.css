@@ -1,4 +1,11 @@
-.help { width: min(50rem, 100vw - 1.5rem); max-width: none; border: 1px solid var(--edge); background: var(--panel); color: var(--moonlight) }
+.help {
+  width: min(50rem, 100vw - 1.5rem);
+  max-width: none;
+  border: 1px solid var(--edge);
+  background: var(--panel);
+  color: var(--moonlight);
+}
+
 header { display: flex; align-items: center; justify-content: space-between }
 h2 { margin: 0; color: var(--lamp); font-size: 1.6rem }
 h3 { margin: 0.9rem 0 0.25rem; font-size: 1.1rem }

@@ -33,11 +33,13 @@ pub view Help(on.close) {
       <div>
         <h3>"On the maps"</h3>
         <p>
-          "Pick a blank, and then a pot from the shelf. Or use the arrow keys, the digits and Delete. The clues are on darker paper."
+          "Pick a blank, and then a pot from the shelf. Or use the arrow keys, the digits and Delete. "
+          "The clues are on darker paper."
         </p>
         <h3>"On the street"</h3>
         <p>
-          "Drag from house to house, the way that he went. Tap an arrow, or drag against it, to rub it out. Tap a house to note that he called, and again to note that he skipped it."
+          "Drag from house to house, the way that he went. Tap an arrow, or drag against it, to "
+          "rub it out. Tap a house to note that he called, and again to note that he skipped it."
         </p>
         <p>"By keyboard, Shift with an arrow key draws, and Space makes a note."</p>
         <h3>"Shortcuts"</h3>

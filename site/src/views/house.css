@@ -5,7 +5,13 @@
 .visited { --wall: #f3e2b8; --roof: #d9803a }
 .skipped { --wall: #2b345c; --roof: #242b52 }
 
-.wall, .roof, .chimney { stroke: #10142c; stroke-width: 2; stroke-linejoin: round; transition: fill 0.25s }
+.wall, .roof, .chimney {
+  stroke: #10142c;
+  stroke-width: 2;
+  stroke-linejoin: round;
+  transition: fill 0.25s;
+}
+
 .wall { fill: var(--wall) }
 .roof, .chimney { fill: var(--roof) }
 .shadow { fill: #0a0d2055 }

@@ -88,7 +88,15 @@ small { margin-left: auto; color: #6d6048; font-size: 0.9rem; font-style: italic
 
 .pencil > span { flex: 0 0 33%; text-align: center }
 
-.tracing { position: absolute; z-index: 2; inset: 0; width: 100%; height: 100%; pointer-events: none }
+.tracing {
+  position: absolute;
+  z-index: 2;
+  inset: 0;
+  width: 100%;
+  height: 100%;
+  pointer-events: none;
+}
+
 .trace { fill: #c96f12; stroke: #fffcf3; stroke-width: 2 }
 
 @keyframes set-down { from { opacity: 0; transform: translateY(-18%) scale(1.15) } }

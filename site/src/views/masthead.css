@@ -14,8 +14,27 @@ header {
 h1 { margin: 0; color: var(--lamp); font-size: 2rem; line-height: 1.1; white-space: nowrap }
 p { margin: 0; color: var(--haze); font: italic 1rem var(--font-heading) }
 
-nav { display: flex; gap: 0; padding: 3px; border: 1px solid var(--edge); border-radius: 12px; background: var(--panel) }
-a, .number { display: grid; place-content: center; border-radius: 9px; color: inherit; font-weight: 600; line-height: 1.2; text-align: center; text-decoration: none; white-space: nowrap }
+nav {
+  display: flex;
+  gap: 0;
+  padding: 3px;
+  border: 1px solid var(--edge);
+  border-radius: 12px;
+  background: var(--panel);
+}
+
+a, .number {
+  display: grid;
+  place-content: center;
+  border-radius: 9px;
+  color: inherit;
+  font-weight: 600;
+  line-height: 1.2;
+  text-align: center;
+  text-decoration: none;
+  white-space: nowrap;
+}
+
 small { color: var(--haze); font-size: 0.7rem; font-weight: 400 }
 a[href]:hover { background: #2f3a72 }
 
@@ -34,7 +53,12 @@ a[href]:hover { background: #2f3a72 }
 @media (max-width: 1150px) { p { display: none } }
 
 @media (max-width: 900px) {
-  header { grid-template: "brand brand help" "levels cases cases" / 1fr auto auto; gap: 0.4rem; padding: 0.4rem 0 0.6rem }
+  header {
+    grid-template: "brand brand help" "levels cases cases" / 1fr auto auto;
+    gap: 0.4rem;
+    padding: 0.4rem 0 0.6rem;
+  }
+
   .brand > svg { width: 2.6rem }
   h1 { font-size: 1.5rem }
 }

@@ -1,5 +1,13 @@
 .icon { display: block; width: 100%; height: auto; overflow: visible }
-.teapot { fill: var(--glaze); stroke: var(--ink); stroke-width: 2.8; stroke-linejoin: round; stroke-linecap: round }
+
+.teapot {
+  fill: var(--glaze);
+  stroke: var(--ink);
+  stroke-width: 2.8;
+  stroke-linejoin: round;
+  stroke-linecap: round;
+}
+
 .handle-edge { fill: none; stroke-width: 10 }
 .handle { fill: none; stroke: var(--glaze); stroke-width: 4.6 }
 .gilt { fill: #f0b92e }
