@@ -15,11 +15,11 @@ test "a hint says where to look, then why, and only then makes the move" {
   tab.click("Why?")
   expect tab.texts(note)
     == ["A2 began with a 2 and ended with a 4. The pot changed, so he called there."]
-  expect tab.count(css(".cottage.visited")) == 0
+  expect tab.count(css("#street .cottage.visited")) == 0
   tab.click("Write it in")
   expect tab.count(css("#house-A2 .visited")) == 1 and tab.count(css(".hinted")) == 0
   tab.click("Undo")
-  expect tab.count(css(".cottage.visited")) == 0 and tab.is_visible("Hint")
+  expect tab.count(css("#street .cottage.visited")) == 0 and tab.is_visible("Hint")
 }
 
 test "a hint goes away when the player moves first" {

@@ -75,7 +75,7 @@ test "the keys can draw, mark and rub out" {
   expect tab.texts(css("[aria-live]")).has("B3: 3 before, blank after, visited")
   for key in ["delete", "up", "up", "delete"] { tab.press(key) }
 
-  expect read_route(tab) == "A1>B1" and tab.count(css(".cottage.visited")) == 2
+  expect read_route(tab) == "A1>B1" and tab.count(css("#street .cottage.visited")) == 2
 }
 
 test "a second finger is ignored, and an interrupted touch keeps what it drew" {
