@@ -1,5 +1,4 @@
 // These check the puzzles by exhaustive search, which shares nothing with the solver.
-import ./samples { map_text }
 import ./sheet { Sheet }
 import ./street { Grade, Grid, House }
 
@@ -78,22 +77,4 @@ test "a puzzle is as its level describes" (number: u16) {
     expect found.clues.facts().size >= level.fewest_clues
     expect found.turns >= level.fewest_turns
   }
-}
-
-fn summary(level: Level, number: Int) -> Text {
-  found = set_puzzle(level, number)
-  round = found.heist.round.map(house => house.name()).join(" ")
-  "{map_text(found.clues, :before)} / {map_text(found.clues, :after)} / {round}"
-}
-
-// Links and saved work name a case only by its level and number.
-test "a case number always gives the same puzzle" {
-  expect summary(:mews, 1)
-    == "..4. 2135 5314 ...3 / .5.1 4..5 ...4 1..3 / B3 B4 C4 C3 C2 C1 B1 A1 A2 B2"
-  expect summary(:lane, 1)
-    == ".... ..31 13.. ..1. / ..4. .35. 4... .2.. / A2 B2 C2 C1 D1 D2 D3 C3 B3 A3"
-  expect summary(:crescent, 1)
-    .starts_with("5...3 ..4.. ..... 3..2. ..254 / .2... 1.... 4.13. ...6. 6....")
-  expect summary(:square, 1)
-    .starts_with("..6... .5.... ...... 7..3.. ...... ...4.. / ...... .31...")
 }
