@@ -1,7 +1,7 @@
 // A puzzle in play, and the moves that a player can make on it.
 import ./heist { Heist }
 import ./puzzle { Puzzle, is_same_night }
-import ./sheet { Fact, Place, Sheet }
+import ./sheet { Fact, Place, Sheet, sheets_are_equal }
 import ./street { House }
 
 pub type Move = write(fact: Fact) | rub_out(fact: Fact)
@@ -16,6 +16,10 @@ pub type Board { pub readonly puzzle: Puzzle, pub readonly sheet: Sheet }
         and @sheet.route.visit(house) == :unknown
     }
   }
+  // No grade is off the street's scale.
+  claim every place: Place {
+    if @sheet.grade(place) is some(grade) { grade <= @sheet.street.top_grade() }
+  }
   // No move can change a clue.
   claim every house: House {
     (if @puzzle.clues.before.at(house) is some(clue) { @sheet.before.at(house) == clue })
@@ -28,6 +32,32 @@ pub fn Board.is_clue(self, place: Place) -> Bool { @puzzle.clues.grade(place) is
 
 // A move that isn't allowed does nothing.
 pub fn Board.play(edit self, move: Move) {
+  claim identical(@puzzle, old @puzzle)
+  claim match move {
+    :write(fact) => if (old self).allows(fact) {
+      @sheet.has(fact)
+    } else {
+      identical(self, old self)
+    }
+    :rub_out(fact) => if (old self).allows(fact) {
+      not @sheet.has(fact)
+    } else {
+      identical(self, old self)
+    }
+  }
+
+  // Nothing appears that wasn't asked for.
+  claim every fact: Fact {
+    if @sheet.has(fact) { (old @sheet).has(fact) or move == :write(fact) }
+  }
+
+  // Writing a fact loses only what's at odds with it.
+  claim if move is :write(fact) {
+    every other: Fact {
+      if (old @sheet).has(other) and not fact.clashes_with(other) { @sheet.has(other) }
+    }
+  }
+
   match move {
     :write(fact) => if @allows(fact) { @sheet.write(fact) }
     :rub_out(fact) => if @allows(fact) { @sheet.rub_out(fact) }
@@ -44,8 +74,46 @@ fn Board.allows(self, fact: Fact) -> Bool {
   }
 }
 
-// What the player has written. Writing it on a new board brings this one back.
-pub fn Board.entries(self) -> List<Fact> { @sheet.facts().filter(fact => @allows(fact)) }
+// What the player has written.
+pub fn Board.entries(self) -> List<Fact> {
+  claim @is_listed_by(result)
+
+  @sheet.facts().filter(fact => @allows(fact))
+}
+
+pub spec fn Board.is_listed_by(self, entries: [Fact]) -> Bool {
+  every fact: Fact { entries.has(fact) == (@sheet.has(fact) and @allows(fact)) }
+}
+
+// The entries are played as moves, so even damaged ones can't make a board that's not allowed.
+pub fn Board.restore(puzzle: Puzzle, entries: [Fact]) -> Board {
+  // A board's entries bring all of it back.
+  claim every saved: Board {
+    if saved.puzzle == puzzle and saved.is_listed_by(entries) { result == saved }
+  }
+
+  var board = Board(puzzle)
+  for at, entry in entries {
+    invariant identical(board.puzzle, puzzle)
+    invariant every saved: Board {
+      if saved.puzzle == puzzle and saved.is_listed_by(entries) {
+        every fact: Fact {
+          board.sheet.has(fact) == (puzzle.clues.has(fact) or entries[..at].has(fact))
+        }
+      }
+    }
+
+    board.play(:write(entry))
+  }
+
+  prove every saved: Board {
+    if saved.puzzle == puzzle and saved.is_listed_by(entries) { board.sheet == saved.sheet }
+  } by {
+    sheets_are_equal(board.sheet, saved.sheet)
+  }
+
+  board
+}
 
 pub fn Board.first_mistake(self) -> Fact? {
   claim if result is some(fact) {

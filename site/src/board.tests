@@ -22,12 +22,10 @@ test "a grade off the scale, a house off the street and a leap are all refused" 
 }
 
 test "a board's entries bring it back" (moves: List<Move>) {
-  var board = Board(first_case), restored = Board(first_case)
+  var board = Board(first_case)
   for move in moves { board.play(move) }
 
-  for fact in board.entries() { restored.play(:write(fact)) }
-
-  expect restored.sheet.facts() == board.sheet.facts()
+  expect Board.restore(first_case, board.entries()) == board
 }
 
 test "the answer solves the board, and any one wrong grade in it shows as a fault" {

@@ -28,6 +28,12 @@ pub data Casebook is Json {
 }
 
 pub fn Casebook.record(edit self, case: Case, board: Board) {
+  claim if board.is_solved() {
+    @solved.has(case) and not @unfinished.has(case)
+  } else {
+    @has_work(case, board) and @solved == old @solved
+  }
+
   // Nothing that's been solved is forgotten, and no other case's work is touched.
   claim every other in old @solved { @solved.has(other) }
   claim every other: Case {
@@ -42,16 +48,18 @@ pub fn Casebook.record(edit self, case: Case, board: Board) {
   }
 }
 
-// Saved entries are played as moves, so even damaged ones can't make a board that's not allowed.
 pub fn Casebook.board_for(self, case: Case, take puzzle: Puzzle) -> Board {
-  var board = Board(puzzle)
-  if @unfinished.get(case) is some(entries) {
-    for fact in entries { board.play(:write(fact)) }
-  } else if @solved.has(case) {
-    for fact in answer_facts(board.puzzle.heist) { board.play(:write(fact)) }
+  // Unfinished work comes back just as it was left.
+  claim every board: Board {
+    if board.puzzle == puzzle and @has_work(case, board) { result == board }
   }
 
-  board
+  if @unfinished.get(case) is some(entries) { return Board.restore(puzzle, entries) }
+  if @solved.has(case) { Board.restore(puzzle, answer_facts(puzzle.heist)) } else { Board(puzzle) }
+}
+
+spec fn Casebook.has_work(self, case: Case, board: Board) -> Bool {
+  @unfinished.get(case) is some(entries) and board.is_listed_by(entries)
 }
 
 pub fn Casebook.first_unsolved(self, from: Case) -> Case {

@@ -1,3 +1,4 @@
+import ./board { Move }
 import ./setter { set_puzzle }
 
 const first_puzzle = set_puzzle(:mews, 1)
@@ -18,6 +19,14 @@ test "a solved case comes back solved, until it's started over" {
   expect book.board_for(Case {}, first_puzzle).is_solved()
   book.record(Case {}, Board(first_puzzle))
   expect book.board_for(Case {}, first_puzzle) == Board(first_puzzle) and book.solved == [Case {}]
+}
+
+test "work comes back from the text that's saved" (moves: List<Move>, case: Case) {
+  var book = Casebook {}, board = Board(first_puzzle)
+  for move in moves { board.play(move) }
+
+  book.record(case, board)
+  expect json.decode<Casebook>(json.encode(book)).board_for(case, first_puzzle) == board
 }
 
 test "the next case skips those of its level that are solved" {

@@ -1,6 +1,6 @@
 import test_tabs { css, open_blank_tab, wait }
 import ./playing {
-  drag_through, enter, first_after, open_game, read_map, read_route, solve_first_case,
+  drag_through, enter, first_after, open_game, read_map, read_route, solve_first_case, tap,
   wait_for_case,
 }
 
@@ -37,6 +37,17 @@ test "each case keeps its own work, through Back and a reload, and Undo stays wi
   tab.reload()
   wait_for_case(tab)
   expect read_map(tab, "before") == "3.4. 2135 5314 ...3" and read_route(tab) == "A1>A2"
+}
+
+test "a mark that's hidden by an arrow is still there after a reload" {
+  tab = open_game()
+  tap(tab, "A2")
+  drag_through(tab, "A2 B2")
+  tab.reload()
+  wait_for_case(tab)
+  tap(tab, "A2", east: 50.0)
+  expect read_route(tab) == ""
+  expect tab.count(css("#house-A2 .visited")) == 1 and tab.count(css("#house-B2 .unknown")) == 1
 }
 
 test "Undo, Redo and Start over are all saved" {

@@ -1,5 +1,5 @@
 // The thief's route, as far as it has been drawn.
-import ./street { Grid, House, Street }
+import ./street { Grid, House, Street, grids_are_equal }
 
 pub type Visit = unknown | visited | skipped
 
@@ -27,6 +27,9 @@ pub fn Route.new() -> Route { Route {} }
 pub fn Route.next(self, house: House) -> House? { @exits.at(house) }
 
 pub fn Route.previous(self, house: House) -> House? { @entries.at(house) }
+
+// A step hides the marks at its ends, which show again once it's rubbed out.
+pub fn Route.mark_at(self, house: House) -> Visit { @marks.at(house) }
 
 // A house at either end of a step is visited, whether or not it has been marked.
 pub fn Route.visit(self, house: House) -> Visit {
@@ -104,4 +107,16 @@ pub fn Route.closed_loop(self, street: Street) -> List<House>? {
   }
 
   none
+}
+
+pub proof fn routes_are_equal(a: Route, b: Route) {
+  require every house: House {
+    a.next(house) == b.next(house) and a.mark_at(house) == b.mark_at(house)
+  }
+
+  claim a == b
+
+  grids_are_equal(a.exits, b.exits)
+  grids_are_equal(a.entries, b.entries)
+  grids_are_equal(a.marks, b.marks)
 }

@@ -1,8 +1,8 @@
 // What has been written down about a heist: two incomplete maps, and some of the route.
 import json { Json }
 import ./heist { Heist, Time }
-import ./route { Route }
-import ./street { Grade, Grid, House, Street }
+import ./route { Route, routes_are_equal }
+import ./street { Grade, Grid, House, Street, grids_are_equal }
 
 // A house on one of the two maps.
 pub data Place is Json { time: Time, house: House }
@@ -41,6 +41,20 @@ pub fn Fact.is_true_of(self, heist: Heist) -> Bool {
     :step(from, to) => heist.next(from) == to
     :visited(house) => heist.visits(house)
     :skipped(house) => not heist.visits(house)
+  }
+}
+
+// Whether no sheet could have both of these.
+pub spec fn Fact.clashes_with(self, other: Fact) -> Bool {
+  match (self, other) {
+    (:grade(place, grade), :grade(other_place, other_grade)) =>
+      place == other_place and grade != other_grade
+    (:step(from, to), :step(start, end)) =>
+      (from == start) != (to == end) or (from == end and to == start)
+    (:step(from, to), :skipped(house)) | (:skipped(house), :step(from, to)) =>
+      house == from or house == to
+    (:visited(house), :skipped(skipped)) | (:skipped(skipped), :visited(house)) => house == skipped
+    else => false
   }
 }
 
@@ -99,26 +113,74 @@ pub fn Sheet.rub_out(edit self, fact: Fact) {
   }
 }
 
+// Whether this very fact is written here, even if it's a mark that a step hides.
+pub spec fn Sheet.has(self, fact: Fact) -> Bool {
+  match fact {
+    :grade(place, grade) => @grade(place) == grade
+    :step(from, to) => @route.next(from) == to
+    :visited(house) => @route.mark_at(house) == :visited
+    :skipped(house) => @route.mark_at(house) == :skipped
+  }
+}
+
+// There's nothing more to a sheet than its facts.
+pub proof fn sheets_are_equal(a: Sheet, b: Sheet) {
+  require a.street == b.street and every fact: Fact { a.has(fact) == b.has(fact) }
+  claim a == b
+
+  prove every house: House {
+    a.before.at(house) == b.before.at(house)
+      and a.after.at(house) == b.after.at(house)
+      and a.route.next(house) == b.route.next(house)
+      and a.route.mark_at(house) == b.route.mark_at(house)
+  } by {
+    (before, after) = (Place { time: :before, house }, Place { time: :after, house })
+    if a.grade(before) is some(grade) { prove a.has(:grade(before, grade)) }
+    if b.grade(before) is some(grade) { prove b.has(:grade(before, grade)) }
+    if a.grade(after) is some(grade) { prove a.has(:grade(after, grade)) }
+    if b.grade(after) is some(grade) { prove b.has(:grade(after, grade)) }
+    prove a.has(:visited(house)) == b.has(:visited(house))
+    prove a.has(:skipped(house)) == b.has(:skipped(house))
+    if a.route.next(house) is some(to) { prove b.has(:step(house, to)) }
+    if b.route.next(house) is some(to) { prove a.has(:step(house, to)) }
+  }
+
+  grids_are_equal(a.before, b.before)
+  grids_are_equal(a.after, b.after)
+  routes_are_equal(a.route, b.route)
+}
+
 // All that's written, with the grades first.
 pub fn Sheet.facts(self) -> List<Fact> {
-  var facts = List<Fact>()
-  for place in places(@street) {
-    if @grade(place) is some(grade) { facts.push(:grade(place, grade)) }
+  claim every fact: Fact {
+    result.has(fact) == (@has(fact) and @street.has(fact.house()))
   }
 
-  for house in @street.houses() {
-    if @route.next(house) is some(next) {
-      facts.push(:step(house, next))
-    } else if @route.previous(house) is none {
-      match @route.visit(house) {
-        :visited => facts.push(:visited(house))
-        :skipped => facts.push(:skipped(house))
-        :unknown => {}
-      }
-    }
+  houses = @street.houses()
+  grades = places(@street).filter_map(place => @grade(place).map(grade => Fact.grade(place, grade)))
+  steps = houses.filter_map(house => @route.next(house).map(next => Fact.step(house, next)))
+  marks = houses.filter_map(house => @mark_at(house))
+  prove every fact: Fact {
+    grades.has(fact) == (fact is :grade(_, _) and @has(fact) and @street.has(fact.house()))
   }
 
-  facts
+  prove every fact: Fact {
+    steps.has(fact) == (fact is :step(_, _) and @has(fact) and @street.has(fact.house()))
+  }
+
+  prove every fact: Fact {
+    marks.has(fact) == (@mark_at(fact.house()) == fact and @street.has(fact.house()))
+  }
+
+  grades + steps + marks
+}
+
+fn Sheet.mark_at(self, house: House) -> Fact? {
+  match @route.mark_at(house) {
+    :visited => :visited(house)
+    :skipped => :skipped(house)
+    :unknown => none
+  }
 }
 
 // Something that's written about this house, and is false of the heist.

@@ -100,3 +100,13 @@ pub fn Grid.at(self, house: House) -> read T { @cells[house.row * max_width + ho
 pub fn Grid.set(edit self, house: House, take value: T) {
   @cells[house.row * max_width + house.column] = value
 }
+
+pub proof fn grids_are_equal<T>(a: Grid<T>, b: Grid<T>) {
+  require every house: House { identical(a.at(house), b.at(house)) }
+  claim identical(a, b)
+
+  prove every cell in 0..a.cells.size { identical(a.cells[cell], b.cells[cell]) } by {
+    house = House { row: cell / max_width, column: cell % max_width }
+    prove identical(a.at(house), b.at(house))
+  }
+}
