@@ -78,6 +78,14 @@ pub fn is_in_line(sheet: Sheet, place: Place, grade: Int) -> Bool {
     }
   }
 
+  claim every other: House {
+    if sheet.street.has(other)
+        and place.house.is_in_line_with(other)
+        and sheet.grade(Place { time: place.time, house: other }) == grade {
+      result
+    }
+  }
+
   map = if place.time == :before { sheet.before } else { sheet.after }
   House { row, column } = place.house
   for line in 0..sheet.street.width {

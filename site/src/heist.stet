@@ -27,7 +27,7 @@ pub type Heist {
   claim the_rest_are_unchanged(@street, @before, @after, @round)
 
 // Every grade is on the street's scale, and none repeats in a row or a column.
-spec fn is_sound_map(street: Street, map: Grid<Grade>) -> Bool {
+pub spec fn is_sound_map(street: Street, map: Grid<Grade>) -> Bool {
   every house: House {
     if street.has(house) {
       map.at(house) <= street.top_grade() and every other: House {
@@ -39,7 +39,7 @@ spec fn is_sound_map(street: Street, map: Grid<Grade>) -> Bool {
 
 // The round goes from neighbor to neighbor and back to its start, and calls at no house twice.
 // Going next door and straight back isn't a loop.
-spec fn is_one_loop(street: Street, round: [House]) -> Bool {
+pub spec fn is_one_loop(street: Street, round: [House]) -> Bool {
   round.size > 2 and every stop in 0..round.size {
     street.has(round[stop])
       and round[stop].is_beside(round[stop_after(stop, round.size)])
@@ -48,13 +48,13 @@ spec fn is_one_loop(street: Street, round: [House]) -> Bool {
 }
 
 // This is plain addition, so the top grade can't wrap around to the lowest.
-spec fn moved_pots_gain_one(before: Grid<Grade>, after: Grid<Grade>, round: [House]) -> Bool {
+pub spec fn moved_pots_gain_one(before: Grid<Grade>, after: Grid<Grade>, round: [House]) -> Bool {
   every stop in 0..round.size {
     after.at(round[stop_after(stop, round.size)]) == before.at(round[stop]) + 1
   }
 }
 
-spec fn the_rest_are_unchanged(
+pub spec fn the_rest_are_unchanged(
   street: Street,
   before: Grid<Grade>,
   after: Grid<Grade>,

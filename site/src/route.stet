@@ -1,5 +1,5 @@
 // The thief's route, as far as it has been drawn.
-import ./street { Grid, House, Street, grids_are_equal }
+import ./street { Grid, House, Street, grids_are_equal, max_width }
 
 pub type Visit = unknown | visited | skipped
 
@@ -72,17 +72,36 @@ pub fn Route.mark(edit self, house: House, visit: Visit) {
   @marks.set(house, visit)
 }
 
+// Each of these houses leads to the next.
+pub spec fn Route.joins(self, houses: [House]) -> Bool {
+  houses.size > 0 and every stop in 1..houses.size { @next(houses[stop - 1]) == houses[stop] }
+}
+
+pub spec fn Route.has_loop(self, houses: [House]) -> Bool {
+  @joins(houses) and @next(houses[houses.size - 1]) == houses[0]
+}
+
 // The houses that the steps lead through from `start`, until they end or come back to it.
 pub fn Route.trail(self, start: House) -> List<House> {
-  claim result.first() == start
-  claim every stop in 1..result.size { @next(result[stop - 1]) == result[stop] }
+  claim terminates
+  claim result.first() == start and @joins(result) and result.all_distinct(house => house)
+  claim @next(result[result.size - 1]) is none or @has_loop(result)
 
   var trail: List<House> = [start], last = start
   while @next(last) is some(next) and next != start {
     invariant trail.first() == start and trail.last() == last
+    invariant @joins(trail) and trail.all_distinct(house => house)
+    invariant trail.size <= max_width * max_width
+    decreases max_width * max_width - trail.size
 
     trail.push(next)
     last = next
+    proof pigeonhole_in_range(
+      trail,
+      house => house.row * max_width + house.column,
+      0,
+      max_width * max_width,
+    )
   }
 
   trail
@@ -90,23 +109,49 @@ pub fn Route.trail(self, start: House) -> List<House> {
 
 // The houses of the closed loop that this house is on, if it's on one.
 pub fn Route.loop_through(self, house: House) -> List<House>? {
+  claim if result is some(houses) {
+    houses.first() == house and @has_loop(houses) and houses.all_distinct(stop => stop)
+  } else {
+    every houses: List<House> { not (@has_loop(houses) and houses[0] == house) }
+  }
+
   trail = @trail(house)
+  prove every houses: List<House> {
+    if @has_loop(houses) and houses[0] == house { @has_loop(trail) }
+  } by {
+    prove every stop in houses { @next(stop) is some(next) and houses.has(next) }
+    prove every stop in 0..trail.size { houses.has(trail[stop]) }
+  }
+
   if @next(trail[trail.size - 1]) == house { trail } else { none }
 }
 
 // The first closed loop, if any has been drawn.
 pub fn Route.closed_loop(self, street: Street) -> List<House>? {
   claim if result is some(houses) {
-    houses.size > 0
-      and @next(houses[houses.size - 1]) == houses[0]
-      and every stop in 1..houses.size { @next(houses[stop - 1]) == houses[stop] }
+    @has_loop(houses) and street.has(houses[0]) and houses.all_distinct(house => house)
+  } else {
+    not @is_closed(street)
   }
 
-  for house in street.houses() {
+  starts = street.houses()
+  for at, house in starts {
+    invariant every houses: List<House> {
+      if @has_loop(houses) { not starts[..at].has(houses[0]) }
+    }
+
+    prove every houses: List<House> {
+      if @has_loop(houses) { @next(houses[0]) == houses[min(1, houses.size - 1)] }
+    }
+
     if @next(house) is not none and @loop_through(house) is some(houses) { return houses }
   }
 
   none
+}
+
+pub spec fn Route.is_closed(self, street: Street) -> Bool {
+  any houses: List<House> { @has_loop(houses) and street.has(houses[0]) }
 }
 
 pub proof fn routes_are_equal(a: Route, b: Route) {

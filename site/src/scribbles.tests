@@ -1,0 +1,32 @@
+// Boards as a player might leave them, with right answers, marks and slips in any order.
+import random { Rng }
+import ./board { Board }
+import ./puzzle { Puzzle }
+import ./sheet { Fact, answer_facts, places }
+
+// Writes this many true facts, and this many that are picked blindly.
+pub fn scribbled(puzzle: Puzzle, right: Size, blind: Size, edit rng: Rng) -> Board {
+  heist = puzzle.heist
+  marks = heist.street.houses().map(house => {
+    if heist.visits(house) { Fact.visited(house) } else { Fact.skipped(house) }
+  })
+
+  var facts = rng.sample(answer_facts(heist) + marks, right) + rng.sample(all_facts(puzzle), blind)
+  rng.shuffle(edit facts)
+  Board.restore(puzzle, facts)
+}
+
+fn all_facts(puzzle: Puzzle) -> List<Fact> {
+  street = puzzle.heist.street
+  var facts = List<Fact>()
+  for place in places(street) {
+    for grade in street.grades() { facts.push(:grade(place, grade)) }
+  }
+
+  for house in street.houses() {
+    facts.extend([:visited(house), :skipped(house)])
+    for next in street.neighbors(house) { facts.push(:step(house, next)) }
+  }
+
+  facts
+}
