@@ -96,6 +96,9 @@ pub fn is_in_line(sheet: Sheet, place: Place, grade: Int) -> Bool {
   false
 }
 
+// A pot that's carried gains a grade, and one that stays gains none.
+pub type Gain = Int where 0 <= it <= 1
+
 // Where a pot is on the other map, and how much higher its grade is there.
 pub data Twin { place: Place, gain: Int }
 
@@ -116,6 +119,12 @@ fn before(house: House) -> Place { Place { time: :before, house } }
 fn after(house: House) -> Place { Place { time: :after, house } }
 
 pub fn options(sheet: Sheet, place: Place) -> List<Grade> {
+  claim every grade: Grade {
+    result.has(grade) == (grade <= sheet.street.top_grade() and could_hold(sheet, place, grade))
+  }
+
+  claim result.all_distinct(grade => grade)
+
   sheet.street.grades().filter(grade => could_hold(sheet, place, grade))
 }
 
@@ -142,7 +151,13 @@ pub fn deduce_grade(sheet: Sheet, place: Place) -> Deduction? {
 }
 
 // Whether a pot could have been at `from` before, and at `to` after, this many grades better.
-fn could_be_one_pot(sheet: Sheet, from: House, to: House, gain: Int) -> Bool {
+pub fn could_be_one_pot(sheet: Sheet, from: House, to: House, gain: Gain) -> Bool {
+  claim result == any grade: Grade {
+    grade <= sheet.street.top_grade()
+      and could_hold(sheet, before(from), grade)
+      and could_hold(sheet, after(to), grade + gain)
+  }
+
   claim every heist: Heist {
     if sheet.fits(heist)
         and sheet.street.has(from)
@@ -180,7 +195,7 @@ pub fn obstacle(sheet: Sheet, from: House, to: House) -> Obstacle? {
 }
 
 // Whether this step would close a loop that leaves out a visited house.
-fn closes_too_soon(sheet: Sheet, from: House, to: House) -> Bool {
+pub fn closes_too_soon(sheet: Sheet, from: House, to: House) -> Bool {
   claim if result {
     every heist: Heist {
       if sheet.fits(heist) { heist.next(from) != to }
@@ -204,18 +219,32 @@ fn closes_too_soon(sheet: Sheet, from: House, to: House) -> Bool {
       .any(house => sheet.route.visit(house) == :visited and not trail.has(house))
 }
 
-fn ways_out(sheet: Sheet, house: House) -> List<House> {
+pub fn ways_out(sheet: Sheet, house: House) -> List<House> {
   claim every heist: Heist {
     if sheet.fits(heist) and heist.next(house) is some(to) { result.has(to) }
   }
 
+  claim every to: House {
+    result.has(to)
+      == (sheet.street.has(to) and house.is_beside(to) and obstacle(sheet, house, to) is none)
+  }
+
+  claim result.all_distinct(to => to)
+
   sheet.street.neighbors(house).filter(to => obstacle(sheet, house, to) is none)
 }
 
-fn ways_in(sheet: Sheet, house: House) -> List<House> {
+pub fn ways_in(sheet: Sheet, house: House) -> List<House> {
   claim every heist: Heist {
     if sheet.fits(heist) and heist.previous(house) is some(from) { result.has(from) }
   }
+
+  claim every from: House {
+    result.has(from)
+      == (sheet.street.has(from) and house.is_beside(from) and obstacle(sheet, from, house) is none)
+  }
+
+  claim result.all_distinct(from => from)
 
   sheet.street.neighbors(house).filter(from => obstacle(sheet, from, house) is none)
 }

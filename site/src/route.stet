@@ -1,6 +1,8 @@
 // The thief's route, as far as it has been drawn.
 import ./street { Grid, House, Street, grids_are_equal, max_width }
 
+const house_count = max_width * max_width
+
 pub type Visit = unknown | visited | skipped
 
 pub type Route {
@@ -83,27 +85,21 @@ pub spec fn Route.has_loop(self, houses: [House]) -> Bool {
 
 // The houses that the steps lead through from `start`, until they end or come back to it.
 pub fn Route.trail(self, start: House) -> List<House> {
-  claim terminates
   claim result.first() == start and @joins(result) and result.all_distinct(house => house)
   claim @next(result[result.size - 1]) is none or @has_loop(result)
 
-  var trail: List<House> = [start], last = start
-  while @next(last) is some(next) and next != start {
-    invariant trail.first() == start and trail.last() == last
+  // No house comes twice, so the steps always end within this many.
+  var trail: List<House> = [start]
+  for stop in 0..house_count {
+    invariant trail.size == stop + 1 and trail[0] == start
     invariant @joins(trail) and trail.all_distinct(house => house)
-    invariant trail.size <= max_width * max_width
-    decreases max_width * max_width - trail.size
 
+    next = @next(trail[stop]) else return trail
+    if next == start { return trail }
     trail.push(next)
-    last = next
-    proof pigeonhole_in_range(
-      trail,
-      house => house.row * max_width + house.column,
-      0,
-      max_width * max_width,
-    )
   }
 
+  proof pigeonhole_in_range(trail, house => house.row * max_width + house.column, 0, house_count)
   trail
 }
 
@@ -129,7 +125,10 @@ pub fn Route.loop_through(self, house: House) -> List<House>? {
 // The first closed loop, if any has been drawn.
 pub fn Route.closed_loop(self, street: Street) -> List<House>? {
   claim if result is some(houses) {
-    @has_loop(houses) and street.has(houses[0]) and houses.all_distinct(house => house)
+    @is_closed(street)
+      and @has_loop(houses)
+      and street.has(houses[0])
+      and houses.all_distinct(house => house)
   } else {
     not @is_closed(street)
   }

@@ -50,9 +50,14 @@ pub fn Street.top_grade(self) -> Grade { @width + 1 }
 
 pub fn Street.grades(self) -> List<Grade> {
   claim every grade: Grade { result.has(grade) == (grade <= @top_grade()) }
+  claim result.all_distinct(grade => grade)
 
   var grades = List<Grade>()
-  for grade in 1..=@top_grade() { grades.push(grade) }
+  for grade in 1..=@top_grade() {
+    invariant grades.size < grade
+
+    grades.push(grade)
+  }
 
   grades
 }
@@ -70,10 +75,17 @@ pub fn Street.next_door(self, house: House, direction: Direction) -> House? {
 // The houses in reading order.
 pub fn Street.houses(self) -> List<House> {
   claim every house: House { result.has(house) == @has(house) }
+  claim result.size <= max_width * max_width
 
   var houses = List<House>()
   for row in 0..@width {
-    for column in 0..@width { houses.push(House { row, column }) }
+    invariant houses.size <= row * max_width
+
+    for column in 0..@width {
+      invariant houses.size <= row * max_width + column
+
+      houses.push(House { row, column })
+    }
   }
 
   houses
@@ -83,6 +95,8 @@ pub fn Street.neighbors(self, house: House) -> List<House> {
   claim every other: House {
     result.has(other) == (@has(other) and house.is_beside(other))
   }
+
+  claim result.all_distinct(other => other)
 
   Direction.all.filter_map(direction => @next_door(house, direction))
 }
