@@ -117,7 +117,7 @@ pub fn Board.restore(puzzle: Puzzle, entries: [Fact]) -> Board {
 
 pub fn Board.first_mistake(self) -> Fact? {
   claim if result is some(fact) {
-    not fact.is_true_of(@puzzle.heist)
+    @sheet.has(fact) and not fact.is_true_of(@puzzle.heist)
   } else {
     @sheet.fits(@puzzle.heist)
   }

@@ -1,6 +1,6 @@
 import test_tabs { css }
 import ./playing {
-  drag_through, enter, first_after, first_before, open_game, plot, read_map, read_route,
+  drag_through, enter, first_after, first_before, open_game, plot, read_map, read_route, tap,
 }
 
 with test_tabs
@@ -42,9 +42,27 @@ test "a wrong grade that breaks no rule yet is found by a hint" {
   expect tab.name_of(plot("after", "B3")) == "After B3: blank"
 }
 
+test "a wrong step and a wrong mark are each found by a hint, and rubbed out" {
+  tab = open_game()
+  drag_through(tab, "A1 B1")
+  tap(tab, "D4")
+  tab.click("Hint")
+  expect tab.texts(note) == ["Something has gone astray. Look again at A1 on the street."]
+  tab.click("Why?")
+  expect tab.texts(note) == ["He didn't go from A1 to B1."]
+  tab.click("Rub it out")
+  expect read_route(tab) == ""
+  tab.click("Hint")
+  tab.click("Why?")
+  expect tab.texts(note) == ["He didn't call at D4."]
+  tab.click("Rub it out")
+  expect tab.count(css("#street .cottage.unknown")) == 16
+}
+
 test "hints alone solve the case, and more presses then do nothing" {
   tab = open_game()
   for _ in 0..120 { tab.press("h") }
 
   expect read_map(tab, "before") == first_before and read_map(tab, "after") == first_after
+  expect tab.is_visible("Case closed")
 }

@@ -103,6 +103,14 @@ pub type Gain = Int where 0 <= it <= 1
 pub data Twin { place: Place, gain: Int }
 
 pub fn twin_of(sheet: Sheet, place: Place) -> Twin? {
+  claim every heist: Heist {
+    if sheet.fits(heist) and sheet.street.has(place.house) and result is some(twin) {
+      sheet.street.has(twin.place.house)
+        and heist.grade(twin.place.time, twin.place.house)
+          == heist.grade(place.time, place.house) + twin.gain
+    }
+  }
+
   house = place.house
   if sheet.route.visit(house) == :skipped {
     return Twin { place: Place { time: place.time.other(), house }, gain: 0 }
@@ -134,6 +142,10 @@ pub fn deduce_grade(sheet: Sheet, place: Place) -> Deduction? {
 
   if sheet.grade(place) is not none { return none }
   grades = options(sheet, place)
+  prove every heist: Heist {
+    if sheet.fits(heist) { grades.has(heist.grade(place.time, place.house)) }
+  }
+
   if twin_of(sheet, place) is some(twin) {
     [grade] =
       grades.filter(grade => could_hold(sheet, twin.place, grade + twin.gain)) else return none

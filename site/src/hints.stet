@@ -1,7 +1,8 @@
 // Chooses the next thing to tell a player who's stuck.
 import ./board { Board }
 import ./deduction { Deduction, Reason, deduce_grade, deduce_route, follows_from }
-import ./sheet { Fact, Sheet, places }
+import ./progress { covers, is_deducible, is_stuck }
+import ./sheet { Fact, Place, Sheet, places }
 import ./street { House }
 
 pub type Hint = mistake(fact: Fact) | next(deduction: Deduction)
@@ -31,8 +32,21 @@ pub fn hint_for(board: Board, near: House) -> Hint? {
   claim if result is some(:next(found)) { found.fact.is_true_of(board.puzzle.heist) }
   claim if result is some(:mistake(fact)) { not fact.is_true_of(board.puzzle.heist) }
 
+  // There's always a hint to give, and it's always news.
+  claim result is not none or board.is_solved()
+  claim if result is some(:next(found)) {
+    is_deducible(board.sheet, found.fact) and not board.sheet.has(found.fact)
+  }
+
+  claim if result is some(:mistake(fact)) { board.sheet.has(fact) }
+
   if board.first_mistake() is some(fact) { return :mistake(fact) }
   useful = deductions(board.sheet).filter(found => not is_idle(board.sheet, found))
+  prove covers(board.sheet, board.puzzle.clues, board.puzzle.heist)
+  prove if useful.is_empty() {
+    is_stuck(board.sheet, :maps) and is_stuck(board.sheet, :route)
+  }
+
   :next(try useful.min_by(found => (effort(found.reason), found.fact.house().distance_to(near))))
 }
 
@@ -47,6 +61,19 @@ fn is_idle(sheet: Sheet, found: Deduction) -> Bool {
 // Every deduction that can be made straight away.
 pub fn deductions(sheet: Sheet) -> List<Deduction> {
   claim every found in result { follows_from(sheet, found.fact) }
+  claim every found in result {
+    is_deducible(sheet, found.fact) and not sheet.has(found.fact)
+  }
+
+  claim every place: Place {
+    if sheet.street.has(place.house) and deduce_grade(sheet, place) is some(found) {
+      result.has(found)
+    }
+  }
+
+  claim every house: House {
+    if sheet.street.has(house) and deduce_route(sheet, house) is some(found) { result.has(found) }
+  }
 
   places(sheet.street).filter_map(place => deduce_grade(sheet, place))
     + sheet.street.houses().filter_map(house => deduce_route(sheet, house))

@@ -1,5 +1,6 @@
 import random
-import ./samples { after_at, at }
+import ./samples { after_at, at, before_at }
+import ./scribbles { scribbled }
 import ./setter { Level, set_puzzle }
 import ./sheet { answer_facts }
 
@@ -26,4 +27,37 @@ test "hints finish any case, whatever the player has already got right" (
   }
 
   expect board.is_solved()
+}
+
+test "hints finish any case from a board with marks and mistakes, which they clear up first" (
+  level: Level,
+  seed: u16,
+) {
+  set_time_limit(120s)
+  var rng = random.new(seed)
+  var board = scribbled(set_puzzle(level, seed), rng.below(60), 1 + rng.below(40), edit rng)
+  (heist, houses) = (board.puzzle.heist, board.sheet.street.houses())
+  entries = board.entries()
+  for _ in 0..entries.count(fact => not fact.is_true_of(heist)) {
+    some(:mistake(fact)) = hint_for(board, houses[rng.below(houses.size)]) else break
+    board.play(:rub_out(fact))
+  }
+
+  expect board.entries() == entries.filter(fact => fact.is_true_of(heist))
+  for _ in 0..200 {
+    some(:next(found)) = hint_for(board, houses[rng.below(houses.size)]) else break
+    board.play(:write(found.fact))
+  }
+
+  expect board.is_solved()
+}
+
+test "the easiest deduction comes first, and among equals the nearest" {
+  var board = Board(first_case)
+  expect hint_for(board, at("D1"))?.fact() == :visited(at("A2"))
+  board.play(:write(:skipped(at("D1"))))
+  expect hint_for(board, at("A2"))?.fact() == :grade(before_at("D1"), 1)
+  board.play(:write(:skipped(at("A4"))))
+  expect hint_for(board, at("C1"))?.fact() == :grade(before_at("D1"), 1)
+  expect hint_for(board, at("B4"))?.fact() == :grade(before_at("A4"), 1)
 }

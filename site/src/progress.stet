@@ -39,16 +39,18 @@ pub spec fn knows(sheet: Sheet, fact: Fact) -> Bool {
 
 // Both sheets are true of the heist, and `more` knows all that's written on `less`.
 pub spec fn covers(more: Sheet, less: Sheet, heist: Heist) -> Bool {
-  more.fits(heist) and less.fits(heist) and every house: House {
-    (if less.before.at(house) is not none { more.before.at(house) is not none })
-      and (if less.after.at(house) is not none { more.after.at(house) is not none })
-      and (if less.route.next(house) is not none { more.route.next(house) is not none })
-      and (if less.route.visit(house) == :visited { knows(more, :visited(house)) })
-      and (if less.route.visit(house) == :skipped { knows(more, :skipped(house)) })
-  }
+  more.fits(heist) and less.fits(heist) and every house: House { covers_at(more, less, house) }
 }
 
-// There's nothing more to deduce on this side.
+spec fn covers_at(more: Sheet, less: Sheet, house: House) -> Bool {
+  (if less.before.at(house) is not none { more.before.at(house) is not none })
+    and (if less.after.at(house) is not none { more.after.at(house) is not none })
+    and (if less.route.next(house) is not none { more.route.next(house) is not none })
+    and (if less.route.visit(house) == :visited { knows(more, :visited(house)) })
+    and (if less.route.visit(house) == :skipped { knows(more, :skipped(house)) })
+}
+
+// There's nothing more to deduce on this side, apart from marks that aren't needed.
 pub spec fn is_stuck(sheet: Sheet, side: Side) -> Bool {
   opaque
 
@@ -89,6 +91,82 @@ pub proof fn cannot_overtake(more: Sheet, less: Sheet, heist: Heist, fact: Fact)
       prove deduce_route(more, house) is none by { unfold is_stuck(more, :route) }
       keeps_route_deduction(more, less, heist, house)
     }
+  }
+}
+
+// `to` comes from `from` by deductions on this side: it loses nothing, and gets no further than any
+// sheet that knew as much and is stuck there.
+pub spec fn advances(from: Sheet, to: Sheet, side: Side) -> Bool {
+  opaque
+
+  from.street == to.street and every heist: Heist {
+    if from.fits(heist) {
+      covers(to, from, heist) and every stuck: Sheet {
+        if covers(stuck, from, heist) and is_stuck(stuck, side) { covers(stuck, to, heist) }
+      }
+    }
+  }
+}
+
+// `to` has nothing new on it but this fact.
+pub spec fn adds_only(from: Sheet, to: Sheet, fact: Fact) -> Bool {
+  from.street == to.street and every other: Fact {
+    if to.has(other) { from.has(other) or other == fact }
+  }
+}
+
+pub proof fn stays_covered(stuck: Sheet, from: Sheet, to: Sheet, heist: Heist, fact: Fact) {
+  require covers(stuck, from, heist) and is_stuck(stuck, fact.side())
+  require is_deducible(from, fact) and adds_only(from, to, fact)
+  claim covers(stuck, to, heist)
+
+  cannot_overtake(stuck, from, heist, fact)
+  prove every other: Fact {
+    if to.has(other) { knows(stuck, other) and other.is_true_of(heist) }
+  }
+
+  covers_facts(stuck, to, heist)
+}
+
+proof fn covers_facts(more: Sheet, less: Sheet, heist: Heist) {
+  require more.fits(heist) and less.street == more.street
+  require every fact: Fact {
+    if less.has(fact) { knows(more, fact) and fact.is_true_of(heist) }
+  }
+
+  claim covers(more, less, heist)
+
+  prove every house: House { covers_at(more, less, house) and less.fits_at(heist, house) } by {
+    if less.before.at(house) is some(grade) {
+      prove less.has(:grade(Place { time: :before, house }, grade))
+    }
+
+    if less.after.at(house) is some(grade) {
+      prove less.has(:grade(Place { time: :after, house }, grade))
+    }
+
+    if less.route.next(house) is some(to) { prove less.has(:step(house, to)) }
+    if less.route.previous(house) is some(from) { prove less.has(:step(from, house)) }
+    if less.route.mark_at(house) == :visited { prove less.has(:visited(house)) }
+    if less.route.mark_at(house) == :skipped { prove less.has(:skipped(house)) }
+  }
+}
+
+pub proof fn covers_in_turn(most: Sheet, more: Sheet, less: Sheet, heist: Heist) {
+  require covers(most, more, heist) and covers(more, less, heist)
+  claim covers(most, less, heist)
+
+  keeps_loop(most, more, heist)
+}
+
+pub proof fn advances_in_turn(from: Sheet, between: Sheet, to: Sheet, side: Side) {
+  require advances(from, between, side) and advances(between, to, side)
+  claim advances(from, to, side)
+
+  prove every heist: Heist {
+    if from.fits(heist) { covers(to, from, heist) }
+  } by {
+    covers_in_turn(to, between, from, heist)
   }
 }
 

@@ -1,6 +1,7 @@
 // A puzzle is a heist, and clues that lead to it and to no other.
 import ./decoys { needs_both_sides }
 import ./heist { Heist, has_one_loop, stop_after }
+import ./progress { covers, is_stuck }
 import ./sheet { Place, Sheet }
 import ./street { House }
 import ./solver
@@ -20,7 +21,19 @@ pub type Puzzle {
   claim every other: Heist {
     if @clues.fits(other) { is_same_night(other, @heist) }
   }
+  claim is_never_stuck(@clues, @heist)
   claim @turns >= least_turns
+
+// Whatever is added to the clues, so long as it's true, there's a deduction to make until the end.
+pub spec fn is_never_stuck(clues: Sheet, heist: Heist) -> Bool {
+  opaque
+
+  every sheet: Sheet {
+    if covers(sheet, clues, heist) and is_stuck(sheet, :maps) and is_stuck(sheet, :route) {
+      sheet.tells(heist)
+    }
+  }
+}
 
 // The same maps and the same route. A round can be listed from any of its houses.
 pub spec fn is_same_night(a: Heist, b: Heist) -> Bool {
@@ -63,6 +76,8 @@ pub fn is_solvable(heist: Heist, clues: Sheet) -> Bool {
       if clues.fits(other) { is_same_night(other, heist) }
     }
   }
+
+  claim if result { is_never_stuck(clues, heist) }
 
   sheet = solver.work_through(clues, :maps).sheet
   if not sheet.tells(heist) { return false }

@@ -206,15 +206,17 @@ pub fn Sheet.mistake_at(self, house: House, heist: Heist) -> Fact? {
 
 // Nothing that's written here is false of the heist.
 pub spec fn Sheet.fits(self, heist: Heist) -> Bool {
-  @street == heist.street and every house: House {
-    (if @before.at(house) is some(grade) { @street.has(house) and heist.before.at(house) == grade })
-      and (if @after.at(house) is some(grade) {
-        @street.has(house) and heist.after.at(house) == grade
-      })
-      and (if @route.next(house) is some(next) { heist.next(house) == next })
-      and (if @route.visit(house) == :visited { heist.visits(house) })
-      and (if @route.visit(house) == :skipped { not heist.visits(house) })
-  }
+  @street == heist.street and every house: House { @fits_at(heist, house) }
+}
+
+pub spec fn Sheet.fits_at(self, heist: Heist, house: House) -> Bool {
+  (if @before.at(house) is some(grade) { @street.has(house) and heist.before.at(house) == grade })
+    and (if @after.at(house) is some(grade) {
+      @street.has(house) and heist.after.at(house) == grade
+    })
+    and (if @route.next(house) is some(next) { heist.next(house) == next })
+    and (if @route.visit(house) == :visited { heist.visits(house) })
+    and (if @route.visit(house) == :skipped { not heist.visits(house) })
 }
 
 // Whether both maps and the route are all there, and are this heist's. Marks are only working, so
