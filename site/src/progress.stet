@@ -66,7 +66,19 @@ pub spec fn is_stuck(sheet: Sheet, side: Side) -> Bool {
   }
 }
 
-// Where one sheet has run dry, a sheet that knows less can't get past it.
+// There's nothing at all to deduce on this side.
+pub spec fn is_dry(sheet: Sheet, side: Side) -> Bool {
+  match side {
+    :maps => every place: Place {
+      if sheet.street.has(place.house) { deduce_grade(sheet, place) is none }
+    }
+    :route => every house: House {
+      if sheet.street.has(house) { deduce_route(sheet, house) is none }
+    }
+  }
+}
+
+// Where one sheet is stuck, a sheet that knows less can't get past it.
 pub proof fn cannot_overtake(more: Sheet, less: Sheet, heist: Heist, fact: Fact) {
   require covers(more, less, heist) and is_stuck(more, fact.side()) and is_deducible(less, fact)
   claim knows(more, fact) and fact.is_true_of(heist)

@@ -5,6 +5,7 @@ import ./progress { covers, is_stuck }
 import ./sheet { Place, Sheet }
 import ./street { House }
 import ./solver
+import ./turns { needs_turns }
 
 // Each side has to be worked on, left, and come back to.
 pub const least_turns = 4
@@ -22,7 +23,8 @@ pub type Puzzle {
     if @clues.fits(other) { is_same_night(other, @heist) }
   }
   claim is_never_stuck(@clues, @heist)
-  claim @turns >= least_turns
+  // Rule 5: no order of the deductions finishes without going back and forth.
+  claim @turns >= least_turns and needs_turns(@clues, @heist, @turns)
 
 // Whatever is added to the clues, so long as it's true, there's a deduction to make until the end.
 pub spec fn is_never_stuck(clues: Sheet, heist: Heist) -> Bool {

@@ -19,6 +19,8 @@ pub table Level | title: Str | difficulty: Str | width: Width | stops: [Int] | f
 pub Level is Json
 
 pub fn set_puzzle(level: Level, number: Int) -> Puzzle {
+  claim result.turns >= level.fewest_turns
+
   var rng = random.stream(number, Int(level))
   loop {
     stop_count = level.stops[rng.below(level.stops.size)]

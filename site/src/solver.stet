@@ -2,9 +2,14 @@
 import ./deduction { deduce_grade, deduce_route }
 import ./heist { Heist }
 import ./progress {
-  adds_only, advances, advances_in_turn, covers, is_deducible, is_stuck, stays_covered,
+  adds_only, advances, advances_in_turn, covers, is_deducible, is_dry, is_stuck, stays_covered,
 }
 import ./sheet { Fact, Sheet, Side, places }
+import ./street { House }
+import ./turns {
+  Entry, begins_ahead, is_marked_if_closed, is_rival, keeps_lead, leads, needs_turns,
+  rivals_need_more, side_of_turn, turns_in,
+}
 
 // A turn is a spell of progress on one side.
 pub data Work { sheet: Sheet, turns: Int }
@@ -17,15 +22,35 @@ pub fn work_through(clues: Sheet, first: Side) -> Work {
   }
 
   claim is_always_reached(clues, result.sheet)
+  claim every heist: Heist {
+    every entries: List<Entry> {
+      if is_rival(clues, entries, heist, first) { turns_in(entries, entries.size) >= result.turns }
+    }
+  }
 
   var sheet = clues, side = first
   var turns = if take_turn(edit sheet, side) { 1 } else { 0 }
+  spec var taken = 1
+  proof begins_ahead(clues, first)
+  proof keeps_lead(clues, sheet, clues, first, taken)
   loop {
     invariant is_always_reached(clues, sheet)
+    invariant taken >= 1 and turns <= taken and side == side_of_turn(first, taken)
+    invariant leads(sheet, clues, first, taken)
+    invariant if not clues.route.is_closed(clues.street) { is_marked_if_closed(sheet) }
+    invariant every heist: Heist {
+      every entries: List<Entry> {
+        if is_rival(clues, entries, heist, first) { turns_in(entries, entries.size) >= taken }
+      }
+    }
 
+    spec before = sheet
     side = side.other()
     if not take_turn(edit sheet, side) { return Work { sheet, turns } }
     turns += 1
+    proof rivals_need_more(before, clues, first, taken, side)
+    spec taken += 1
+    proof keeps_lead(before, sheet, clues, first, taken)
   }
 }
 
@@ -42,6 +67,12 @@ pub spec fn is_always_reached(clues: Sheet, sheet: Sheet) -> Bool {
 
 // No order of deductions can need fewer turns than this, since each turn here takes all it can.
 pub fn fewest_turns(clues: Sheet) -> Int {
+  claim every heist: Heist {
+    if clues.fits(heist) and every house: House { clues.route.visit(house) == :unknown } {
+      needs_turns(clues, heist, result)
+    }
+  }
+
   min(work_through(clues, :maps).turns, work_through(clues, :route).turns)
 }
 
@@ -51,11 +82,15 @@ pub fn take_turn(edit sheet: Sheet, side: Side) -> Bool {
     if (old sheet).fits(heist) { sheet.fits(heist) }
   }
 
-  claim advances(old sheet, sheet, side)
+  claim advances(old sheet, sheet, side) and is_dry(sheet, side)
+  claim if result { not is_dry(old sheet, side) }
+  claim if side == :maps { identical(sheet.route, old sheet.route) }
 
   var has_progressed = false
   loop {
     invariant advances(old sheet, sheet, side)
+    invariant if has_progressed { not is_dry(old sheet, side) } else { identical(sheet, old sheet) }
+    invariant if side == :maps { identical(sheet.route, old sheet.route) }
 
     spec before = sheet
     has_found = if side == :maps { sweep_maps(edit sheet) } else { sweep_route(edit sheet) }
@@ -67,10 +102,21 @@ pub fn take_turn(edit sheet: Sheet, side: Side) -> Bool {
 
 fn sweep_maps(edit sheet: Sheet) -> Bool {
   claim advances(old sheet, sheet, :maps)
+  claim result == not is_dry(old sheet, :maps)
+  claim result or identical(sheet, old sheet)
+  claim identical(sheet.route, old sheet.route)
 
   var has_progressed = false
-  for place in places(sheet.street) {
+  all_places = places(sheet.street)
+  for at, place in all_places {
     invariant sheet.street == old sheet.street and advances(old sheet, sheet, :maps)
+    invariant if has_progressed {
+      not is_dry(old sheet, :maps)
+    } else {
+      identical(sheet, old sheet)
+    }
+
+    invariant has_progressed or every done in all_places[..at] { deduce_grade(sheet, done) is none }
 
     found = deduce_grade(sheet, place) else continue
     write_down(edit sheet, found.fact)
@@ -82,10 +128,20 @@ fn sweep_maps(edit sheet: Sheet) -> Bool {
 
 fn sweep_route(edit sheet: Sheet) -> Bool {
   claim advances(old sheet, sheet, :route)
+  claim result == not is_dry(old sheet, :route)
+  claim result or identical(sheet, old sheet)
 
   var has_progressed = false
-  for house in sheet.street.houses() {
+  houses = sheet.street.houses()
+  for at, house in houses {
     invariant sheet.street == old sheet.street and advances(old sheet, sheet, :route)
+    invariant if has_progressed {
+      not is_dry(old sheet, :route)
+    } else {
+      identical(sheet, old sheet)
+    }
+
+    invariant has_progressed or every done in houses[..at] { deduce_route(sheet, done) is none }
 
     found = deduce_route(sheet, house) else continue
     write_down(edit sheet, found.fact)
@@ -98,6 +154,7 @@ fn sweep_route(edit sheet: Sheet) -> Bool {
 fn write_down(edit sheet: Sheet, fact: Fact) {
   proved require is_deducible(sheet, fact)
   claim sheet.street == old sheet.street
+  claim if fact.side() == :maps { identical(sheet.route, old sheet.route) }
   claim every start: Sheet {
     if advances(start, old sheet, fact.side()) { advances(start, sheet, fact.side()) }
   }
