@@ -82,14 +82,9 @@ pub fn Heist.of(street: Street, before: Grid<Grade>, after: Grid<Grade>, round: 
   claim if result is some(heist) { heist == Heist { street, before, after, round } }
 
   if not check_map(street, before) or not check_map(street, after) { return none }
-  if round.size <= 2 { return none }
+  if not check_loop(street, round) { return none }
   for stop, house in round {
-    next = round[stop_after(stop, round.size)]
-    if not street.has(house) or not house.is_beside(next) or round[..stop].has(house) {
-      return none
-    }
-
-    if after.at(next) != before.at(house) + 1 { return none }
+    if after.at(round[stop_after(stop, round.size)]) != before.at(house) + 1 { return none }
   }
 
   if street.houses().any(house => not round.has(house) and after.at(house) != before.at(house)) {
@@ -97,6 +92,20 @@ pub fn Heist.of(street: Street, before: Grid<Grade>, after: Grid<Grade>, round: 
   }
 
   Heist { street, before, after, round }
+}
+
+pub fn check_loop(street: Street, round: [House]) -> Bool {
+  claim result == is_one_loop(street, round)
+
+  if round.size <= 2 { return false }
+  for stop, house in round {
+    next = round[stop_after(stop, round.size)]
+    if not street.has(house) or not house.is_beside(next) or round[..stop].has(house) {
+      return false
+    }
+  }
+
+  true
 }
 
 fn check_map(street: Street, map: Grid<Grade>) -> Bool {

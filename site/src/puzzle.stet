@@ -1,5 +1,5 @@
 // A puzzle is a heist, and clues that lead to it and to no other.
-import ./decoys { needs_both_sides }
+import ./decoys { has_second_map, has_second_round, needs_both_sides }
 import ./heist { Heist, has_one_loop, stop_after }
 import ./progress { covers, is_stuck }
 import ./sheet { Place, Sheet }
@@ -25,6 +25,9 @@ pub type Puzzle {
   claim is_never_stuck(@clues, @heist)
   // Rule 5: no order of the deductions finishes without going back and forth.
   claim @turns >= least_turns and needs_turns(@clues, @heist, @turns)
+  // However far ahead a player reasons, neither side's own rules settle it.
+  claim has_second_map(@heist, @clues, :before) and has_second_map(@heist, @clues, :after)
+  claim has_second_round(@heist, @clues)
 
 // Whatever is added to the clues, so long as it's true, there's a deduction to make until the end.
 pub spec fn is_never_stuck(clues: Sheet, heist: Heist) -> Bool {
