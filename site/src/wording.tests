@@ -1,8 +1,11 @@
+import random
 import ./board { Board }
 import ./deduction { deduce_grade, deduce_route }
 import ./hints { hint_for }
+import ./reader { check_words, clause_count }
 import ./samples { after_at, at, before_at, sheet_of }
-import ./setter { set_puzzle }
+import ./scribbles { scribbled }
+import ./setter { Level, set_puzzle }
 
 fn told(sheet: Sheet, found: Deduction?) -> List<Text> {
   explanation = explain(sheet, :next(found else panic("there's a deduction")))
@@ -60,4 +63,71 @@ test "no hint has a gap in its words" (number: u16) {
     expect not words.contains(" .") and not words.contains(" ,") and not words.contains("  ")
     board.play(:write(hint.fact()))
   }
+}
+
+// A route's explanation has to deal with every neighbor but the one that it settles on.
+fn check_details(sheet: Sheet, hint: Hint, details: [Text]) {
+  if details.is_empty() { return }
+  :next(found) = hint else panic("a mistake has no details")
+  settled = match (found.reason, found.fact) {
+    (:dead_end(neighbor), _) => [neighbor]
+    (_, :step(from, to)) => [from, to]
+    else => List<House>()
+  }
+
+  others = sheet.street.neighbors(hint.subject()).filter(house => not settled.has(house))
+  exits = others.map(house => "Not to {house.name()}")
+  entries = others.map(house => "Not from {house.name()}")
+  summary = explain(sheet, hint).summary
+  expect details.map(line => Text(line.cut(':').0))
+    == if summary.contains("nowhere to go") or summary.contains("gone on to") {
+      exits
+    } else if summary.contains("have come") {
+      entries
+    } else {
+      expect summary.contains("by way of {settled[0].name()}")
+      entries + exits
+    }
+}
+
+// Follows the hints from a scribbled board to the end, and reads every one that could be given on
+// the way. Returns the shapes of their clauses.
+fn read_all_hints(level: Level, seed: Int) -> Set<Text> {
+  var rng = random.new(seed), shapes = Set<Text>()
+  var board = scribbled(set_puzzle(level, seed), rng.below(20), rng.below(12), edit rng)
+  while hint_for(board, at("A1")) is some(first) {
+    hints = if first is :mistake(_) {
+      [first]
+    } else {
+      deductions(board.sheet).map(found => Hint.next(found))
+    }
+
+    for hint in hints {
+      Explanation { summary, details } = explain(board.sheet, hint)
+      check_details(board.sheet, hint, details)
+      for text in [nudge(board.sheet, hint), summary] + details {
+        for shape in check_words(board, hint.fact(), hint.subject(), text) { shapes.add(shape) }
+      }
+    }
+
+    fact = hints[rng.below(hints.size)].fact()
+    board.play(if first is :mistake(_) { :rub_out(fact) } else { :write(fact) })
+  }
+
+  shapes
+}
+
+test "every clause of every hint is true" (level: Level, seed: u16) {
+  set_time_limit(120s)
+  _ = read_all_hints(level, seed)
+}
+
+test "the reader meets every clause that it knows" {
+  set_time_limit(120s)
+  var shapes = Set<Text>()
+  for seed in 1..=40 {
+    for shape in read_all_hints(:lane, seed) { shapes.add(shape) }
+  }
+
+  expect shapes.size == clause_count
 }
