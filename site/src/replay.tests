@@ -1,8 +1,9 @@
 import test_tabs { BrowserTab, css, wait }
 import ./playing {
-  drag_through, fill_first_maps, first_after, first_before, open_game, plot, read_map, read_route,
-  solve_first_case,
+  drag_through, fill_first_maps, first_after, first_before, first_round, open_game, plot, read_map,
+  read_route, solve_first_case,
 }
+import ./samples { houses }
 
 with test_tabs
 
@@ -45,6 +46,32 @@ test "closing the case plays the night through, from one map to the other" {
   expect read_windows(tab) == first_after and tab.count(css(".loose, #stage .thief")) == 0
   tab.click("Watch again")
   expect tab.has_text(caption, "Dusk.") and tab.is_visible("Pause")
+}
+
+// Where the thief is drawn, in the units that put houses 100 apart.
+fn read_thief(tab: BrowserTab) -> (F64, F64) {
+  transform = tab.attribute(css("#stage > g:has(> .thief)"), "transform") else ""
+  (x, some(y)) =
+    transform.cut(')').0.replace("translate(", "").cut(' ') else panic("he isn't placed")
+  (x.to_float() else panic("x is {x}"), y.to_float() else panic("y is {y}"))
+}
+
+test "the thief is drawn at each house in turn, and on the road between them" {
+  set_time_limit(120s)
+  tab = open_game()
+  tab.set_frame_rate(10)
+  solve_first_case(tab)
+  for call, house in houses(first_round) {
+    tab.type("Calls made", "{call}")
+    expect read_thief(tab) == (100.0 * F64(house.column), 100.0 * F64(house.row))
+  }
+
+  // His fourth call is at C3, and from there he goes north to C2.
+  tab.type("Calls made", "3")
+  tab.click("Play")
+  wait(1200ms)
+  (x, y) = read_thief(tab)
+  expect x == 200.0 and 100.0 < y < 200.0
 }
 
 test "the replay can be paused, and moved to any call" {

@@ -1,7 +1,5 @@
 // The thief's route, as far as it has been drawn.
-import ./street { Grid, House, Street, grids_are_equal, max_width }
-
-const house_count = max_width * max_width
+import ./street { Grid, House, Street, fits_in_a_street, grids_are_equal, house_count }
 
 pub type Visit = unknown | visited | skipped
 
@@ -99,7 +97,7 @@ pub fn Route.trail(self, start: House) -> List<House> {
     trail.push(next)
   }
 
-  proof pigeonhole_in_range(trail, house => house.row * max_width + house.column, 0, house_count)
+  proof fits_in_a_street(trail)
   trail
 }
 

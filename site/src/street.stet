@@ -3,6 +3,7 @@
 import json { Json }
 
 pub const max_width = 6
+pub const house_count = max_width * max_width
 
 pub type Width = Int where 4 <= it <= max_width
 pub type Line = Int where 0 <= it < max_width
@@ -32,6 +33,13 @@ pub fn House.is_in_line_with(self, other: House) -> Bool {
   claim result == (self != other and (@row == other.row or @column == other.column))
 
   (@row == other.row) != (@column == other.column)
+}
+
+pub proof fn fits_in_a_street(houses: [House]) {
+  require houses.all_distinct(house => house)
+  claim houses.size <= house_count
+
+  pigeonhole_in_range(houses, house => house.row * max_width + house.column, 0, house_count)
 }
 
 pub table Direction | rows: Int | columns: Int {
@@ -75,7 +83,7 @@ pub fn Street.next_door(self, house: House, direction: Direction) -> House? {
 // The houses in reading order.
 pub fn Street.houses(self) -> List<House> {
   claim every house: House { result.has(house) == @has(house) }
-  claim result.size <= max_width * max_width
+  claim result.size <= house_count
 
   var houses = List<House>()
   for row in 0..@width {
