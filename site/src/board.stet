@@ -58,13 +58,26 @@ pub fn Board.play(edit self, move: Move) {
     }
   }
 
+  // Rubbing out takes nothing else, except that a house's mark takes its steps with it.
+  claim if move is :rub_out(fact) {
+    every other: Fact {
+      if (old @sheet).has(other) and not fact.rubs_out(other) { @sheet.has(other) }
+    }
+  }
+
   match move {
     :write(fact) => if @allows(fact) { @sheet.write(fact) }
     :rub_out(fact) => if @allows(fact) { @sheet.rub_out(fact) }
   }
 }
 
-fn Board.allows(self, fact: Fact) -> Bool {
+pub fn Board.allows(self, fact: Fact) -> Bool {
+  // A player can write anything that's true, and rub out anything that they've written.
+  claim if @sheet.street.has(fact.house())
+      and (fact.is_true_of(@puzzle.heist) or @sheet.has(fact)) {
+    result or @puzzle.clues.has(fact)
+  }
+
   street = @sheet.street
   match fact {
     :grade(place, grade) =>

@@ -40,6 +40,9 @@ pub fn hint_for(board: Board, near: House) -> Hint? {
 
   claim if result is some(:mistake(fact)) { board.sheet.has(fact) }
 
+  // The move that it offers is never refused.
+  claim if result is some(hint) { board.allows(hint.fact()) }
+
   if board.first_mistake() is some(fact) { return :mistake(fact) }
   useful = deductions(board.sheet).filter(found => not is_idle(board.sheet, found))
   prove covers(board.sheet, board.puzzle.clues, board.puzzle.heist)
