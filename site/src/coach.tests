@@ -22,6 +22,18 @@ test "a hint says where to look, then why, and only then makes the move" {
   expect tab.count(css("#street .cottage.visited")) == 0 and tab.is_visible("Hint")
 }
 
+test "a hint lists the neighbors that it rules out" {
+  tab = open_game()
+  tap(tab, "A2")
+  tab.click("Hint")
+  tab.click("Why?")
+  expect tab.texts(css(".note p, .note li")) == [
+    "He called at A2, and can only have come from A1.",
+    "Not from B2: it began with a 1, not a 3.",
+    "Not from A3: it began with a 5, not a 3.",
+  ]
+}
+
 test "a hint goes away when the player moves first" {
   tab = open_game()
   tab.click("Hint")

@@ -17,6 +17,17 @@ test "a link opens its case, and a bad one falls back to the latest" {
   expect tab.address() == "/?street=lane&case=1" and read_map(tab, "before") == lane_clues
 }
 
+test "the links go to the next case and the one before, up to the last number" {
+  tab = open_game("/?street=lane&case=999999998")
+  tab.click("Later case")
+  wait_for_case(tab)
+  expect tab.address() == "/?street=lane&case=999999999"
+  expect tab.attribute(css("[aria-label='Later case']"), "href") is none
+  tab.click("Earlier case")
+  wait_for_case(tab)
+  expect tab.address() == "/?street=lane&case=999999998"
+}
+
 test "the largest street has seven grades" {
   tab = open_game()
   tab.click("Square, 6 by 6")

@@ -48,11 +48,13 @@ test "closing the case plays the night through, from one map to the other" {
   expect tab.has_text(caption, "Dusk.") and tab.is_visible("Pause")
 }
 
-// Where the thief is drawn, in the units that put houses 100 apart.
-fn read_thief(tab: BrowserTab) -> (F64, F64) {
-  transform = tab.attribute(css("#stage > g:has(> .thief)"), "transform") else ""
+const thief = css("#stage > g:has(> .thief)")
+
+// Where something is drawn, in the units that put houses 100 apart.
+fn position(tab: BrowserTab, target: Str) -> (F64, F64) {
+  transform = tab.attribute(target, "transform") else ""
   (x, some(y)) =
-    transform.cut(')').0.replace("translate(", "").cut(' ') else panic("he isn't placed")
+    transform.cut(')').0.replace("translate(", "").cut(' ') else panic("it isn't placed")
   (x.to_float() else panic("x is {x}"), y.to_float() else panic("y is {y}"))
 }
 
@@ -63,15 +65,17 @@ test "the thief is drawn at each house in turn, and on the road between them" {
   solve_first_case(tab)
   for call, house in houses(first_round) {
     tab.type("Calls made", "{call}")
-    expect read_thief(tab) == (100.0 * F64(house.column), 100.0 * F64(house.row))
+    expect position(tab, thief) == (100.0 * F64(house.column), 100.0 * F64(house.row))
   }
 
   // His fourth call is at C3, and from there he goes north to C2.
   tab.type("Calls made", "3")
   tab.click("Play")
   wait(1200ms)
-  (x, y) = read_thief(tab)
+  (x, y) = position(tab, thief)
   expect x == 200.0 and 100.0 < y < 200.0
+  (pot_x, pot_y) = position(tab, css(".loose .pot"))
+  expect pot_x == x - 17.0 and (pot_y - (y - 36.0)).abs() < 0.2
 }
 
 test "the replay can be paused, and moved to any call" {
@@ -98,6 +102,14 @@ test "a solved case can't be spoiled by a stray key, but can be played again" {
   tab.click("Start over")
   drag_through(tab, "A1 A2")
   expect read_route(tab) == "A1>A2" and read_map(tab, "before") == "..4. 2135 5314 ...3"
+}
+
+test "a quick drag that overshoots the closing step leaves the case solved" {
+  set_time_limit(120s)
+  tab = open_game()
+  fill_first_maps(tab)
+  drag_through(tab, "B2 B4 C4 C1 A1 A2 C2")
+  expect tab.is_visible("Case closed")
 }
 
 test "the replay waits to be started if the player has asked for less motion" {

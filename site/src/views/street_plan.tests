@@ -16,13 +16,19 @@ test "a drag draws steps, fills in the houses that it hurried past, and is taken
   expect read_route(tab) == "C1>B1 C2>C1 C3>C2 C4>C3"
 }
 
-test "each arrowhead points along its step" {
+test "each arrowhead points along its step, on the street and on both maps" {
   tab = open_game()
   drag_through(tab, "A1 B1 B2 A2 A1")
   arrows = List.filled_by(
     4,
     i => tab.attribute(css(".step:nth-child({i + 1}) .arrowhead"), "transform") else "",
   )
+  for map in ["before", "after"] {
+    for i, arrow in arrows {
+      expect tab.attribute(css(".map.{map} .trace:nth-child({i + 1})"), "transform") == arrow
+    }
+  }
+
   expect arrows == [
     "translate(50.0 0.0) rotate(0)", "translate(100.0 50.0) rotate(90)",
     "translate(0.0 50.0) rotate(-90)", "translate(50.0 100.0) rotate(180)",
