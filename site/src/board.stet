@@ -107,7 +107,6 @@ pub fn Board.restore(puzzle: Puzzle, entries: [Fact]) -> Board {
 
   var board = Board(puzzle)
   for at, entry in entries {
-    invariant identical(board.puzzle, puzzle)
     invariant every saved: Board {
       if saved.puzzle == puzzle and saved.is_listed_by(entries) {
         every fact: Fact {

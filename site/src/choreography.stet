@@ -33,9 +33,7 @@ pub fn call_at(heist: Heist, time: F64) -> Size {
 
   whole = time.floor()
   call = whole.to_int_clamped(0, call_count(heist))
-  prove if 0.0 <= time < F64(call_count(heist)) { 0.0 <= whole <= time and whole <= 37.0 }
   prove if 0.0 <= time < F64(call_count(heist)) { 0.0 <= time - whole <= 1.0 }
-  prove if 0.0 <= time < F64(call_count(heist)) { F64(call) == whole }
   call
 }
 
@@ -62,7 +60,6 @@ pub fn pose_at(heist: Heist, time: F64) -> Pose {
   if call == call_count(heist) { return Pose { indoors: scene_after(heist, call).pots } }
   share = time - F64(call)
   if share < swap_share { return swapping(heist, call, share / swap_share) }
-  prove if 0.0 <= time { swap_share <= share <= 1.0 }
   prove if 0.0 <= time { 0.0 <= (share - swap_share) / (1.0 - swap_share) <= 1.0 }
   walking(heist, call, (share - swap_share) / (1.0 - swap_share))
 }
@@ -113,8 +110,6 @@ proof fn keeps_pace(from: Line, to: Line, share: F64) {
   require -1 <= to - from <= 1
   claim if 0.0 <= share <= 1.0 {
     is_near(F64(from) + (F64(to) - F64(from)) * ease(share), from, to, share)
-  } by {
-    cases to - from
   }
 }
 

@@ -100,7 +100,6 @@ pub proof fn cannot_overtake(more: Sheet, less: Sheet, heist: Heist, fact: Fact)
     if more.route.closed_loop(more.street) is some(round) {
       knows_whole_route(more, heist, round, fact)
     } else {
-      prove deduce_route(more, house) is none by { unfold is_stuck(more, :route) }
       keeps_route_deduction(more, less, heist, house)
     }
   }
@@ -159,8 +158,6 @@ proof fn covers_facts(more: Sheet, less: Sheet, heist: Heist) {
 
     if less.route.next(house) is some(to) { prove less.has(:step(house, to)) }
     if less.route.previous(house) is some(from) { prove less.has(:step(from, house)) }
-    if less.route.mark_at(house) == :visited { prove less.has(:visited(house)) }
-    if less.route.mark_at(house) == :skipped { prove less.has(:skipped(house)) }
   }
 }
 
@@ -284,8 +281,6 @@ proof fn keeps_route_deduction(more: Sheet, less: Sheet, heist: Heist, house: Ho
 proof fn at_most<T: Exact + Equal>(items: [T], only: T) {
   require items.all_distinct(item => item) and every item in items { item == only }
   claim items.size == 0 or items == [only]
-
-  if items.size > 1 { prove items[0] == items[1] }
 }
 
 pub proof fn keeps_loop(more: Sheet, less: Sheet, heist: Heist) {
@@ -326,7 +321,4 @@ proof fn has_one_trail(route: Route, a: [House], b: [House]) {
   claim a == b
 
   prove every stop in 0..min(a.size, b.size) { a[stop] == b[stop] }
-
-  if b.size < a.size { prove route.next(b[b.size - 1]) == a[b.size] }
-  if a.size < b.size { prove route.next(a[a.size - 1]) == b[a.size] }
 }

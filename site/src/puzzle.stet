@@ -1,6 +1,6 @@
 // A puzzle is a heist, and clues that lead to it and to no other.
 import ./decoys { has_second_map, has_second_round, needs_both_sides }
-import ./heist { Heist, has_one_loop, stop_after }
+import ./heist { Heist, has_one_loop }
 import ./progress { covers, is_stuck }
 import ./sheet { Place, Sheet }
 import ./street { House }
@@ -99,10 +99,5 @@ proof fn has_one_answer(sheet: Sheet, heist: Heist, other: Heist) {
   require sheet.street == heist.street and sheet.tells(heist) and sheet.fits(other)
   claim is_same_night(other, heist)
 
-  round = heist.round
-  prove every stop in 0..round.size {
-    heist.next(round[stop]) == round[stop_after(stop, round.size)]
-  }
-
-  has_one_loop(other, round)
+  has_one_loop(other, heist.round)
 }

@@ -137,10 +137,6 @@ pub fn Route.closed_loop(self, street: Street) -> List<House>? {
       if @has_loop(houses) { not starts[..at].has(houses[0]) }
     }
 
-    prove every houses: List<House> {
-      if @has_loop(houses) { @next(houses[0]) == houses[min(1, houses.size - 1)] }
-    }
-
     if @next(house) is not none and @loop_through(house) is some(houses) { return houses }
   }
 

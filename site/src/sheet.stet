@@ -177,10 +177,6 @@ pub fn Sheet.facts(self) -> List<Fact> {
     steps.has(fact) == (fact is :step(_, _) and @has(fact) and @street.has(fact.house()))
   }
 
-  prove every fact: Fact {
-    marks.has(fact) == (@mark_at(fact.house()) == fact and @street.has(fact.house()))
-  }
-
   grades + steps + marks
 }
 

@@ -61,11 +61,7 @@ pub fn Street.grades(self) -> List<Grade> {
   claim result.all_distinct(grade => grade)
 
   var grades = List<Grade>()
-  for grade in 1..=@top_grade() {
-    invariant grades.size < grade
-
-    grades.push(grade)
-  }
+  for grade in 1..=@top_grade() { grades.push(grade) }
 
   grades
 }

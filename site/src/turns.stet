@@ -84,8 +84,6 @@ pub proof fn keeps_lead(from: Sheet, to: Sheet, clues: Sheet, first: Side, turn:
       if is_rival(clues, entries, heist, first) { is_ahead(to, clues, entries, heist, turn) }
     }
   } by {
-    prove is_ahead(from, clues, entries, heist, turn - 1)
-    prove turns_in(entries, 0) == 0 and from.fits(heist)
     prove every count in 0..=entries.size {
       if turns_in(entries, count) <= turn { covers(to, sheet_after(clues, entries, count), heist) }
     } by {
@@ -112,11 +110,7 @@ pub proof fn rivals_need_more(sheet: Sheet, clues: Sheet, first: Side, turns: In
       if is_rival(clues, entries, heist, first) { turns_in(entries, entries.size) > turns }
     }
   } by {
-    prove is_ahead(sheet, clues, entries, heist, turns)
-    if turns_in(entries, entries.size) <= turns {
-      prove covers(sheet, sheet_after(clues, entries, entries.size), heist)
-      is_dry_when_finished(sheet, heist, side)
-    }
+    if turns_in(entries, entries.size) <= turns { is_dry_when_finished(sheet, heist, side) }
   }
 }
 
@@ -164,8 +158,10 @@ proof fn stays_ahead(
 
   sheet = sheet_after(clues, entries, count)
   if turns_in(entries, count) < turn {
+    // It was found in an earlier turn, and nothing has been lost since.
     covers_in_turn(to, from, sheet, heist)
   } else {
+    // It was found in this turn, on the side where `to` is stuck.
     stays_ahead(from, to, clues, entries, heist, turn, count - 1)
     stays_covered(to, sheet_after(clues, entries, count - 1), sheet, heist, entries[count - 1].fact)
   }
