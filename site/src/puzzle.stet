@@ -24,7 +24,7 @@ pub type Puzzle {
   }
   claim is_never_stuck(@clues, @heist)
   // Rule 5: no order of the deductions finishes without going back and forth.
-  claim @turns >= least_turns and needs_turns(@clues, @heist, @turns)
+  claim @turns >= 4 and needs_turns(@clues, @heist, @turns)
   // However far ahead a player reasons, neither side's own rules settle it.
   claim has_second_map(@heist, @clues, :before) and has_second_map(@heist, @clues, :after)
   claim has_second_round(@heist, @clues)

@@ -30,6 +30,8 @@ pub fn work_through(clues: Sheet, first: Side) -> Work {
 
   var sheet = clues, side = first
   var turns = if take_turn(edit sheet, side) { 1 } else { 0 }
+
+  // Unlike `turns`, this also counts a first turn that found nothing.
   spec var taken = 1
   proof begins_ahead(clues, first)
   proof keeps_lead(clues, sheet, clues, first, taken)
