@@ -9,6 +9,10 @@ A logic puzzle in a web page. A courteous burglar walks a loop of houses, takes 
 
 It's written in Stet, whose pages are experimental. It has only been tried in Chromium.
 
+## An open question
+
+Should rule 5, alternation, hold against a player who reasons about whole loops? Today it doesn't always. In Mews case 51 only one loop suits the opening pencil marks, so a player who sees that can draw it and then finish the maps, in two turns. Refusing such puzzles would change what their case numbers give, so they've been kept. [How far rule 5 is guaranteed](#how-far-rule-5-is-guaranteed) has the details.
+
 ## How to play
 
 - **On a map,** pick a blank and then a pot from the shelf, or use the arrow keys and the digits.
@@ -31,30 +35,76 @@ The brief left three things open, and they were decided like this:
 - The route has a direction, and at least four houses. Two neighbors swapping pots isn't a loop.
 - A visited house can end with the grade that it began with.
 
+Two more rules always have to hold:
+
+- A street and a case number give the same puzzle for good, since links and saved work name nothing else.
+- Unfinished work comes back just as it was left, including a house's mark that an arrow hides.
+
 ## What's proved
 
-- The answer to every puzzle keeps rules 1 to 4, and its clues are true.
-- Every puzzle has exactly one answer.
-- Each of the solver's deductions is true of every answer that fits what's been written, so none is a guess.
+The proofs are about the rules' files, and about calls that return. None says what the page draws, or which of those functions it calls.
+
+**Puzzles.** The setter proposes puzzles, and throws away those that fail a check. It's proved that whatever passes has these properties:
+
+- Its answer keeps rules 1 to 4, and its clues are true.
+- It has exactly one answer.
+- It keeps rule 5 as far as the next section says.
+
+**Playing**
+
 - A board counts as solved exactly when its maps and its route keep rules 1 to 4.
 - No move changes a clue, and a drawn route never forks, merges or leaps.
-- The fact that a hint offers follows from what's on the board, and is true of the answer. What a hint calls a mistake is one.
-- Acting out the round from the Before map ends with the After map, and the thief keeps nothing.
+- Anything true can be written, and anything that the player wrote can be rubbed out. Writing removes only what contradicts it. Rubbing out removes nothing else, except that clearing a house's mark clears its steps too.
+- If nothing on the board is wrong, no fault is found, so there's nothing to show in red.
+- If both maps are full and a loop is closed, but the case isn't solved, a fault is found at some pot, arrow or house. Until then, a wrong entry may show no red.
+
+**Hints**
+
+- Each of the solver's deductions is true of every answer that fits what's been written, so none is a guess.
+- An unsolved board always has a hint, whatever marks and mistakes are on it, and the board allows the move that it offers.
+- The fact that a hint offers follows from what's on the board, is true of the answer, and isn't written yet. What a hint calls a mistake is on the board, and is one.
+
+**The replay**
+
+- At every moment, the pose that the page is given has the right pot in each window, and the right ones out of doors.
+- The thief stands at each house of the round in order, and walks from it to the next on the route, along the road. He carries that house's pot, which gains its grade halfway.
+- It ends with the After map, and he keeps nothing.
+
+**Saving**
+
+- An unsolved board that's recorded in the casebook comes back from it exactly.
 - Recording one case's work changes no other case's, and never forgets that a case was solved.
 
-## What's checked for each puzzle
+## How far rule 5 is guaranteed
 
-Rule 5 isn't proved. A puzzle is checked as it's made, and thrown away unless both of these hold:
+A *turn* is a spell of writing on the maps, or on the street. Marking a house as visited or skipped counts as writing on the street. Two things are proved of every puzzle:
 
-- The solver needs at least four turns at the maps and the route, whichever it starts with, even though it takes all that it can in each turn. The harder streets need six, eight and twelve. A person who reasons further ahead than the solver may need fewer.
-- Neither side can be finished alone. Each map has a second way to be filled in if the route is ignored, and a second route suits the clues if rule 4 is ignored. The tests confirm that for 100 cases, by a separate exhaustive search.
+- **By the deductions that the hints use, it takes at least four turns,** in any order and starting from either side. The harder streets take at least six, eight and twelve. Each of those deductions adds one fact, from what's already written down.
+- **Neither side is settled by its own rules,** however far a player reasons. Each map has a second way to be filled in if the route is ignored, and a second loop suits the clues if rule 4 is ignored.
+
+So everyone needs both the maps and the route. But nothing stops a player from taking fewer turns by keeping facts in their head, or by reasoning that the hints don't use. In particular, the second loop may not survive the pencil marks, which apply rule 4. A search that runs with the tests finds these cases in which the opening pencil marks leave only one loop:
+
+| Street | Cases searched | Cases with only one loop |
+|-|-|-|
+| Mews | 1 to 1,000 | 51, 169, 211, 234, 268, 293, 316, 426, 669, 745, 806, 957 |
+| Lane | 1 to 1,000 | 431, 534, 549, 708, 882 |
+| Crescent | 1 to 100 | None |
+| Square | 1 to 25 | None |
+
+Other short cuts haven't been searched for.
 
 ## What's only tested
 
-- That making a puzzle ends, and that a case number keeps its puzzle.
-- That there's always a hint to give, and the words that explain it.
-- That a move does what was asked, and which broken rules are shown in red.
-- All that the page draws, the pointer and the keys, Undo, links, and saving and restoring work.
+- That making a puzzle ends, that it's the size that its street says, and that it can be solved in just its number of turns.
+- That a case number keeps its puzzle. The clues and answers are pinned for the first 1,000 cases of the Mews, 500 of the Lane, 200 of the Crescent and 100 of the Square, and for seven large numbers on each.
+- A hint's words. A reader takes them apart and checks each clause against the board, on generated boards that have marks and mistakes.
+- Which hint comes first, and that following the hints reaches the end.
+- Just which pots, arrows and houses are red, and the words for each fault.
+- The replay's captions and timing, and the paths that the pots take as they're swapped.
+- Writing the casebook to the browser and reading it back, sharing it between tabs, and that a solved case comes back solved.
+- All that the page draws, the pointer and the keys, Undo and links.
+
+Indexes, arithmetic and a few `require`s are checked at run time wherever the compiler hasn't proved them. Nothing claims that the page never panics.
 
 ## The code
 
@@ -65,12 +115,13 @@ It's all in site/src.
 | street, heist | The grid, and rules 1 to 4 |
 | route, sheet, board, faults | What's been written down, a player's moves, and the rules that those break |
 | deduction, solver, hints, wording | The reasoning, which both tests the clues and gives the hints |
+| progress, turns | Proofs only: knowing more never loses a deduction, and so no order of them beats the solver |
 | rounds, planner, decoys, puzzle, setter | Making puzzles |
 | gesture, night, choreography, casebook | What a drag means, the replay's scenes, and what's saved |
 | game, pen, keys, commands, coach, replay, navigation | The page's state |
 | app, views/ | The drawing |
 
-A change to the setter, or to anything that it calls, can change which puzzle a case number gives. That would break links and saved work, so a test pins the first case of each street.
+A change to the setter, or to anything that it calls, can change which puzzle a case number gives. That would break links and saved work, so numbering.tests pins them. If a pin fails, undo the change.
 
 The page uses Stet's look, icons, dialog, tooltips, shortcuts and extra/undo. It leaves out three parts that came close:
 
