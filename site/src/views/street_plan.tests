@@ -42,6 +42,19 @@ test "a drag that cuts a corner or leaves the street draws nothing, and marks no
   expect read_route(tab) == "" and tab.count(css(".cottage.unknown")) == 16
 }
 
+test "a drag that has cut a corner goes on from where the pointer is" {
+  tab = open_game()
+  drag_through(tab, "B3 C4 C3 C2")
+  expect read_route(tab) == "C3>C2 C4>C3"
+}
+
+test "a drag that has cut a corner leaves alone the arrows that it never touched" {
+  tab = open_game()
+  drag_through(tab, "D1 A1")
+  drag_through(tab, "A1 B2 B3 D3 D1")
+  expect read_route(tab) == "B1>A1 C1>B1 D1>C1 B2>B3 D2>D1 B3>C3 C3>D3 D3>D2"
+}
+
 test "taps mark a house as visited, then skipped, then neither" {
   tab = open_game()
   for mark in ["visited", "skipped", "unknown"] {
