@@ -1,0 +1,55 @@
+import random
+import test_tabs { BrowserTab }
+import ./playing { open_game, point_at, read_route }
+import ./samples { lane }
+import ./street { House }
+
+with test_tabs
+
+// The arrows that a pointer leaves as it moves straight from one house to another. It follows no
+// road unless they share a row or a column.
+fn sweep(edit arrows: List<(House, House)>, start: House, end: House) {
+  if start.row != end.row and start.column != end.column { return }
+  var from = start
+  while from != end {
+    to = House {
+      row: from.row + (end.row - from.row).clamp(-1, 1),
+      column: from.column + (end.column - from.column).clamp(-1, 1),
+    }
+
+    if arrows.has((to, from)) {
+      arrows.retain(arrow => arrow != (to, from))
+    } else {
+      arrows.retain(arrow => arrow.0 != from and arrow.1 != to)
+      arrows.push((from, to))
+    }
+
+    from = to
+  }
+}
+
+fn as_read(arrows: [(House, House)]) -> Text {
+  arrows
+    .sorted_by(arrow => (arrow.0.row, arrow.0.column))
+    .map(((from, to)) => "{from.name()}>{to.name()}")
+    .join(" ")
+}
+
+test "a drag draws on just the roads that the pointer follows, wherever it goes and whatever moves the cursor" {
+  set_time_limit(120s)
+  (tab, houses) = (open_game(), lane.houses())
+  var rng = random.new(1), arrows = List<(House, House)>()
+  for _ in 0..15 {
+    stops = rng.sample(houses, 8)
+    point_at(tab, stops[0].name())
+    tab.pointer_down()
+    for stop in 1..stops.size {
+      if rng.chance(0.2) { tab.press(["up", "down", "left", "right"][rng.below(4)]) }
+      point_at(tab, stops[stop].name())
+      sweep(edit arrows, stops[stop - 1], stops[stop])
+    }
+
+    tab.pointer_up()
+    expect read_route(tab) == as_read(arrows)
+  }
+}
