@@ -16,7 +16,7 @@ Should rule 5, alternation, hold against a player who reasons about whole loops?
 ## How to play
 
 - **On a map,** pick a blank and then a pot from the shelf, or use the arrow keys and the digits.
-- **On the street,** drag from house to house, the way that he went. Tap an arrow, or drag against it, to rub it out. Tap a house to note that he called there or skipped it. Each house's windows show its two grades.
+- **On the street,** drag from house to house, the way that he went. A drag that cuts a corner leaves a gap there. Tap an arrow, or drag against it, to rub it out. Tap a house to note that he called there or skipped it. Each house's windows show its two grades.
 - **Hint** says where to look, then why, and then makes the move. **Pencil** shows what each blank could hold. `?` lists the keys.
 
 There are four streets, from 4×4 to 6×6, each with numbered cases. A case's address always gives the same puzzle, so it can be shared. Your work is saved in the browser.

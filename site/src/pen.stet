@@ -1,20 +1,28 @@
-// Drawing on the street, by pointer or by key. The pen is always at the game's cursor.
+// Drawing on the street, by pointer or by key.
 import ./game
 import ./gesture { Point }
-import ./street { Direction }
+import ./street { Direction, House }
 
 // A press that strays further than this many houses is a drag, even if it draws nothing.
 const tap_distance = 0.25
 
 // A press on the street, from when it begins until it's let go.
-data Stroke { pointer: Int, start: Point, is_tap: Bool = true, has_drawn: Bool = false }
+data Stroke {
+  pointer: Int,
+  start: Point,
+  // The house that the pointer was last at. The cursor won't do, since the keys can move that.
+  house: House,
+  is_tap: Bool = true,
+  has_drawn: Bool = false,
+}
 
 var stroke: Stroke? = none
 
 pub fn press(pointer: Int, start: Point) {
   if @stroke is some(held) and held.pointer != pointer { return }
-  game.select(:street, gesture.nearest_house(game.sheet.street, start) else return)
-  @stroke = Stroke { pointer, start }
+  house = gesture.nearest_house(game.sheet.street, start) else return
+  game.select(:street, house)
+  @stroke = Stroke { pointer, start, house }
 }
 
 pub fn drag(pointer: Int, point: Point) {
@@ -22,11 +30,15 @@ pub fn drag(pointer: Int, point: Point) {
   if held.pointer != pointer { return }
   if not point.is_within(tap_distance, held.start) { held.is_tap = false }
   if not held.is_tap and gesture.house_under(game.sheet.street, point) is some(target) {
-    for house in gesture.houses_passed(game.cursor, target) {
-      move = gesture.step_move(game.sheet.route, game.cursor, house)
+    var from = held.house
+    for to in gesture.houses_passed(held.house, target) {
+      move = gesture.step_move(game.sheet.route, from, to)
       if game.play(move, joins_last: held.has_drawn) { held.has_drawn = true }
-      game.select(:street, house)
+      from = to
     }
+
+    held.house = target
+    game.select(:street, target)
   }
 
   @stroke = held
