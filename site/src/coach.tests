@@ -42,6 +42,22 @@ test "a hint goes away when the player moves first" {
   expect tab.is_visible("Hint") and tab.count(css(".hinted")) == 0
 }
 
+test "Space marks the house that a hint has pointed out on the street" {
+  tab = open_game()
+  for key in ["b", "h", "space"] { tab.press(key) }
+
+  expect tab.count(css("#house-A2 .visited")) == 1
+}
+
+test "Space leaves the street alone once a hint has pointed to a map" {
+  tab = open_game()
+  for key in ["s", "right", "right", "right", "space", "space", "h"] { tab.press(key) }
+
+  expect tab.texts(note) == ["Look at D1 on the Before map."]
+  tab.press("space")
+  expect tab.count(css("#house-D1 .skipped")) == 1
+}
+
 test "a wrong grade that breaks no rule yet is found by a hint" {
   tab = open_game()
   enter(tab, "after", "B3", 3)
