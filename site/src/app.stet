@@ -21,6 +21,9 @@ fn press(event: KeyEvent) {
   if navigation.is_loading { return }
   if @listener.press(event, commands.all) is some(command) {
     commands.run(command)
+
+    // The focus follows a hint's cursor only here, since the Hint button has to keep it.
+    if command == :hint and not game.is_solved { keys.focus_cursor() }
   } else if keys.press_at_cursor(event) {
     event.prevent_default()
   }
