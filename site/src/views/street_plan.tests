@@ -97,6 +97,17 @@ test "the keys can draw, mark and rub out" {
   expect read_route(tab) == "A1>B1" and tab.count(css("#street .cottage.visited")) == 2
 }
 
+test "Delete at either end of an arrow rubs it out, and brings back the marks that it hid" {
+  tab = open_game()
+  for key in ["s", "right", "space", "left", "space"] { tab.press(key) }
+
+  for keys in ["shift+right left delete", "shift+right delete"] {
+    for key in keys.words() { tab.press(key) }
+
+    expect read_route(tab) == "" and tab.count(css("#house-A1 .visited, #house-B1 .visited")) == 2
+  }
+}
+
 test "a second finger is ignored, and an interrupted touch keeps what it drew" {
   tab = open_game()
   tab.finger_down(street, 0.0, 0.0)
