@@ -58,10 +58,10 @@ pub fn Board.play(edit self, move: Move) {
     }
   }
 
-  // Rubbing out takes nothing else, except that a house's mark takes its steps with it.
+  // Rubbing out takes nothing else.
   claim if move is :rub_out(fact) {
     every other: Fact {
-      if (old @sheet).has(other) and not fact.rubs_out(other) { @sheet.has(other) }
+      if (old @sheet).has(other) and other != fact { @sheet.has(other) }
     }
   }
 

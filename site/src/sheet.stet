@@ -58,15 +58,6 @@ pub spec fn Fact.clashes_with(self, other: Fact) -> Bool {
   }
 }
 
-pub spec fn Fact.rubs_out(self, other: Fact) -> Bool {
-  match (self, other) {
-    (:grade(place, _), :grade(other_place, _)) => place == other_place
-    (:visited(house) | :skipped(house), :step(from, to)) => house == from or house == to
-    (:visited(house) | :skipped(house), :visited(marked) | :skipped(marked)) => house == marked
-    else => self == other
-  }
-}
-
 // Both maps and every step of a heist.
 pub fn answer_facts(heist: Heist) -> List<Fact> {
   grades =
