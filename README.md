@@ -54,7 +54,7 @@ The proofs are about the rules' files, and about calls that return. None says wh
 
 - A board counts as solved exactly when its maps and its route keep rules 1 to 4.
 - No move changes a clue, and a drawn route never forks, merges or leaps.
-- Anything true can be written, and anything that the player wrote can be rubbed out. Writing removes only what contradicts it. Rubbing out removes nothing else, except that clearing a house's mark clears its steps too.
+- Anything true can be written, and anything that the player wrote can be rubbed out. Writing removes only what contradicts it. Rubbing out removes nothing else.
 - If nothing on the board is wrong, no fault is found, so there's nothing to show in red.
 - If both maps are full and a loop is closed, but the case isn't solved, a fault is found at some pot, arrow or house. Until then, a wrong entry may show no red.
 

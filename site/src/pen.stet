@@ -1,6 +1,7 @@
 // Drawing on the street, by pointer or by key.
 import ./game
 import ./gesture { Point }
+import ./sheet { Fact }
 import ./street { Direction, House }
 
 // A press that strays further than this many houses is a drag, even if it draws nothing.
@@ -66,12 +67,16 @@ pub fn mark() {
   game.play(gesture.next_mark(game.sheet.route, game.cursor) else return)
 }
 
-// Rubs out the step from the house at the cursor, or else its mark.
+// Rubs out the step from the house at the cursor, or else the step to it, or else its mark.
 pub fn rub_out() {
-  house = game.cursor
-  game.play(
-    :rub_out(
-      if game.sheet.route.next(house) is some(to) { :step(house, to) } else { :visited(house) }
-    )
-  )
+  (sheet, house) = (game.sheet, game.cursor)
+  fact: Fact = if sheet.route.next(house) is some(to) {
+    :step(house, to)
+  } else if sheet.route.previous(house) is some(from) {
+    :step(from, house)
+  } else {
+    sheet.mark_at(house) else return
+  }
+
+  game.play(:rub_out(fact))
 }

@@ -60,11 +60,11 @@ fn Route.erase_entry(edit self, to: House) {
   if @previous(to) is some(from) { @erase_exit(from) }
 }
 
-// Any mark but `visited` also rubs out the steps to and from the house.
+// Marking a house as skipped also rubs out the steps to and from it.
 pub fn Route.mark(edit self, house: House, visit: Visit) {
-  claim @visit(house) == visit
+  claim @mark_at(house) == visit
 
-  if visit != :visited {
+  if visit == :skipped {
     @erase_exit(house)
     @erase_entry(house)
   }

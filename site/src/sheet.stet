@@ -107,9 +107,9 @@ pub fn Sheet.write(edit self, fact: Fact) {
 
 pub fn Sheet.rub_out(edit self, fact: Fact) {
   match fact {
-    :grade(place, _) => @set_grade(place, none)
+    :grade(place, grade) => if @grade(place) == grade { @set_grade(place, none) }
     :step(from, to) => if @route.next(from) == to { @route.erase_exit(from) }
-    :visited(house) | :skipped(house) => @route.mark(house, :unknown)
+    :visited(house) | :skipped(house) => if @mark_at(house) == fact { @route.mark(house, :unknown) }
   }
 }
 
@@ -171,7 +171,7 @@ pub fn Sheet.facts(self) -> List<Fact> {
   grades + steps + marks
 }
 
-fn Sheet.mark_at(self, house: House) -> Fact? {
+pub fn Sheet.mark_at(self, house: House) -> Fact? {
   match @route.mark_at(house) {
     :visited => :visited(house)
     :skipped => :skipped(house)

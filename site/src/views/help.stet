@@ -41,7 +41,9 @@ pub view Help(on.close) {
           "Drag from house to house, the way that he went. Tap an arrow, or drag against it, to "
           "rub it out. Tap a house to note that he called, and again to note that he skipped it."
         </p>
-        <p>"By keyboard, Shift with an arrow key draws, and Space makes a note."</p>
+        <p>
+          "By keyboard, Shift with an arrow key draws, Space makes a note, and Delete rubs out."
+        </p>
         <h3>"Shortcuts"</h3>
         <shortcuts.Sheet commands={commands.all}/>
       </div>

@@ -97,6 +97,13 @@ test "the keys can draw, mark and rub out" {
   expect read_route(tab) == "A1>B1" and tab.count(css("#street .cottage.visited")) == 2
 }
 
+test "Delete rubs out either kind of mark" {
+  tab = open_game()
+  for key in "s space right space space delete left delete".words() { tab.press(key) }
+
+  expect tab.count(css("#street .cottage.unknown")) == 16 and tab.is_enabled("Undo")
+}
+
 test "Delete at either end of an arrow rubs it out, and brings back the marks that it hid" {
   tab = open_game()
   for key in ["s", "right", "space", "left", "space"] { tab.press(key) }
