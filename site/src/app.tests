@@ -67,6 +67,20 @@ test "the largest street fits a phone, a tablet and a small laptop" {
   }
 }
 
+test "a hint that's been explained fits a tablet on its side" {
+  tab = open_game()
+  tab.resize(1024, 768)
+  tab.click("Hint")
+  tab.click("Why?")
+  expect not tab.overflows_horizontally(css("html"))
+}
+
+test "a long case number fits a phone" {
+  tab = open_game("/?street=mews&case=20270109")
+  tab.resize(360, 640)
+  expect not tab.overflows_horizontally(css("html"))
+}
+
 test "the page survives random use" {
   set_time_limit(120s)
   open_game().run_random_steps(60)
