@@ -1,5 +1,5 @@
-import test_tabs { css }
-import ./playing { enter, open_game, plot, read_map }
+import test_tabs { BrowserTab, css, open_blank_tab }
+import ./playing { enter, open_game, plot, read_map, wait_for_case }
 
 with test_tabs
 
@@ -79,6 +79,35 @@ test "a long case number fits a phone" {
   tab = open_game("/?street=mews&case=20270109")
   tab.resize(360, 640)
   expect not tab.overflows_horizontally(css("html"))
+}
+
+// Among these are the narrowest for each of the layouts in the style sheets.
+const widths = [320, 360, 400, 481, 560, 641, 768, 901, 940, 980, 1024, 1080, 1151, 1280, 1366]
+
+// The widths at which one of these boxes is too narrow for what's in it. The window is a short one,
+// since that narrows the maps and the desk.
+fn spills(tab: BrowserTab, boxes: [Str]) -> List<Int> {
+  var found = List<Int>()
+  for width in widths {
+    tab.resize(width, 600)
+    if boxes.any(box => tab.overflows_horizontally(css(box))) { found.push(width) }
+  }
+
+  found
+}
+
+test "at any width, the largest case fits the page, and the desk holds each stage of a hint" {
+  set_time_limit(120s)
+  tab = open_blank_tab()
+  tab.set_reduced_motion(true)
+  tab.store(:local, "casebook", `{"solved": [{"level": "square", "number": 999999999}]}`)
+  tab.visit("/?street=square&case=999999999")
+  wait_for_case(tab)
+  expect spills(tab, ["html", ".verdict"]) == []
+  for button in ["Start over", "Hint", "Why?"] {
+    tab.click(button)
+    expect spills(tab, ["html", "section.desk"]) == []
+  }
 }
 
 test "the page survives random use" {
