@@ -1,4 +1,5 @@
 .desk {
+  container-type: inline-size;
   display: grid;
   gap: 0.75rem;
   margin: 0;
@@ -8,9 +9,15 @@
   background: var(--panel);
 }
 
-.tools { display: flex; gap: 0.35rem }
+.tools { display: flex; flex-wrap: wrap; gap: 0.35rem }
 .tools > button:not(.icon) { flex: 1; padding-inline: 0.5rem }
 .tools > button.icon[aria-pressed="true"] { border-color: var(--lamp); color: var(--lamp) }
+
+/* Where Hint's longest label wouldn't fit beside the icons, it always has a row to itself. */
+@container (max-width: 17rem) {
+  .tools > button:not(.icon) { flex-basis: 100% }
+  .tools > button.icon { flex: 1 }
+}
 
 .progress {
   display: grid;

@@ -11,7 +11,7 @@ header {
 .brand { grid-area: brand; display: flex; gap: 0.7rem; align-items: center }
 .brand > svg { flex: none; width: 4.3rem; height: auto }
 .moon { fill: #dfe0f5 }
-h1 { margin: 0; color: var(--lamp); font-size: 2rem; line-height: 1.1; white-space: nowrap }
+h1 { margin: 0; color: var(--lamp); font-size: 2rem; line-height: 1.1 }
 p { margin: 0; color: var(--haze); font: italic 1rem var(--font-heading) }
 
 nav {
@@ -46,7 +46,7 @@ a[href]:hover { background: #2f3a72 }
 .cases { grid-area: cases; align-self: center }
 .cases a { width: 2rem }
 .cases a:not([href]) { opacity: 0.3 }
-.number { min-width: 4rem; padding: 0.3rem 0 }
+.number { min-width: 4rem; padding: 0.3rem 0; white-space: normal }
 
 .help { grid-area: help }
 
