@@ -73,7 +73,8 @@ The proofs are about the rules' files, and about calls that return. None says wh
 **Saving**
 
 - An unsolved board that's recorded in the casebook comes back from it exactly.
-- Recording one case's work changes no other case's, and never forgets that a case was solved.
+- Recording one case's work changes no other case, and never forgets that a case was solved.
+- A case that the casebook has no record of opens with just its clues.
 
 ## How far rule 5 is guaranteed
 

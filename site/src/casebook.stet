@@ -34,10 +34,13 @@ pub fn Casebook.record(edit self, case: Case, board: Board) {
     @has_work(case, board) and @solved == old @solved
   }
 
-  // Nothing that's been solved is forgotten, and no other case's work is touched.
+  // Nothing that's been solved is forgotten, and no other case is touched.
   claim every other in old @solved { @solved.has(other) }
   claim every other: Case {
-    if other != case { @unfinished.get(other) == (old @unfinished).get(other) }
+    if other != case {
+      @unfinished.get(other) == (old @unfinished).get(other)
+        and @solved.has(other) == (old @solved).has(other)
+    }
   }
 
   if board.is_solved() {
@@ -52,6 +55,11 @@ pub fn Casebook.board_for(self, case: Case, take puzzle: Puzzle) -> Board {
   // Unfinished work comes back just as it was left.
   claim every board: Board {
     if board.puzzle == puzzle and @has_work(case, board) { result == board }
+  }
+
+  // A case that hasn't been played gives nothing away.
+  claim if not @unfinished.has(case) and not @solved.has(case) {
+    result.puzzle == puzzle and result.sheet == puzzle.clues
   }
 
   if @unfinished.get(case) is some(entries) { return Board.restore(puzzle, entries) }
