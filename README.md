@@ -9,9 +9,13 @@ A logic puzzle in a web page. A courteous burglar walks a loop of houses, takes 
 
 It's written in Stet, whose pages are experimental. It has only been tried in Chromium.
 
-## An open question
+## Open questions
 
-Should rule 5, alternation, hold against a player who reasons about whole loops? Today it doesn't always. In Mews case 51 only one loop suits the opening pencil marks, so a player who sees that can draw it and then finish the maps, in two turns. Refusing such puzzles would change what their case numbers give, so they've been kept. [How far rule 5 is guaranteed](#how-far-rule-5-is-guaranteed) has the details.
+A yes to any of these would change which puzzles the case numbers give, and so break links and saved work. It's cheapest to decide before anyone plays.
+
+1. **Should rule 5, alternation, hold against a player who reasons about whole loops?** Today it doesn't always. In Mews case 51 only one loop suits the opening pencil marks, so a player who sees that can draw it and then finish the maps, in two turns. The setter could refuse such puzzles, which are about 1 in 100 on the Mews. [How far rule 5 is guaranteed](#how-far-rule-5-is-guaranteed) has the details.
+2. **Should a turn on the street have to draw an arrow?** Today marking a house is enough. A player who keeps the marks in their head can finish about half of the Mews cases in three turns, and not four.
+3. **Should every case have an answer of its own?** Today the clues differ, but answers come round again. Mews cases 5 and 10 have the same maps, and so do Lane cases 2 and 7. The first 1,000 cases of both streets have only 304 pairs of maps between them, so there aren't enough to go round, but the setter could put off the repeats. The first 100 cases have 78 different pairs on the Mews, 78 on the Lane, 96 on the Crescent and 100 on the Square.
 
 ## How to play
 
@@ -92,7 +96,7 @@ So everyone needs both the maps and the route. But nothing stops a player from t
 | Crescent | 1 to 100 | None |
 | Square | 1 to 25 | None |
 
-Other short cuts haven't been searched for.
+A search that isn't among the tests counted turns without the marks, using the hints' deductions. Three turns were enough for 477 of the first 1,000 Mews cases, 27 of 1,000 on the Lane, 2 of 300 on the Crescent and none of 100 on the Square. Two were never enough. Other short cuts haven't been searched for.
 
 ## What's only tested
 
@@ -103,7 +107,7 @@ Other short cuts haven't been searched for.
 - Just which pots, arrows and houses are red, and the words for each fault.
 - The replay's captions and timing, and the paths that the pots take as they're swapped.
 - Writing the casebook to the browser and reading it back, sharing it between tabs, and that a solved case comes back solved.
-- All that the page draws, the pointer and the keys, Undo and links.
+- All that the page draws, that it fits the window, the pointer and the keys, Undo and links.
 
 Indexes, arithmetic and a few `require`s are checked at run time wherever the compiler hasn't proved them. Nothing claims that the page never panics.
 
