@@ -25,6 +25,10 @@ A yes to any of these would change which puzzles the case numbers give, and so b
 
 There are four streets, from 4×4 to 6×6, each with numbered cases. A case's address always gives the same puzzle, so it can be shared. Your work is saved in the browser.
 
+### With a screen reader
+
+- **A plot's name** has its grade, and says if that's a clue. With Pencil on, a blank's ends with the marks that it shows, in rising order: "Before B4: blank, could be 2, 4 or 5". If it has none, it ends with "nothing fits".
+
 ## The rules
 
 1. The route is one closed loop of neighboring houses, with no diagonal steps and no house twice.

@@ -169,7 +169,8 @@ fn on_scale(sheet: Sheet, grades: [Int]) -> Text {
   "a {listed(grades.filter(grade => 1 <= grade <= sheet.street.top_grade()), "or")}"
 }
 
-fn listed(numbers: [Int], conjunction: Str) -> Text {
+// As in "2, 4 or 5".
+pub fn listed(numbers: [Int], conjunction: Str) -> Text {
   words = numbers.map(number => "{number}")
   if words.size < 2 { return words.join("") }
   "{words[..words.size - 1].join(", ")} {conjunction} {words[words.size - 1]}"

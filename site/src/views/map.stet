@@ -2,12 +2,12 @@
 import icons { Icon }
 import ../coach
 import ../deduction { options, twin_of }
-import ../deduction { options, twin_of }
 import ../game
 import ../heist { Time }
 import ../replay
 import ../sheet { Place }
-import ../street { column_name }
+import ../street { Grade, column_name }
+import ../wording { listed }
 import ./house { Arrowhead, spacing }
 import ./teapot { TeapotIcon }
 
@@ -55,6 +55,12 @@ view Tracing() {
 view Plot(place: Place) {
   live grade = game.sheet.grade(place)
   live is_clue = game.board.is_clue(place)
+  live pencil: List<Grade>? = if game.shows_pencil and @grade is none {
+    options(game.sheet, place)
+  } else {
+    none
+  }
+
   live is_at_cursor = place.house == game.cursor
   live is_in_line = game.selected is some(chosen)
     and chosen.time == place.time
@@ -72,21 +78,26 @@ view Plot(place: Place) {
     class.hinted={coach.points_at(:map(place.time), place.house)}
     class.faulty={game.faults.any(fault => fault.is_at_place(place))}
     tabindex={if @is_at_cursor { 0 } else { -1 }}
-    aria-label="{place.time.title} {place.house.name()}: {describe(@grade, @is_clue)}"
+    aria-label="{place.time.title} {place.house.name()}: {describe(@grade, @is_clue, @pencil)}"
     on.focus={game.select(:map(place.time), place.house)}
     on.click={game.select(:map(place.time), place.house)}
   >
     if @grade is some(written) {
       <span class="pot" key={written}><TeapotIcon grade={written}/></span>
-    } else if game.shows_pencil {
+    } else if @pencil is some(marks) {
       <span class="pencil">
-        for option in options(game.sheet, place) { <span>"{option}"</span> }
+        for mark in marks { <span>"{mark}"</span> }
       </span>
     }
   </button>
 }
 
-fn describe(grade: Int?, is_clue: Bool) -> Text {
-  written = grade else return "blank"
-  if is_clue { "{written}, a clue" } else { "{written}" }
+fn describe(grade: Int?, is_clue: Bool, pencil: List<Grade>?) -> Text {
+  if grade is some(written) {
+    return if is_clue { "{written}, a clue" } else { "{written}" }
+  }
+
+  marks = pencil else return "blank"
+  if marks.is_empty() { return "blank, nothing fits" }
+  "blank, could be {listed(marks.map(mark => Int(mark)), "or")}"
 }
