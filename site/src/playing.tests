@@ -40,6 +40,9 @@ pub fn enter(tab: BrowserTab, map: Str, house: Str, grade: Int) {
 
 pub const street = css("#street")
 
+// What a screen reader is told of the house at the street's cursor.
+pub fn announcement(tab: BrowserTab) -> Text { tab.texts(css(".street [aria-live]")).join("") }
+
 // Moves the pointer to the middle of a house, or to some way beside it.
 pub fn point_at(tab: BrowserTab, house: Str, east: F64 = 0.0, south: F64 = 0.0) {
   tab.point_at(street, 100.0 * F64(house[0] - 'A') + east, 100.0 * F64(house[1] - '1') + south)

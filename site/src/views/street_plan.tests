@@ -1,5 +1,7 @@
 import test_tabs { css }
-import ../playing { drag_through, enter, open_game, point_at, read_route, street, tap }
+import ../playing {
+  announcement, drag_through, enter, open_game, point_at, read_route, street, tap,
+}
 
 with test_tabs
 
@@ -95,6 +97,18 @@ test "the keys can draw, mark and rub out" {
   for key in ["delete", "up", "up", "delete"] { tab.press(key) }
 
   expect read_route(tab) == "A1>B1" and tab.count(css("#street .cottage.visited")) == 2
+}
+
+test "a house is announced with the arrow into it and the arrow out of it" {
+  tab = open_game()
+  drag_through(tab, "A1 B1 C1")
+  expect announcement(tab) == "C1: 4 before, blank after, comes from B1"
+  tab.press("left")
+  expect announcement(tab) == "B1: blank before, 5 after, comes from A1, leads to C1"
+  tab.press("delete")
+  expect announcement(tab) == "B1: blank before, 5 after, comes from A1"
+  tab.press("delete")
+  expect announcement(tab) == "B1: blank before, 5 after, unknown"
 }
 
 test "Delete rubs out either kind of mark" {
