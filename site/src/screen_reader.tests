@@ -1,24 +1,34 @@
 // Checks what a screen reader is told against what's drawn. Both are read from the page.
 import json
-import random { Rng }
+import random
 import test_tabs { BrowserTab, css }
 import ./casebook { Case, Casebook }
-import ./heist { Time }
-import ./playing { open_game }
-import ./puzzle { Puzzle }
+import ./playing { announcement, open_game, plot, read_route }
 import ./scribbles { scribbled }
 import ./setter { Level, set_puzzle }
 import ./sheet { Place, places }
+import ./street { House, Street }
 
 with test_tabs
 
-// Puts new work on the open case, as another tab would, so that the page has to keep up.
-fn scribble_on(tab: BrowserTab, level: Level, puzzle: Puzzle, edit rng: Rng) {
-  house_count = puzzle.heist.street.houses().size
-  board = scribbled(puzzle, rng.below(2 * house_count), rng.below(2 * house_count), edit rng)
-  var book = Casebook {}
-  book.record(Case { level }, board)
-  tab.store(:local, "casebook", json.encode(book))
+// Shows some scribbled boards on each street. They arrive as another tab's work, so that each has
+// to replace the last. Pencil is on for every other one.
+fn on_each_board(check: fn(BrowserTab, Street)) {
+  var rng = random.new(1)
+  for level in Level.all {
+    (tab, puzzle) = (open_game("/?street={level.name}&case=1"), set_puzzle(level, 1))
+    most_facts = 2 * level.width * level.width
+    for _ in 0..4 {
+      board = scribbled(puzzle, rng.below(most_facts), rng.below(most_facts), edit rng)
+      var book = Casebook {}
+      book.record(Case { level }, board)
+      tab.store(:local, "casebook", json.encode(book))
+      tab.press("p")
+      check(tab, puzzle.heist.street)
+    }
+
+    tab.close()
+  }
 }
 
 fn name_as_drawn(tab: BrowserTab, place: Place) -> Text {
@@ -40,24 +50,65 @@ fn name_as_drawn(tab: BrowserTab, place: Place) -> Text {
 
 test "on any board, a plot's name says just what's drawn on it" {
   set_time_limit(120s)
-  var rng = random.new(1), names = List<Text>()
-  for level in Level.all {
-    (tab, puzzle) = (open_game("/?street={level.name}&case=1"), set_puzzle(level, 1))
-    for _ in 0..4 {
-      scribble_on(tab, level, puzzle, edit rng)
-      tab.press("p")
-      for place in places(puzzle.heist.street) {
-        name = tab.name_of(css("#plot-{place.time.name}-{place.house.name()}"))
-        expect name == name_as_drawn(tab, place)
-        names.push(name)
-      }
+  var names = List<Text>()
+  on_each_board((tab, street) => {
+    for place in places(street) {
+      name = tab.name_of(plot(place.time.name, place.house.name()))
+      expect name == name_as_drawn(tab, place)
+      names.push(name)
     }
-
-    tab.close()
-  }
+  })
 
   // The boards were varied enough.
   for ending in [": blank", "nothing fits", "could be 2", "or 7", ": 3", "a clue"] {
     expect names.any(name => name.ends_with(ending))
+  }
+}
+
+data Arrow { from: Text, to: Text }
+
+fn arrows_drawn(tab: BrowserTab) -> List<Arrow> {
+  read_route(tab).words().list().map(step => Arrow { from: step[..2], to: step[3..] })
+}
+
+fn announcement_as_drawn(tab: BrowserTab, arrows: [Arrow], house: Str) -> Text {
+  var parts = List<Text>()
+  for window, time in ["before", "after"] {
+    grade = tab.texts(css("#house-{house} .pane:nth-of-type({window + 1}) text")).first()
+    parts.push("{grade else "blank"} {time}")
+  }
+
+  for arrow in arrows {
+    if arrow.to == house { parts.push("comes from {arrow.from}") }
+  }
+
+  for arrow in arrows {
+    if arrow.from == house { parts.push("leads to {arrow.to}") }
+  }
+
+  if not arrows.any(arrow => arrow.from == house or arrow.to == house) {
+    for (sign, mark) in [("hat", "visited"), ("snore", "skipped"), ("attic", "unknown")] {
+      if tab.count(css("#house-{house} .{sign}")) > 0 { parts.push(mark) }
+    }
+  }
+
+  "{house}: {parts.join(", ")}"
+}
+
+test "on any board, the street announces just what's drawn at the cursor" {
+  set_time_limit(120s)
+  var heard = List<Text>()
+  on_each_board((tab, street) => {
+    arrows = arrows_drawn(tab)
+    for house in street.houses() {
+      tab.press_in(plot("before", house.name()), "s")
+      expect announcement(tab) == announcement_as_drawn(tab, arrows, house.name())
+      heard.push(announcement(tab))
+    }
+  })
+
+  // The boards were varied enough.
+  for words in ["after, leads to", "comes from B1, leads to", "visited", "skipped", "unknown"] {
+    expect heard.any(said => said.contains(words))
   }
 }
