@@ -82,9 +82,11 @@ fn point_of(event: PointerEvent) -> Point {
 fn describe(sheet: Sheet, house: House) -> Text {
   before = sheet.before.at(house).map(grade => "{grade}") else "blank"
   after = sheet.after.at(house).map(grade => "{grade}") else "blank"
-  visit = match sheet.route.next(house) {
-    some(next) => "leads to {next.name()}"
-    none => sheet.route.visit(house).name
+  visit = match (sheet.route.previous(house), sheet.route.next(house)) {
+    (some(from), some(to)) => "comes from {from.name()}, leads to {to.name()}"
+    (some(from), none) => "comes from {from.name()}"
+    (none, some(to)) => "leads to {to.name()}"
+    (none, none) => sheet.route.visit(house).name
   }
 
   "{house.name()}: {before} before, {after} after, {visit}"
