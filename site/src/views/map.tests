@@ -29,3 +29,16 @@ test "a blank with no pencil marks says that nothing fits" {
   enter(tab, "before", "B1", 2)
   expect tab.name_of(plot("before", "D1")) == "Before D1: blank, nothing fits"
 }
+
+test "each red pot's name says that it breaks a rule, until it's mended" {
+  tab = open_game()
+  enter(tab, "before", "A1", 2)
+  enter(tab, "after", "C1", 5)
+  expect tab.name_of(plot("before", "A1")) == "Before A1: 2, breaks a rule"
+  expect tab.name_of(plot("before", "A2")) == "Before A2: 2, a clue, breaks a rule"
+  expect tab.name_of(plot("after", "C1")) == "After C1: 5, breaks a rule"
+  expect tab.name_of(plot("after", "B1")) == "After B1: 5, a clue, breaks a rule"
+  expect tab.name_of(plot("after", "D2")) == "After D2: 5, a clue"
+  tab.click("Undo")
+  expect tab.name_of(plot("after", "B1")) == "After B1: 5, a clue"
+}

@@ -111,6 +111,31 @@ test "a house is announced with the arrow into it and the arrow out of it" {
   expect announcement(tab) == "B1: blank before, 5 after, unknown"
 }
 
+test "both ends of a red arrow are announced as breaking a rule" {
+  tab = open_game()
+  drag_through(tab, "B2 A2")
+  expect announcement(tab) == "A2: 2 before, 4 after, comes from B2, breaks a rule"
+  tab.press("right")
+  expect announcement(tab) == "B2: 1 before, blank after, leads to A2, breaks a rule"
+}
+
+test "a house that's ringed in red is announced as breaking a rule" {
+  tab = open_game()
+  tap(tab, "A2")
+  tap(tab, "A2")
+  expect announcement(tab) == "A2: 2 before, 4 after, skipped, breaks a rule"
+}
+
+test "a ringed house between two red arrows says so just once" {
+  tab = open_game()
+  drag_through(tab, "A4 B4 B3 A3 A4")
+  drag_through(tab, "C2 D2 D3")
+  tab.press("up")
+  expect tab.count(css("#house-D2 .alarm")) == 1
+  expect tab.count(css(".step:nth-child(-n+2).faulty")) == 2
+  expect announcement(tab) == "D2: 5 before, 5 after, comes from C2, leads to D3, breaks a rule"
+}
+
 test "Delete rubs out either kind of mark" {
   tab = open_game()
   for key in "s space right space space delete left delete".words() { tab.press(key) }
