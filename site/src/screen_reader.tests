@@ -4,10 +4,11 @@ import random
 import test_tabs { BrowserTab, css }
 import ./casebook { Case, Casebook }
 import ./playing { announcement, open_game, plot, read_route }
+import ./samples { houses }
 import ./scribbles { scribbled }
 import ./setter { Level, set_puzzle }
 import ./sheet { Place, places }
-import ./street { House, Street }
+import ./street { Street }
 
 with test_tabs
 
@@ -18,8 +19,15 @@ fn on_each_board(check: fn(BrowserTab, Street)) {
   for level in Level.all {
     (tab, puzzle) = (open_game("/?street={level.name}&case=1"), set_puzzle(level, 1))
     most_facts = 2 * level.width * level.width
-    for _ in 0..4 {
-      board = scribbled(puzzle, rng.below(most_facts), rng.below(most_facts), edit rng)
+    for has_loop in [false, true, true, false] {
+      var board = scribbled(puzzle, rng.below(most_facts), rng.below(most_facts), edit rng)
+
+      // Scribbles seldom close a loop, and most red rings need one.
+      if has_loop {
+        stops = houses("A1 B1 B2 A2 A1")
+        for stop in 1..stops.size { board.play(:write(:step(stops[stop - 1], stops[stop]))) }
+      }
+
       var book = Casebook {}
       book.record(Case { level }, board)
       tab.store(:local, "casebook", json.encode(book))
@@ -45,6 +53,7 @@ fn name_as_drawn(tab: BrowserTab, place: Place) -> Text {
     })
   }
 
+  if tab.count(css("{id}.faulty")) > 0 { parts.push("breaks a rule") }
   "{place.time.title} {place.house.name()}: {parts.join(", ")}"
 }
 
@@ -60,15 +69,21 @@ test "on any board, a plot's name says just what's drawn on it" {
   })
 
   // The boards were varied enough.
-  for ending in [": blank", "nothing fits", "could be 2", "or 7", ": 3", "a clue"] {
+  for ending in [": blank", "nothing fits", "could be 2", "or 7", ": 3", "a clue", "a rule"] {
     expect names.any(name => name.ends_with(ending))
   }
 }
 
-data Arrow { from: Text, to: Text }
+data Arrow { from: Text, to: Text, is_red: Bool }
 
 fn arrows_drawn(tab: BrowserTab) -> List<Arrow> {
-  read_route(tab).words().list().map(step => Arrow { from: step[..2], to: step[3..] })
+  var arrows = List<Arrow>()
+  for index, step in read_route(tab).words().list() {
+    is_red = tab.count(css(".step:nth-child({index + 1}).faulty")) > 0
+    arrows.push(Arrow { from: step[..2], to: step[3..], is_red })
+  }
+
+  arrows
 }
 
 fn announcement_as_drawn(tab: BrowserTab, arrows: [Arrow], house: Str) -> Text {
@@ -78,20 +93,18 @@ fn announcement_as_drawn(tab: BrowserTab, arrows: [Arrow], house: Str) -> Text {
     parts.push("{grade else "blank"} {time}")
   }
 
-  for arrow in arrows {
-    if arrow.to == house { parts.push("comes from {arrow.from}") }
-  }
-
-  for arrow in arrows {
-    if arrow.from == house { parts.push("leads to {arrow.to}") }
-  }
-
-  if not arrows.any(arrow => arrow.from == house or arrow.to == house) {
+  entries = arrows.filter(arrow => arrow.to == house)
+  exits = arrows.filter(arrow => arrow.from == house)
+  parts += entries.map(arrow => "comes from {arrow.from}")
+  parts += exits.map(arrow => "leads to {arrow.to}")
+  if entries.is_empty() and exits.is_empty() {
     for (sign, mark) in [("hat", "visited"), ("snore", "skipped"), ("attic", "unknown")] {
       if tab.count(css("#house-{house} .{sign}")) > 0 { parts.push(mark) }
     }
   }
 
+  is_ringed = tab.count(css("#house-{house} .alarm")) > 0
+  if is_ringed or (entries + exits).any(arrow => arrow.is_red) { parts.push("breaks a rule") }
   "{house}: {parts.join(", ")}"
 }
 
@@ -109,6 +122,8 @@ test "on any board, the street announces just what's drawn at the cursor" {
 
   // The boards were varied enough.
   for words in ["after, leads to", "comes from B1, leads to", "visited", "skipped", "unknown"] {
-    expect heard.any(said => said.contains(words))
+    for is_red in [false, true] {
+      expect heard.any(said => said.contains(words) and said.ends_with("a rule") == is_red)
+    }
   }
 }
