@@ -29,6 +29,7 @@ There are four streets, from 4×4 to 6×6, each with numbered cases. A case's ad
 
 - **A plot's name** has its grade, and says if that's a clue. With Pencil on, a blank's ends with the marks that it shows, in rising order: "Before B4: blank, could be 2, 4 or 5". If it has none, it ends with "nothing fits".
 - **The street announces** the house at its cursor, with its grades and its arrows: "B1: blank before, 5 after, comes from A1, leads to C1". A house with no arrows is "visited", "skipped" or "unknown".
+- **Red** adds ", breaks a rule" to the name of a red pot, and to the announcement of a house that's ringed in red or is at either end of a red arrow. It's said once, however many rules are broken.
 
 ## The rules
 

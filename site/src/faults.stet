@@ -166,6 +166,11 @@ pub fn Fault.is_at_house(self, house: House) -> Bool {
   self == :changed_but_skipped(house) or self == :left_out_of_loop(house)
 }
 
+// Puts red into words, for a screen reader.
+pub fn with_warning(description: Str, is_red: Bool) -> Text {
+  if is_red { "{description}, breaks a rule" } else { description }
+}
+
 pub fn Fault.text(self) -> Text {
   match self {
     :repeated(place, grade) => {

@@ -2,6 +2,7 @@
 import icons { Icon }
 import ../coach
 import ../deduction { options, twin_of }
+import ../faults { with_warning }
 import ../game
 import ../heist { Time }
 import ../replay
@@ -61,6 +62,8 @@ view Plot(place: Place) {
     none
   }
 
+  live is_red = game.faults.any(fault => fault.is_at_place(place))
+  live description = with_warning(describe(@grade, @is_clue, @pencil), @is_red)
   live is_at_cursor = place.house == game.cursor
   live is_in_line = game.selected is some(chosen)
     and chosen.time == place.time
@@ -76,9 +79,9 @@ view Plot(place: Place) {
     class.selected={game.selected == place}
     class.twin={game.selected is some(chosen) and twin_of(game.sheet, chosen)?.place == place}
     class.hinted={coach.points_at(:map(place.time), place.house)}
-    class.faulty={game.faults.any(fault => fault.is_at_place(place))}
+    class.faulty={@is_red}
     tabindex={if @is_at_cursor { 0 } else { -1 }}
-    aria-label="{place.time.title} {place.house.name()}: {describe(@grade, @is_clue, @pencil)}"
+    aria-label="{place.time.title} {place.house.name()}: {@description}"
     on.focus={game.select(:map(place.time), place.house)}
     on.click={game.select(:map(place.time), place.house)}
   >

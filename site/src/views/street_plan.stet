@@ -1,5 +1,6 @@
 // The street, on which the player draws the route.
 import ../coach
+import ../faults { with_warning }
 import ../game
 import ../gesture { Point, middle_of }
 import ../pen
@@ -41,7 +42,7 @@ pub view StreetPlan() {
     <g class="steps">
       for from in @street.houses() key from.name() {
         to = game.sheet.route.next(from) else continue
-        <g class="step" class.faulty={game.faults.any(fault => fault.is_at_step(from))}>
+        <g class="step" class.faulty={has_red_exit(from)}>
           <title>"{from.name()} to {to.name()}"</title>
           <Road class="road" from={from} to={to}/>
           <Arrowhead class="arrowhead" from={from} to={to}/>
@@ -51,7 +52,9 @@ pub view StreetPlan() {
     for house in @street.houses() key house.name() { <Home house={house}/> }
   </svg>
   <p class="sr-only" aria-live="polite">
-    if game.panel == :street { {describe(game.sheet, game.cursor)} }
+    if game.panel == :street {
+      {with_warning(describe(game.sheet, game.cursor), touches_red(game.cursor))}
+    }
   </p>
 }
 
@@ -59,7 +62,7 @@ view Home(house: House) {
   live sheet = game.sheet
 
   <g id="house-{house.name()}" class="home" transform={translate(middle_of(house))}>
-    if game.faults.any(fault => fault.is_at_house(house)) {
+    if has_red_ring(house) {
       <rect class="alarm" x="-41" y="-42" width="82" height="78" rx="12"/>
     }
     if coach.points_at(:street, house) {
@@ -69,6 +72,16 @@ view Home(house: House) {
       <Windows before={@sheet.before.at(house)} after={@sheet.after.at(house)}/>
     </Cottage>
   </g>
+}
+
+fn has_red_ring(house: House) -> Bool { game.faults.any(fault => fault.is_at_house(house)) }
+
+fn has_red_exit(house: House) -> Bool { game.faults.any(fault => fault.is_at_step(house)) }
+
+fn touches_red(house: House) -> Bool {
+  has_red_ring(house)
+    or has_red_exit(house)
+    or (game.sheet.route.previous(house) is some(from) and has_red_exit(from))
 }
 
 fn point_of(event: PointerEvent) -> Point {
