@@ -54,6 +54,13 @@ test "the help opens by its button or its key, and keys pressed in it don't reac
   expect tab.count(css("dialog")) == 1
 }
 
+test "the help says that both sides are needed, and not that neither can be finished alone" {
+  tab = open_game()
+  tab.click("How to play")
+  expect tab.is_visible("You need both the maps and the route, and you never have to guess.")
+  expect not tab.has_text(css("dialog"), "Neither the maps nor the route can be finished alone")
+}
+
 test "the largest street fits a phone, a tablet and a small laptop" {
   tab = open_game("/?street=square&case=1")
   for (width, height) in [(340, 700), (768, 1024), (920, 700), (1366, 680)] {

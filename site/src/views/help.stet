@@ -25,9 +25,7 @@ pub view Help(on.close) {
           <li>
             "Grades never wrap around, so he never takes the top grade, and never leaves a 1."
           </li>
-          <li>
-            "Neither the maps nor the route can be finished alone, and you never have to guess."
-          </li>
+          <li>"You need both the maps and the route, and you never have to guess."</li>
         </ul>
       </div>
       <div>
