@@ -9,14 +9,6 @@ A logic puzzle in a web page. A courteous burglar walks a loop of houses, takes 
 
 It's written in Stet, whose pages are experimental. It has only been tried in Chromium.
 
-## Open questions
-
-A yes to any of these would change which puzzles the case numbers give, and so break links and saved work. It's cheapest to decide before anyone plays.
-
-1. **Should rule 5, alternation, hold against a player who reasons about whole loops?** Today it doesn't always. In Mews case 51 only one loop suits the opening pencil marks, so a player who sees that can draw it and then finish the maps, in two turns. The setter could refuse such puzzles, which are about 1 in 100 on the Mews. [How far rule 5 is guaranteed](#how-far-rule-5-is-guaranteed) has the details.
-2. **Should a turn on the street have to draw an arrow?** Today marking a house is enough. A player who keeps the marks in their head can finish about half of the Mews cases in three turns, and not four.
-3. **Should every case have an answer of its own?** Today the clues differ, but answers come round again. Mews cases 5 and 10 have the same maps, and so do Lane cases 2 and 7. The first 1,000 cases of both streets have only 304 pairs of maps between them, so there aren't enough to go round, but the setter could put off the repeats. The first 100 cases have 78 different pairs on the Mews, 78 on the Lane, 96 on the Crescent and 100 on the Square.
-
 ## How to play
 
 - **On a map,** pick a blank and then a pot from the shelf, or use the arrow keys and the digits.
@@ -49,6 +41,14 @@ Two more rules always have to hold:
 
 - A street and a case number give the same puzzle for good, since links and saved work name nothing else.
 - Unfinished work comes back just as it was left, including a house's mark that an arrow hides.
+
+## Limits
+
+These stay, because lifting any of them would change which puzzles the case numbers give.
+
+1. **Rule 5 is measured by the hints' deductions,** with neither side settled by its own rules. Reasoning about whole loops shortens a few cases, about 1 in 100 on the Mews. In Mews case 51 only one loop suits the opening pencil marks, so a player who sees that can draw it and then finish the maps, in two turns. [How far rule 5 is guaranteed](#how-far-rule-5-is-guaranteed) lists them.
+2. **Marking a house counts as a turn on the street.** A player who keeps the marks in their head can finish about half of the Mews cases in three turns, and not four. The same section has the figures for each street.
+3. **Two cases may share an answer,** though their clues differ. Mews cases 5 and 10 have the same maps, and so do Lane cases 2 and 7. The first 1,000 cases of both streets have only 304 pairs of maps between them. The first 100 cases have 78 different pairs on the Mews, 78 on the Lane, 96 on the Crescent and 100 on the Square.
 
 ## What's proved
 
