@@ -37,10 +37,11 @@ The brief left three things open, and they were decided like this:
 - The route has a direction, and at least four houses. Two neighbors swapping pots isn't a loop.
 - A visited house can end with the grade that it began with.
 
-Two more rules always have to hold:
+Three more rules always have to hold:
 
 - A street and a case number give the same puzzle for good, since links and saved work name nothing else.
 - Unfinished work comes back just as it was left, including a house's mark that an arrow hides.
+- On any board, a screen reader is told the pencil marks, arrows and red that are drawn at the place it's on, and none that aren't. Arrows are told on the street. Their tracings on the maps lie between the plots, and aren't in a plot's name.
 
 ## Limits
 
@@ -111,6 +112,7 @@ A search that isn't among the tests counted turns without the marks, using the h
 - A hint's words. A reader takes them apart and checks each clause against the board, on generated boards that have marks and mistakes.
 - Which hint comes first, and that following the hints reaches the end.
 - Just which pots, arrows and houses are red, and the words for each fault.
+- What a screen reader is told. Every plot's name and every house's announcement is compared with what's drawn, on generated boards of each street. The tests read that text from the page, and it hasn't been tried with a real screen reader.
 - The replay's captions and timing, and the paths that the pots take as they're swapped.
 - Writing the casebook to the browser and reading it back, sharing it between tabs, and that a solved case comes back solved.
 - All that the page draws, that it fits the window, the pointer and the keys, Undo and links.
