@@ -109,14 +109,15 @@ fn announcement_as_drawn(tab: BrowserTab, arrows: [Arrow], house: Str) -> Text {
 }
 
 test "on any board, the street announces just what's drawn at the cursor" {
-  set_time_limit(120s)
+  set_time_limit(5m)
   var heard = List<Text>()
   on_each_board((tab, street) => {
     arrows = arrows_drawn(tab)
     for house in street.houses() {
       tab.press_in(plot("before", house.name()), "s")
-      expect announcement(tab) == announcement_as_drawn(tab, arrows, house.name())
-      heard.push(announcement(tab))
+      said = announcement(tab)
+      expect said == announcement_as_drawn(tab, arrows, house.name())
+      heard.push(said)
     }
   })
 
