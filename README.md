@@ -13,14 +13,26 @@ It's written in Stet, whose pages are experimental. It has only been tried in Ch
 
 - **On a map,** pick a blank and then a pot from the shelf, or use the arrow keys and the digits.
 - **On the street,** drag from house to house, the way that he went. A drag that cuts a corner leaves a gap there. Tap an arrow, or drag against it, to rub it out. Tap a house to note that he called there or skipped it. Each house's windows show its two grades.
-- **Hint** says where to look, then why, and then makes the move. **Pencil** shows what each blank could hold. `?` lists the keys.
+- **Hint** says where to look, then why, and then makes the move. It scrolls the house or plot into sight, clear of the desk. **Pencil** shows what each blank could hold. `?` lists the keys.
 
 There are four streets, from 4×4 to 6×6, each with numbered cases. A case's address always gives the same puzzle, so it can be shared. Your work is saved in the browser.
+
+### Striking out
+
+Turn on **Strike**, or press X, to note what you've ruled out. It's off whenever a case opens.
+
+- **A digit, or a pot from the shelf,** strikes that grade from the selected blank. The blank shows it with a line through it, and it's no longer a pencil mark.
+- **A drag, or Shift with an arrow key,** strikes each step that it takes, in that direction only. Its sign is a pale line that sets out from the first house and ends in a cross.
+- **Striking the same thing again** lifts the strike, and so does writing that grade or drawing that step. A pot hides its plot's other strikes until it's rubbed out.
+- Striking does nothing on a filled plot, or along an arrow the way that it points. Taps, Space, Delete, Rub out and "Write it in" work as they do with Strike off.
+- Strikes are undone, saved, shared between tabs and cleared like other work. They're never red, don't change what is, and have no say in whether a case is solved.
+- **Hints** build on right strikes, and never offer one. Striking part of the answer is a mistake, which they point out after any wrong pots, arrows and marks. They name a strike only where nothing else rules the thing out.
 
 ### With a screen reader
 
 - **A plot's name** has its grade, and says if that's a clue. With Pencil on, a blank's ends with the marks that it shows, in rising order: "Before B4: blank, could be 2, 4 or 5". If it has none, it ends with "nothing fits".
 - **The street announces** the house at its cursor, with its grades and its arrows: "B1: blank before, 5 after, comes from A1, leads to C1". A house with no arrows is "visited", "skipped" or "unknown".
+- **Strikes** come after those. A blank adds its struck grades in rising order: ", not 2 or 5". A house adds ", not from B1" and then ", not to B1 or A2", with its neighbors by row and then column.
 - **Red** adds ", breaks a rule" to the name of a red pot, and to the announcement of a house that's ringed in red or is at either end of a red arrow. It's said once, however many rules are broken.
 
 ## The rules
@@ -37,11 +49,13 @@ The brief left three things open, and they were decided like this:
 - The route has a direction, and at least four houses. Two neighbors swapping pots isn't a loop.
 - A visited house can end with the grade that it began with.
 
-Three more rules always have to hold:
+Five more rules always have to hold:
 
 - A street and a case number give the same puzzle for good, since links and saved work name nothing else.
-- Unfinished work comes back just as it was left, including a house's mark that an arrow hides.
-- On any board, a screen reader is told the pencil marks, arrows and red that are drawn at the place it's on, and none that aren't. Arrows are told on the street. Their tracings on the maps lie between the plots, and aren't in a plot's name.
+- Unfinished work comes back just as it was left, including a house's mark that an arrow hides and the strikes that a pot hides. Work that an earlier version saved still opens.
+- Nothing is ever both written and struck, and striking never changes a pot, an arrow or a house's mark.
+- Whatever is struck, an unsolved board has a hint, and no hint builds on a wrong strike.
+- On any board, a screen reader is told the pencil marks, strikes, arrows and red that are drawn at the place it's on, and none that aren't. Arrows are told on the street. Their tracings on the maps lie between the plots, and aren't in a plot's name.
 
 ## Limits
 
