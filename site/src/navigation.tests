@@ -118,3 +118,20 @@ test "the game goes on when what's saved is damaged, or nothing can be saved" {
   enter(tab, "before", "B1", 2)
   expect read_map(tab, "before") == "324. 2135 5314 ...3"
 }
+
+// The page wrote this before there were strikes.
+const earlier_casebook = [
+  `{"latest":{"level":"mews","number":1},"solved":[],"unfinished":[[{"level":"mews","number":1},[`,
+  `{"grade":[{"time":"before","house":{"row":0,"column":0}},3]},`,
+  `{"step":[{"row":1,"column":0},{"row":1,"column":1}]},`,
+  `{"visited":{"row":1,"column":0}},{"skipped":{"row":3,"column":3}}]]]}`,
+]
+
+test "work that an earlier version saved still opens" {
+  tab = open_blank_tab()
+  tab.store(:local, "casebook", earlier_casebook.join(""))
+  tab.visit("/")
+  wait_for_case(tab)
+  expect read_map(tab, "before") == "3.4. 2135 5314 ...3" and read_route(tab) == "A2>B2"
+  expect tab.count(css("#house-D4 .skipped")) == 1
+}

@@ -1,4 +1,6 @@
+import codec
 import random
+import sha256 { sha256 }
 import ./board { Board }
 import ./deduction { deduce_grade, deduce_route }
 import ./hints { hint_for }
@@ -130,4 +132,29 @@ test "the reader meets every clause that it knows" {
   }
 
   expect shapes.size == clause_count
+}
+
+// All that the hints say on the way from a scribbled board to the end.
+fn transcript(level: Level, seed: Int) -> List<Text> {
+  var rng = random.new(seed), lines = List<Text>()
+  var board = scribbled(set_puzzle(level, seed), rng.below(20), rng.below(12), edit rng)
+  houses = board.sheet.street.houses()
+  while hint_for(board, houses[rng.below(houses.size)]) is some(hint) {
+    Explanation { summary, details } = explain(board.sheet, hint)
+    lines += [nudge(board.sheet, hint), summary] + details
+    board.play(if hint is :mistake(fact) { :rub_out(fact) } else { :write(hint.fact()) })
+  }
+
+  lines
+}
+
+fn fingerprint(level: Level) -> Text {
+  lines = List.filled_by(25, seed => transcript(level, seed).join("\n"))
+  codec.hex(sha256(lines.join("\n"))[..8])
+}
+
+test "with nothing struck, the hints are those that were given before there were strikes" {
+  set_time_limit(120s)
+  expect Level.all.map(level => fingerprint(level))
+    == ["558a5ad404fa9572", "9b0351c075e685dc", "6e682fe7f7aa3312", "e6db53b0f8470c82"]
 }
