@@ -4,7 +4,7 @@ import ./puzzle { Puzzle, is_same_night }
 import ./sheet { Fact, Place, Sheet, sheets_are_equal }
 import ./street { House }
 
-pub type Move = write(fact: Fact) | rub_out(fact: Fact)
+pub type Move = write(fact: Fact) | rub_out(fact: Fact) | strike(fact: Fact) | lift(fact: Fact)
 
 pub type Board { pub readonly puzzle: Puzzle, pub readonly sheet: Sheet }
   claim @sheet.street == @puzzle.heist.street
@@ -44,6 +44,16 @@ pub fn Board.play(edit self, move: Move) {
     } else {
       identical(self, old self)
     }
+    :strike(fact) => if (old self).can_strike(fact) {
+      @sheet.strikes.has(fact)
+    } else {
+      identical(self, old self)
+    }
+    :lift(fact) => if (old self).can_strike(fact) {
+      not @sheet.strikes.has(fact)
+    } else {
+      identical(self, old self)
+    }
   }
 
   // Nothing appears that wasn't asked for.
@@ -68,6 +78,8 @@ pub fn Board.play(edit self, move: Move) {
   match move {
     :write(fact) => if @allows(fact) { @sheet.write(fact) }
     :rub_out(fact) => if @allows(fact) { @sheet.rub_out(fact) }
+    :strike(fact) => if @can_strike(fact) { @sheet.strikes.add(fact) }
+    :lift(fact) => if @can_strike(fact) { @sheet.strikes.swap_remove(fact) }
   }
 }
 
@@ -87,6 +99,20 @@ pub fn Board.allows(self, fact: Fact) -> Bool {
   }
 }
 
+// Whether this can be struck, or have its strike lifted, as the board stands.
+pub fn Board.can_strike(self, fact: Fact) -> Bool {
+  @allows(fact) and match fact {
+    :grade(place, _) => @sheet.grade(place) is none
+    :step(from, to) => @sheet.route.next(from) != to
+    :visited(_) | :skipped(_) => false
+  }
+}
+
+// Striking the same thing again lifts the strike.
+pub fn Board.strike_move(self, fact: Fact) -> Move {
+  if @sheet.strikes.has(fact) { :lift(fact) } else { :strike(fact) }
+}
+
 // What the player has written.
 pub fn Board.entries(self) -> List<Fact> {
   claim @is_listed_by(result)
@@ -98,14 +124,17 @@ pub spec fn Board.is_listed_by(self, entries: [Fact]) -> Bool {
   every fact: Fact { entries.has(fact) == (@sheet.has(fact) and @allows(fact)) }
 }
 
-// The entries are played as moves, so even damaged ones can't make a board that's not allowed.
-pub fn Board.restore(puzzle: Puzzle, entries: [Fact]) -> Board {
+// These are played as moves, so even damaged ones can't make a board that's not allowed.
+pub fn Board.restore(puzzle: Puzzle, entries: [Fact], strikes: [Fact] = []) -> Board {
   // A board's entries bring all of it back.
   claim every saved: Board {
     if saved.puzzle == puzzle and saved.is_listed_by(entries) { result == saved }
   }
 
+  // The strikes go first, since a plot can't be struck once it has a pot.
   var board = Board(puzzle)
+  for strike in strikes { board.play(:strike(strike)) }
+
   for at, entry in entries {
     invariant every saved: Board {
       if saved.puzzle == puzzle and saved.is_listed_by(entries) {

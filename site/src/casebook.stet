@@ -25,6 +25,8 @@ pub data Casebook is Json {
   solved: List<Case> = [],
   // A solved case has no entries here, unless it's being played again.
   unfinished: Map<Case, List<Fact>> = Map(),
+  // What's struck out in each unfinished case.
+  strikes: Map<Case, List<Fact>> = Map(),
 }
 
 pub fn Casebook.record(edit self, case: Case, board: Board) {
@@ -46,8 +48,10 @@ pub fn Casebook.record(edit self, case: Case, board: Board) {
   if board.is_solved() {
     if not @solved.has(case) { @solved.push(case) }
     _ = @unfinished.swap_remove(case)
+    _ = @strikes.swap_remove(case)
   } else {
     @unfinished[case] = board.entries()
+    @strikes[case] = board.sheet.strikes.keys()
   }
 }
 
@@ -62,7 +66,10 @@ pub fn Casebook.board_for(self, case: Case, take puzzle: Puzzle) -> Board {
     result.puzzle == puzzle and result.sheet == puzzle.clues
   }
 
-  if @unfinished.get(case) is some(entries) { return Board.restore(puzzle, entries) }
+  if @unfinished.get(case) is some(entries) {
+    return Board.restore(puzzle, entries, strikes: @strikes.get(case) else [])
+  }
+
   if @solved.has(case) { Board.restore(puzzle, answer_facts(puzzle.heist)) } else { Board(puzzle) }
 }
 

@@ -1,4 +1,7 @@
+import random
 import ./board { Move }
+import ./samples { before_at }
+import ./scribbles { random_moves }
 import ./setter { set_puzzle }
 
 const first_puzzle = set_puzzle(:mews, 1)
@@ -21,12 +24,23 @@ test "a solved case comes back solved, until it's started over" {
   expect book.board_for(Case {}, first_puzzle) == Board(first_puzzle) and book.solved == [Case {}]
 }
 
-test "work comes back from the text that's saved" (moves: List<Move>, case: Case) {
-  var book = Casebook {}, board = Board(first_puzzle)
-  for move in moves { board.play(move) }
+test "work comes back from the text that's saved" (seed: u16, moves: List<Move>, case: Case) {
+  var rng = random.new(seed), book = Casebook {}, board = Board(first_puzzle)
+  for move in random_moves(first_puzzle, rng.below(200), edit rng) + moves { board.play(move) }
 
   book.record(case, board)
   expect json.decode<Casebook>(json.encode(book)).board_for(case, first_puzzle) == board
+}
+
+test "a case's strikes are its own, and go when it's solved" {
+  var book = Casebook {}, board = Board(first_puzzle)
+  board.play(:strike(:grade(before_at("B4"), 2)))
+  book.record(Case {}, board)
+  expect book.board_for(Case { number: 2 }, first_puzzle) == Board(first_puzzle)
+  for fact in answer_facts(first_puzzle.heist) { board.play(:write(fact)) }
+
+  book.record(Case {}, board)
+  expect book == Casebook { solved: [Case {}] }
 }
 
 test "the next case skips those of its level that are solved" {

@@ -59,7 +59,7 @@ fn save() {
 // If another tab has worked on this case, Undo here would wipe that work out, so it starts afresh.
 fn adopt_saved_work() {
   theirs = @book.board_for(@case else return, @board.puzzle)
-  if theirs.entries() == @board.entries() or (theirs.is_solved() and @is_solved) { return }
+  if theirs == @board or (theirs.is_solved() and @is_solved) { return }
   @board = theirs
   @history.clear()
 }

@@ -1,6 +1,6 @@
 // Boards as a player might leave them, with right answers, marks and slips in any order.
 import random { Rng }
-import ./board { Board }
+import ./board { Board, Move }
 import ./puzzle { Puzzle }
 import ./sheet { Fact, answer_facts, places }
 
@@ -14,6 +14,18 @@ pub fn scribbled(puzzle: Puzzle, right: Size, blind: Size, edit rng: Rng) -> Boa
   var facts = rng.sample(answer_facts(heist) + marks, right) + rng.sample(all_facts(puzzle), blind)
   rng.shuffle(edit facts)
   Board.restore(puzzle, facts)
+}
+
+// Moves of every kind. They're about only a few facts, so that they run into each other.
+pub fn random_moves(puzzle: Puzzle, count: Size, edit rng: Rng) -> List<Move> {
+  facts = rng.sample(all_facts(puzzle), 40)
+  var moves = List<Move>()
+  for _ in 0..count {
+    fact = facts[rng.below(facts.size)]
+    moves.push([Move.write(fact), :rub_out(fact), :strike(fact), :lift(fact)][rng.below(4)])
+  }
+
+  moves
 }
 
 fn all_facts(puzzle: Puzzle) -> List<Fact> {

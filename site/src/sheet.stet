@@ -1,4 +1,5 @@
-// What has been written down about a heist: two incomplete maps, and some of the route.
+// What has been written down about a heist: two incomplete maps, some of the route, and what has
+// been struck out.
 import json { Json }
 import ./heist { Heist, Time }
 import ./route { Route, routes_are_equal }
@@ -70,6 +71,8 @@ pub data Sheet {
   before: Grid<Grade?> = Grid.filled(none),
   after: Grid<Grade?> = Grid.filled(none),
   route: Route = Route(),
+  // The grades and steps that the player has ruled out, including those that a pot hides.
+  strikes: Set<Fact> = Set(),
 }
 
 // Every house on the Before map, and then every house on the After map.
@@ -97,6 +100,7 @@ pub fn Sheet.write(edit self, fact: Fact) {
     if (old self).fits(heist) and fact.is_true_of(heist) { @fits(heist) }
   }
 
+  @strikes.swap_remove(fact)
   match fact {
     :grade(place, grade) => @set_grade(place, grade)
     :step(from, to) => @route.draw(from, to)
