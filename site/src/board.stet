@@ -169,6 +169,10 @@ pub fn Board.first_mistake(self) -> Fact? {
   @sheet.mistake_at(house, @puzzle.heist)
 }
 
+pub fn Board.first_wrong_strike(self) -> Fact? {
+  @sheet.street.houses().filter_map(house => @sheet.wrong_strike_at(house, @puzzle.heist)).first()
+}
+
 // A board is solved exactly when what's written on it is a heist that keeps the rules. Such a heist
 // agrees with the clues, and only one does, so it's enough to compare with that one.
 pub fn Board.is_solved(self) -> Bool {

@@ -19,9 +19,7 @@ pub fn go_on() {
     some(shown) if not shown.is_explained => @latest = Advice { ..shown, is_explained: true }
     some(shown) => {
       @latest = none
-      game.play(
-        if shown.hint is :mistake(fact) { :rub_out(fact) } else { :write(shown.hint.fact()) }
-      )
+      game.play(shown.hint.move())
     }
   }
 }

@@ -1,16 +1,25 @@
 // Chooses the next thing to tell a player who's stuck.
-import ./board { Board }
+import ./board { Board, Move }
 import ./deduction { Deduction, Reason, deduce_grade, deduce_route, follows_from }
 import ./progress { covers, is_deducible, is_stuck }
 import ./sheet { Fact, Place, Sheet, places }
 import ./street { House }
 
-pub type Hint = mistake(fact: Fact) | next(deduction: Deduction)
+pub type Hint = mistake(fact: Fact) | wrong_strike(fact: Fact) | next(deduction: Deduction)
 
 pub fn Hint.fact(self) -> Fact {
   match self {
-    :mistake(fact) => fact
+    :mistake(fact) | :wrong_strike(fact) => fact
     :next(found) => found.fact
+  }
+}
+
+// What the hint offers to do.
+pub fn Hint.move(self) -> Move {
+  match self {
+    :mistake(fact) => :rub_out(fact)
+    :wrong_strike(fact) => :lift(fact)
+    :next(found) => :write(found.fact)
   }
 }
 
@@ -44,6 +53,9 @@ pub fn hint_for(board: Board, near: House) -> Hint? {
   claim if result is some(hint) { board.allows(hint.fact()) }
 
   if board.first_mistake() is some(fact) { return :mistake(fact) }
+
+  // Only a wrong pot can hide a wrong strike, so by now each one is in sight.
+  if board.first_wrong_strike() is some(fact) { return :wrong_strike(fact) }
   useful = deductions(board.sheet).filter(found => not is_idle(board.sheet, found))
   prove covers(board.sheet, board.puzzle.clues, board.puzzle.heist)
   prove if useful.is_empty() {

@@ -1,6 +1,6 @@
 import random
 import ./samples { after_at, at, before_at }
-import ./scribbles { scribbled }
+import ./scribbles { scribbled, with_strikes }
 import ./setter { Level, set_puzzle }
 import ./sheet { answer_facts }
 
@@ -47,6 +47,35 @@ test "hints finish any case from a board with marks and mistakes, which they cle
   for _ in 0..200 {
     some(:next(found)) = hint_for(board, houses[rng.below(houses.size)]) else break
     board.play(:write(found.fact))
+  }
+
+  expect board.is_solved()
+}
+
+test "a wrong strike is a mistake, which comes after the wrong pot that hides it" {
+  var board = Board(first_case)
+  (one, three) = (Fact.grade(before_at("A1"), 1), Fact.grade(before_at("A1"), 3))
+  board.play(:strike(three))
+  expect hint_for(board, at("D4")) == :wrong_strike(three)
+  board.play(:write(one))
+  expect hint_for(board, at("D4")) == :mistake(one)
+}
+
+test "hints finish any case whatever is struck, and lift just the wrong strikes before they deduce" (
+  level: Level,
+  seed: u16,
+) {
+  set_time_limit(120s)
+  var rng = random.new(seed)
+  written = scribbled(set_puzzle(level, seed), rng.below(40), rng.below(20), edit rng)
+  var board = with_strikes(written, rng.below(300), rng.below(10), edit rng)
+  heist = board.puzzle.heist
+  right_strikes = board.sheet.strikes.filter(fact => not fact.is_true_of(heist))
+  while hint_for(board, at("A1")) is some(hint) {
+    if hint is :next(_) { expect board.sheet.strikes == right_strikes }
+    before = copy board
+    board.play(hint.move())
+    expect board != before
   }
 
   expect board.is_solved()

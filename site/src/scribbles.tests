@@ -16,6 +16,14 @@ pub fn scribbled(puzzle: Puzzle, right: Size, blind: Size, edit rng: Rng) -> Boa
   Board.restore(puzzle, facts)
 }
 
+// Adds this many right strikes and this many wrong ones, some of which a pot may hide or lift.
+pub fn with_strikes(board: Board, right: Size, wrong: Size, edit rng: Rng) -> Board {
+  puzzle = board.puzzle
+  untrue = all_facts(puzzle).filter(fact => not fact.is_true_of(puzzle.heist))
+  strikes = rng.sample(untrue, min(right, untrue.size)) + rng.sample(answer_facts(puzzle.heist), wrong)
+  Board.restore(puzzle, board.entries(), strikes: strikes)
+}
+
 // Moves of every kind. They're about only a few facts, so that they run into each other.
 pub fn random_moves(puzzle: Puzzle, count: Size, edit rng: Rng) -> List<Move> {
   facts = rng.sample(all_facts(puzzle), 40)

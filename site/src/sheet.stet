@@ -204,6 +204,17 @@ pub fn Sheet.mistake_at(self, house: House, heist: Heist) -> Fact? {
   }
 }
 
+// One of this house's grades in the heist, or the step from it, if that has been struck.
+pub fn Sheet.wrong_strike_at(self, house: House, heist: Heist) -> Fact? {
+  for time in Time.all {
+    fact = Fact.grade(Place { time, house }, heist.grade(time, house))
+    if @strikes.has(fact) { return fact }
+  }
+
+  step = Fact.step(house, try heist.next(house))
+  if @strikes.has(step) { step } else { none }
+}
+
 // Nothing that's written here is false of the heist.
 pub spec fn Sheet.fits(self, heist: Heist) -> Bool {
   @street == heist.street and every house: House { @fits_at(heist, house) }

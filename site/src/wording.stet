@@ -9,7 +9,7 @@ pub fn nudge(sheet: Sheet, hint: Hint) -> Text {
   fact = hint.fact()
   panel = if fact is :grade(place, _) { "the {place.time.title} map" } else { "the street" }
   spot = "{hint.subject().name()} on {panel}"
-  if hint is :mistake(_) { return "Something has gone astray. Look again at {spot}." }
+  if hint is not :next(_) { return "Something has gone astray. Look again at {spot}." }
   if deductions(sheet).any(found => found.fact.side() != fact.side()) { return "Look at {spot}." }
   match fact.side() {
     :maps => "The street has run dry for now. Look at {spot}."
@@ -23,6 +23,7 @@ pub data Explanation { summary: Text, details: List<Text> = [] }
 pub fn explain(sheet: Sheet, hint: Hint) -> Explanation {
   match hint {
     :mistake(fact) => Explanation { summary: denial(fact) }
+    :wrong_strike(fact) => Explanation { summary: "You were too quick to strike {struck(fact)}." }
     :next(found) => if found.fact is :grade(place, grade) {
       Explanation { summary: explain_grade(sheet, place, grade, found.reason) }
     } else {
@@ -37,6 +38,14 @@ fn denial(fact: Fact) -> Text {
     :step(from, to) => "He didn't go from {from.name()} to {to.name()}."
     :visited(house) => "He didn't call at {house.name()}."
     :skipped(house) => "He didn't skip {house.name()}."
+  }
+}
+
+fn struck(fact: Fact) -> Text {
+  match fact {
+    :grade(place, grade) => "{grade} from {place.house.name()} on the {place.time.title} map"
+    :step(from, to) => "the step from {from.name()} to {to.name()}"
+    :visited(_) | :skipped(_) => panic("a mark can't be struck")
   }
 }
 

@@ -57,6 +57,16 @@ test "a step is explained by ruling out the other neighbors" {
   ]
 }
 
+test "a wrong strike is named" {
+  (grade, step) =
+    (Hint.wrong_strike(:grade(after_at("A1"), 3)), Hint.wrong_strike(:step(at("A2"), at("B2"))))
+  expect nudge(sheet_of(), grade) == "Something has gone astray. Look again at A1 on the After map."
+  expect explain(sheet_of(), grade).summary
+    == "You were too quick to strike 3 from A1 on the After map."
+  expect nudge(sheet_of(), step) == "Something has gone astray. Look again at A2 on the street."
+  expect explain(sheet_of(), step).summary == "You were too quick to strike the step from A2 to B2."
+}
+
 test "no hint has a gap in its words" (number: u16) {
   var board = Board(set_puzzle(:lane, number))
   while hint_for(board, at("A1")) is some(hint) {
@@ -142,7 +152,7 @@ fn transcript(level: Level, seed: Int) -> List<Text> {
   while hint_for(board, houses[rng.below(houses.size)]) is some(hint) {
     Explanation { summary, details } = explain(board.sheet, hint)
     lines += [nudge(board.sheet, hint), summary] + details
-    board.play(if hint is :mistake(fact) { :rub_out(fact) } else { :write(hint.fact()) })
+    board.play(hint.move())
   }
 
   lines

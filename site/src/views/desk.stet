@@ -93,10 +93,10 @@ fn hint_label(advice: Advice?) -> Str {
   shown = advice else return "Hint"
   if not shown.is_explained {
     "Why?"
-  } else if shown.hint is :mistake(_) {
-    "Rub it out"
-  } else {
+  } else if shown.hint is :next(_) {
     "Write it in"
+  } else {
+    "Rub it out"
   }
 }
 
