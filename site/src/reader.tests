@@ -69,8 +69,8 @@ data Reader {
   ruled_out: List<Int> = [],
 }
 
-// Expects every clause to be true, and returns their shapes. `move` is what the hint would write or
-// rub out.
+// Expects every clause to be true, and returns their shapes. `move` is what the hint would write, rub
+// out or lift the strike from.
 pub fn check_words(board: Board, move: Fact, subject: House, text: Str) -> List<Text> {
   var reader = Reader {
     sheet: board.sheet,
@@ -93,7 +93,7 @@ pub fn check_words(board: Board, move: Fact, subject: House, text: Str) -> List<
 }
 
 // How many shapes `agrees` knows.
-pub const clause_count = 49
+pub const clause_count = 53
 
 fn Reader.agrees(edit self, clause: Clause) -> Bool {
   (route, heist) = (copy @sheet.route, copy @heist)
@@ -102,7 +102,8 @@ fn Reader.agrees(edit self, clause: Clause) -> Bool {
   grades = clause.grades.first() else []
   is_wrong = not @move.is_true_of(heist)
   match clause.shape.trim() {
-    "Something has gone astray" => is_wrong and @sheet.facts().has(@move)
+    "Something has gone astray" =>
+      if is_wrong { @sheet.facts().has(@move) } else { @sheet.strikes.has(@move) }
     "Look at @ on the % map" | "Look again at @ on the % map" =>
       here == subject and @move is :grade(spot, _) and spot == place
     "Look at @ on the street" | "Look again at @ on the street" => here == subject
@@ -116,6 +117,10 @@ fn Reader.agrees(edit self, clause: Clause) -> Bool {
     "He didn't go from @ to @" => is_wrong and @move == :step(here, there)
     "He didn't call at @" => is_wrong and @move == :visited(here)
     "He didn't skip @" => is_wrong and @move == :skipped(here)
+    "You were too quick to strike # from @ on the % map" =>
+      not is_wrong and @move == :grade(place, grades[0]) and @sheet.strikes.has(@move)
+    "You were too quick to strike the step from @ to @" =>
+      not is_wrong and @move == :step(here, there) and @sheet.strikes.has(@move)
     "He skipped @" | "and left its pot alone" | "he skipped it" => route.visit(here) == :skipped
     "He called at @" | "He called there" => route.visit(here) == :visited
     "He carried a pot from @ to @" => route.next(here) == there
@@ -130,6 +135,11 @@ fn Reader.agrees(edit self, clause: Clause) -> Bool {
     }
     "and he never takes a #" => @rules_out(grades, :before, @sheet.street.width + 1)
     "and he never leaves a #" => @rules_out(grades, :after, 1)
+    "You struck #" => {
+      :grade(spot, _) = @move else return false
+      @ruled_out += grades
+      grades == @fitting(spot).filter(grade => @sheet.strikes.has(:grade(spot, grade)))
+    }
     "That leaves #" => @move is :grade(_, grade)
       and grades == [grade]
       and @scale().filter(other => not @ruled_out.has(other)) == grades
@@ -162,15 +172,27 @@ fn Reader.agrees(edit self, clause: Clause) -> Bool {
         and not @could_move(from, to, 1)
         and grades == needed.filter(grade => @scale().has(grade))
     }
-    "the loop would close too soon" => {
+    "the loop would close too soon" => @closes_too_soon()
+    "you struck it" => {
       (from, to) = @step()
-      trail = route.trail(to)
-      trail.last() == from
-        and @sheet.street.houses()
-          .any(house => route.visit(house) == :visited and not trail.has(house))
+      is_open = route.visit(here) != :skipped
+        and route.next(from) is none
+        and route.previous(to) is none
+        and route.next(to) != from
+        and @could_move(from, to, 1)
+        and not @closes_too_soon()
+      is_open and @sheet.strikes.has(:step(from, to))
     }
     else => false
   }
+}
+
+fn Reader.closes_too_soon(self) -> Bool {
+  (from, to) = @step()
+  trail = @sheet.route.trail(to)
+  trail.last() == from
+    and @sheet.street.houses()
+      .any(house => @sheet.route.visit(house) == :visited and not trail.has(house))
 }
 
 // The step that's being ruled out.
@@ -192,6 +214,11 @@ fn Reader.in_line(self, place: Place) -> List<Int> {
 
 fn Reader.pencil(self, place: Place) -> List<Int> {
   if @sheet.grade(place) is some(grade) { return [grade] }
+  @fitting(place).filter(grade => not @sheet.strikes.has(:grade(place, grade)))
+}
+
+// The pencil marks that a blank would have if nothing were struck.
+fn Reader.fitting(self, place: Place) -> List<Int> {
   is_visited = @sheet.route.visit(place.house) == :visited
   extreme = if place.time == :before { @sheet.street.width + 1 } else { 1 }
   taken = @in_line(place)

@@ -70,15 +70,24 @@ fn explain_grade(sheet: Sheet, place: Place, grade: Int, reason: deduction.Reaso
 }
 
 fn explain_last_grade(sheet: Sheet, place: Place, grade: Int) -> Text {
-  name = place.house.name()
-  in_line = sheet.street.grades().filter(other => is_in_line(sheet, place, other))
-  ruled_out = "The row and column of {name} already have {listed(in_line, "and")}."
-  if impossible_if_visited(sheet, place) is some(extreme) and not in_line.has(extreme) {
-    deed = if place.time == :before { "takes" } else { "leaves" }
-    return "{ruled_out} He called there, and he never {deed} a {extreme}. That leaves {grade}."
+  var sentences = List<Text>(), left = sheet.street.grades().filter(other => other != grade)
+  in_line = left.filter(other => is_in_line(sheet, place, other))
+  if not in_line.is_empty() {
+    sentences.push(
+      "The row and column of {place.house.name()} already have {listed(in_line, "and")}."
+    )
+    left.retain(other => not in_line.has(other))
   }
 
-  "{ruled_out} That leaves {grade}."
+  if impossible_if_visited(sheet, place) is some(extreme) and left.has(extreme) {
+    deed = if place.time == :before { "takes" } else { "leaves" }
+    sentences.push("He called there, and he never {deed} a {extreme}.")
+    left.retain(other => other != extreme)
+  }
+
+  // Only a strike can have ruled out the rest.
+  if not left.is_empty() { sentences.push("You struck {listed(left, "and")}.") }
+  "{sentences.join(" ")} That leaves {grade}."
 }
 
 fn explain_route(sheet: Sheet, house: House, found: Deduction) -> Explanation {
@@ -126,6 +135,7 @@ fn closed_exits(sheet: Sheet, from: House) -> List<Text> {
       :turns_back => "he came from there"
       :already_left | :already_entered => "its pot came from elsewhere"
       :closes_too_soon => "the loop would close too soon"
+      :struck => "you struck it"
       :wrong_grade => {
         gifts = options(sheet, Place { time: :before, house: from }).map(grade => grade + 1)
         "it ended with {choices(sheet, Place { time: :after, house: to })}, not {on_scale(sheet, gifts)}"
@@ -143,6 +153,7 @@ fn closed_entries(sheet: Sheet, to: House) -> List<Text> {
       :turns_back => "he went there next"
       :already_left | :already_entered => "its pot went elsewhere"
       :closes_too_soon => "the loop would close too soon"
+      :struck => "you struck it"
       :wrong_grade => {
         needs = options(sheet, Place { time: :after, house: to }).map(grade => grade - 1)
         "it began with {choices(sheet, Place { time: :before, house: from })}, not {on_scale(sheet, needs)}"

@@ -6,8 +6,9 @@ import ./deduction { deduce_grade, deduce_route }
 import ./hints { hint_for }
 import ./reader { check_words, clause_count }
 import ./samples { after_at, at, before_at, sheet_of }
-import ./scribbles { scribbled }
+import ./scribbles { scribbled, with_strikes }
 import ./setter { Level, set_puzzle }
+import ./street { Grade }
 
 fn told(sheet: Sheet, found: Deduction?) -> List<Text> {
   explanation = explain(sheet, :next(found else panic("there's a deduction")))
@@ -57,6 +58,44 @@ test "a step is explained by ruling out the other neighbors" {
   ]
 }
 
+fn without_grades(take sheet: Sheet, place: Place, grades: [Grade]) -> Sheet {
+  for grade in grades { sheet.strikes.add(:grade(place, grade)) }
+
+  sheet
+}
+
+test "a blank's last grade is explained by just the strikes that it needs" {
+  corner = before_at("A1")
+  expect about_place(without_grades(sheet_of(".25"), corner, [4, 2, 1]), corner)
+    == ["The row and column of A1 already have 2 and 5. You struck 1 and 4. That leaves 3."]
+  expect about_place(without_grades(sheet_of(".2", lines: ["A2 A1"]), corner, [1, 4, 5]), corner)
+    == [
+      "The row and column of A1 already have 2. He called there, and he never takes a 5. You struck 1 and 4. That leaves 3.",
+    ]
+  expect about_place(without_grades(sheet_of(".134 5..."), corner, [1]), corner)
+    == ["The row and column of A1 already have 1, 3, 4 and 5. That leaves 2."]
+}
+
+test "an empty row and column aren't mentioned" {
+  corner = before_at("A1")
+  expect about_place(without_grades(sheet_of(), corner, [1, 2, 4, 5]), corner)
+    == ["You struck 1, 2, 4 and 5. That leaves 3."]
+}
+
+test "a struck step is the reason only where there's no other, and the pencil marks are quoted" {
+  var sheet = without_grades(sheet_of(".... .1..", ".3", ["B1 A1"]), before_at("C1"), [2])
+  sheet.strikes.add(:step(at("A1"), at("B1")))
+  sheet.strikes.add(:step(at("B2"), at("B1")))
+  expect closed_entries(sheet, at("B1")) == [
+    "Not from C1: it began with a 1, 3, 4 or 5, not a 2.",
+    "Not from B2: it began with a 1, not a 2.",
+    "Not from A1: he went there next.",
+  ]
+  sheet.strikes.swap_remove(:grade(before_at("C1"), 2))
+  sheet.strikes.add(:step(at("C1"), at("B1")))
+  expect closed_entries(sheet, at("B1"))[0] == "Not from C1: you struck it."
+}
+
 test "a wrong strike is named" {
   (grade, step) =
     (Hint.wrong_strike(:grade(after_at("A1"), 3)), Hint.wrong_strike(:step(at("A2"), at("B2"))))
@@ -104,11 +143,15 @@ fn check_details(sheet: Sheet, hint: Hint, details: [Text]) {
 
 // Follows the hints from a scribbled board to the end, and reads every one that could be given on
 // the way. Returns the shapes of their clauses.
-fn read_all_hints(level: Level, seed: Int) -> Set<Text> {
+fn read_all_hints(level: Level, seed: Int, has_strikes: Bool) -> Set<Text> {
   var rng = random.new(seed), shapes = Set<Text>()
   var board = scribbled(set_puzzle(level, seed), rng.below(20), rng.below(12), edit rng)
+  if has_strikes {
+    board = with_strikes(board, rng.below(10 * level.width * level.width), rng.below(5), edit rng)
+  }
+
   while hint_for(board, at("A1")) is some(first) {
-    hints = if first is :mistake(_) {
+    hints = if first is not :next(_) {
       [first]
     } else {
       deductions(board.sheet).map(found => Hint.next(found))
@@ -122,8 +165,7 @@ fn read_all_hints(level: Level, seed: Int) -> Set<Text> {
       }
     }
 
-    fact = hints[rng.below(hints.size)].fact()
-    board.play(if first is :mistake(_) { :rub_out(fact) } else { :write(fact) })
+    board.play(hints[rng.below(hints.size)].move())
   }
 
   shapes
@@ -131,14 +173,19 @@ fn read_all_hints(level: Level, seed: Int) -> Set<Text> {
 
 test "every clause of every hint is true" (level: Level, seed: u16) {
   set_time_limit(120s)
-  _ = read_all_hints(level, seed)
+  _ = read_all_hints(level, seed, false)
+}
+
+test "every clause of every hint is true, whatever is struck" (level: Level, seed: u16) {
+  set_time_limit(120s)
+  _ = read_all_hints(level, seed, true)
 }
 
 test "the reader meets every clause that it knows" {
   set_time_limit(120s)
   var shapes = Set<Text>()
   for seed in 1..=40 {
-    for shape in read_all_hints(:lane, seed) { shapes.add(shape) }
+    for has_strikes in [false, true] { shapes.add_all(read_all_hints(:lane, seed, has_strikes)) }
   }
 
   expect shapes.size == clause_count
