@@ -5,7 +5,7 @@ import ./game
 import ./keys { focus_cursor }
 import ./pen
 
-pub type Command = hint | undo | redo | start_over | pencil | help | go_to(panel: game.Panel)
+pub type Command = hint | undo | redo | start_over | pencil | strike | help | go_to(panel: game.Panel)
 
 pub const all: List<shortcuts.Command<Command>> = [
   shortcuts.Command { id: :go_to(:map(:before)), label: "Go to the Before map", keys: "b" },
@@ -13,6 +13,7 @@ pub const all: List<shortcuts.Command<Command>> = [
   shortcuts.Command { id: :go_to(:map(:after)), label: "Go to the After map", keys: "a" },
   shortcuts.Command { id: :hint, label: "Hint", keys: "h" },
   shortcuts.Command { id: :pencil, label: "Pencil in what fits", keys: "p" },
+  shortcuts.Command { id: :strike, label: "Turn Strike on or off", keys: "x" },
   shortcuts.Command { id: :undo, label: "Undo", keys: "mod+z" },
   shortcuts.Command { id: :redo, label: "Redo", keys: "mod+shift+z" },
   shortcuts.Command { id: :help, label: "How to play", keys: "?" },
@@ -31,6 +32,7 @@ pub fn run(command: Command) {
     :redo => game.redo()
     :start_over => game.start_over()
     :pencil => game.toggle_pencil()
+    :strike => game.toggle_strike()
     :go_to(panel) => {
       game.select(panel, game.cursor)
       focus_cursor()

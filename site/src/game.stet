@@ -7,7 +7,7 @@ import ./faults { faults_in }
 import ./heist { Time }
 import ./puzzle { Puzzle }
 import ./setter { set_puzzle }
-import ./sheet { Place }
+import ./sheet { Fact, Place }
 import ./street { Direction, Grade, House }
 
 // One house is picked out on all three panels, and the keys act on it in just one of them.
@@ -22,6 +22,7 @@ pub var cursor = House { row: 0, column: 0 }
 pub var panel = Panel.map(:before)
 
 pub var shows_pencil = false
+pub var is_striking = false
 var history = History<Board>.new()
 
 live saved = storage.slot("casebook", Casebook {}, on.outside_change: adopt_saved_work())
@@ -32,6 +33,7 @@ pub live can_redo = @history.can_redo()
 pub live sheet = @board.sheet
 pub live faults = faults_in(@sheet)
 pub live is_solved = @board.is_solved()
+pub live is_untouched = @board.entries().is_empty() and @sheet.strikes.is_empty()
 
 pub live selected: Place? = if @panel is :map(time) and not @is_solved {
   Place { time, house: @cursor }
@@ -45,6 +47,7 @@ pub fn open(opened: Case, take puzzle: Puzzle) {
   @case = opened
   @board = @book.board_for(opened, puzzle)
   @history.clear()
+  @is_striking = false
   first_blank = @sheet.street.houses().first_where(house => @sheet.before.at(house) is none)
   select(:map(:before), first_blank else House { row: 0, column: 0 })
   @saved.change(it => it.latest = opened)
@@ -100,8 +103,11 @@ pub fn start_over() {
 
 pub fn toggle_pencil() { @shows_pencil = not @shows_pencil }
 
-pub fn write_grade(grade: Grade) {
-  if @selected is some(place) { play(:write(:grade(place, grade))) }
+pub fn toggle_strike() { @is_striking = not @is_striking }
+
+pub fn enter_grade(grade: Grade) {
+  fact = Fact.grade(@selected else return, grade)
+  play(if @is_striking { @board.strike_move(fact) } else { :write(fact) })
 }
 
 pub fn rub_out_grade() {

@@ -15,7 +15,7 @@ pub fn press_at_cursor(event: KeyEvent) -> Bool {
 
     focus_cursor()
   } else if event.key.to_int() is some(number) and Grade.of(number) is some(grade) {
-    game.write_grade(grade)
+    game.enter_grade(grade)
   } else if event.key is "Backspace" | "Delete" | "0" {
     if game.panel == :street { pen.rub_out() } else { game.rub_out_grade() }
   } else {

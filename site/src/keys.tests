@@ -5,8 +5,8 @@ import ./playing { open_game }
 with test_tabs
 
 const keys = [
-  "b", "s", "a", "h", "p", "ctrl+z", "ctrl+shift+z", "up", "down", "left", "right", "shift+down",
-  "shift+left", "space", "enter", "3", "delete",
+  "b", "s", "a", "h", "p", "x", "ctrl+z", "ctrl+shift+z", "up", "down", "left", "right",
+  "shift+down", "shift+left", "space", "enter", "3", "delete",
 ]
 
 // Space and Enter go to what has the focus, and the other keys to what's picked out.

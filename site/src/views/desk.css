@@ -13,8 +13,15 @@
 .tools > button:not(.icon) { flex: 1; padding-inline: 0.5rem }
 .tools > button.icon[aria-pressed="true"] { border-color: var(--lamp); color: var(--lamp) }
 
+/* Strike changes what the other controls do, so it's the hardest to miss. */
+.tools > button.icon.strike[aria-pressed="true"]:enabled {
+  border-color: var(--moonlight);
+  background: var(--moonlight);
+  color: var(--night);
+}
+
 /* Where Hint's longest label wouldn't fit beside the icons, it always has a row to itself. */
-@container (max-width: 17rem) {
+@container (max-width: 19.5rem) {
   .tools > button:not(.icon) { flex-basis: 100% }
   .tools > button.icon { flex: 1 }
 }

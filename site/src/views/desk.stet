@@ -23,6 +23,15 @@ pub view Desk() {
         <Icon name={icons.pencil}/>
       </button>
       <button
+        class="icon strike"
+        aria-label="Strike"
+        aria-pressed={game.is_striking}
+        data-tip="Strike out the grades and steps that you've ruled out"
+        on.click={run(:strike)}
+      >
+        <Icon name={icons.strikethrough}/>
+      </button>
+      <button
         class="icon"
         aria-label="Undo"
         data-tip="Undo"
@@ -44,7 +53,7 @@ pub view Desk() {
         class="icon"
         aria-label="Start over"
         data-tip="Start over"
-        disabled={game.board.entries().is_empty()}
+        disabled={game.is_untouched}
         on.click={run(:start_over)}
       >
         <Icon name={icons.rotate_ccw}/>
@@ -79,7 +88,7 @@ view Note() {
       }
     } else if game.faults.first() is some(fault) {
       <p>{fault.text()}</p>
-    } else if guidance(game.sheet, game.board.entries().is_empty()) is some(text) {
+    } else if guidance(game.sheet, game.is_untouched) is some(text) {
       <p>{text}</p>
     } else {
       <p class="reminder">

@@ -74,7 +74,7 @@ small { margin-left: auto; color: #6d6048; font-size: 0.9rem; font-style: italic
 .pot { position: relative; z-index: 1; width: 88% }
 .plot:not(.clue) .pot { animation: set-down 0.2s ease-out }
 
-.pencil {
+.notes {
   position: absolute;
   z-index: 1;
   inset: 12%;
@@ -86,7 +86,22 @@ small { margin-left: auto; color: #6d6048; font-size: 0.9rem; font-style: italic
   line-height: 1.1;
 }
 
-.pencil > span { flex: 0 0 33%; text-align: center }
+.notes > * { flex: 0 0 33%; text-align: center }
+
+/* A struck grade is harder to read, so it keeps off the border, and is larger if there's room. */
+.notes:has(> s):has(> :nth-child(7)) { line-height: 0.88 }
+.notes:not(.pencil, :has(> :nth-child(5))) > s { flex-basis: 50%; font-size: 1.3em; line-height: 1 }
+
+/* A level line would be lost in a 4's bar, and a rising one in a 7's stem. */
+.notes > s { position: relative; color: #1f3fb8; text-decoration: none }
+
+.notes > s::after {
+  content: "";
+  position: absolute;
+  inset: 46% calc(50% - 0.42em) auto;
+  border-top: 1px solid;
+  transform: translateY(-50%) rotate(35deg) scaleY(0.75);
+}
 
 .tracing {
   position: absolute;
@@ -107,4 +122,5 @@ small { margin-left: auto; color: #6d6048; font-size: 0.9rem; font-style: italic
   small { font-size: 0.75rem }
   .columns-key, .rows-key { font-size: 0.6rem }
   .pot { width: 98% }
+  .plot.selected:has(s) { box-shadow: inset 0 0 0 2px #3450b8, inset 0 0 0 100px #4a6fe030 }
 }

@@ -62,8 +62,9 @@ view Plot(place: Place) {
     none
   }
 
+  live struck: List<Grade> = if @grade is none { struck_grades(place) } else { [] }
   live is_red = game.faults.any(fault => fault.is_at_place(place))
-  live description = with_warning(describe(@grade, @is_clue, @pencil), @is_red)
+  live description = with_warning(describe(@grade, @is_clue, @pencil, @struck), @is_red)
   live is_at_cursor = place.house == game.cursor
   live is_in_line = game.selected is some(chosen)
     and chosen.time == place.time
@@ -87,20 +88,32 @@ view Plot(place: Place) {
   >
     if @grade is some(written) {
       <span class="pot" key={written}><TeapotIcon grade={written}/></span>
-    } else if @pencil is some(marks) {
-      <span class="pencil">
-        for mark in marks { <span>"{mark}"</span> }
+    } else if @pencil is not none or not @struck.is_empty() {
+      <span class="notes" class.pencil={@pencil is not none}>
+        for noted in ((@pencil else []) + @struck).sorted() {
+          if @struck.has(noted) { <s>"{noted}"</s> } else { <span>"{noted}"</span> }
+        }
       </span>
     }
   </button>
 }
 
-fn describe(grade: Int?, is_clue: Bool, pencil: List<Grade>?) -> Text {
+fn struck_grades(place: Place) -> List<Grade> {
+  game.sheet.street.grades().filter(grade => game.sheet.strikes.has(:grade(place, grade)))
+}
+
+fn describe(grade: Int?, is_clue: Bool, pencil: List<Grade>?, struck: [Grade]) -> Text {
   if grade is some(written) {
     return if is_clue { "{written}, a clue" } else { "{written}" }
   }
 
-  marks = pencil else return "blank"
-  if marks.is_empty() { return "blank, nothing fits" }
-  "blank, could be {listed(marks.map(mark => Int(mark)), "or")}"
+  var words = "blank"
+  if pencil is some(marks) {
+    words += if marks.is_empty() { ", nothing fits" } else { ", could be {any_of(marks)}" }
+  }
+
+  if not struck.is_empty() { words += ", not {any_of(struck)}" }
+  words
 }
+
+fn any_of(grades: [Grade]) -> Text { listed(grades.map(grade => Int(grade)), "or") }

@@ -27,6 +27,17 @@ button:enabled:hover .ware { transform: translateY(-6px) rotate(-5deg) }
 button:disabled .ware { opacity: 0.8 }
 button.taken .ware { opacity: 0.42 }
 
+/* With Strike on, each pot has a line through it. */
+.striking .ware { position: relative }
+
+.striking .ware:not(.eraser)::after {
+  content: "";
+  position: absolute;
+  inset: 60% 20% auto;
+  border-top: 2px solid #1f3fb8;
+  rotate: 35deg;
+}
+
 .eraser { display: grid; place-items: center; margin-bottom: 0.3rem; color: var(--haze) }
 .eraser :global(svg) { width: 1.9rem; height: 1.9rem }
 

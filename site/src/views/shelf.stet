@@ -5,7 +5,7 @@ import ../game
 import ./teapot { TeapotIcon, grade_name }
 
 pub view Shelf() {
-  <div class="shelf" role="group" aria-label="Grades">
+  <div class="shelf" class.striking={game.is_striking} role="group" aria-label="Grades">
     for grade in game.sheet.street.grades() {
       <button
         class="plain"
@@ -14,7 +14,7 @@ pub view Shelf() {
         }
         aria-label="Grade {grade}"
         disabled={not game.can_grade}
-        on.click={game.write_grade(grade)}
+        on.click={game.enter_grade(grade)}
       >
         <span class="ware"><TeapotIcon grade={grade}/></span>
         <small>{grade_name(grade)}</small>
