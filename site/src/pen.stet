@@ -1,4 +1,5 @@
 // Drawing on the street, by pointer or by key.
+import ./board { Move }
 import ./game
 import ./gesture { Point }
 import ./sheet { Fact }
@@ -33,8 +34,7 @@ pub fn drag(pointer: Int, point: Point) {
   if not held.is_tap and gesture.house_under(game.sheet.street, point) is some(target) {
     var from = held.house
     for to in gesture.houses_passed(held.house, target) {
-      move = gesture.step_move(game.sheet.route, from, to)
-      if game.play(move, joins_last: held.has_drawn) { held.has_drawn = true }
+      if game.play(step_move(from, to), joins_last: held.has_drawn) { held.has_drawn = true }
       from = to
     }
 
@@ -43,6 +43,11 @@ pub fn drag(pointer: Int, point: Point) {
   }
 
   @stroke = held
+}
+
+fn step_move(from: House, to: House) -> Move {
+  if game.is_striking { return game.board.strike_move(:step(from, to)) }
+  gesture.step_move(game.sheet.route, from, to)
 }
 
 pub fn release(pointer: Int) {
@@ -59,7 +64,7 @@ pub fn lift() { @stroke = none }
 
 pub fn step(direction: Direction) {
   to = game.sheet.street.next_door(game.cursor, direction) else return
-  game.play(gesture.step_move(game.sheet.route, game.cursor, to))
+  game.play(step_move(game.cursor, to))
   game.select(:street, to)
 }
 

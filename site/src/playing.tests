@@ -74,10 +74,27 @@ pub fn read_route(tab: BrowserTab) -> Text {
   steps.join(" ")
 }
 
-fn house_at(tab: BrowserTab, element: Str, x: Str, y: Str) -> Text {
-  column = whole_number(tab, element, x) / 100
-  "{"ABCDEF"[column..column + 1]}{whole_number(tab, element, y) / 100 + 1}"
+// The struck steps, such as "A1>B1", going by where each sign stands and the way that it faces.
+pub fn read_struck_steps(tab: BrowserTab) -> Text {
+  var steps = List<Text>()
+  for index in 1..=tab.count(css(".struck-steps > *")) {
+    placing = tab.attribute(css(".struck-steps > :nth-child({index})"), "transform")
+      else panic("a sign is placed")
+    numbers = placing.replace("translate(", "").replace(".0", "").replace("rotate(", "").replace(")", "")
+    [some(x), some(y), some(degrees)] = numbers.words().list().map(word => word.to_int())
+      else panic("the sign is at {placing}")
+    (east, south) = [(50, 0), (0, 50), (-50, 0), (0, -50)][(degrees / 90).floor_mod(4)]
+    steps.push("{house_named(x - east, y - south)}>{house_named(x + east, y + south)}")
+  }
+
+  steps.sorted().join(" ")
 }
+
+fn house_at(tab: BrowserTab, element: Str, x: Str, y: Str) -> Text {
+  house_named(whole_number(tab, element, x), whole_number(tab, element, y))
+}
+
+fn house_named(x: Int, y: Int) -> Text { "{"ABCDEF"[x / 100..x / 100 + 1]}{y / 100 + 1}" }
 
 fn whole_number(tab: BrowserTab, element: Str, name: Str) -> Int {
   text = tab.attribute(element, name) else panic("there's no {name}")

@@ -1,6 +1,9 @@
 // Striking, as a player meets it.
 import test_tabs { BrowserTab, css }
-import ./playing { enter, open_game, plot, wait_for_case }
+import ./playing {
+  announcement, drag_through, enter, open_game, plot, read_route, read_struck_steps,
+  solve_first_case, street, tap, wait_for_case,
+}
 
 with test_tabs
 
@@ -134,4 +137,88 @@ test "a hint finds a wrong pot, and then the wrong strike that it hid" {
   expect ask(tab, "Why?") == ["You were too quick to strike 3 from A1 on the Before map."]
   tab.click("Rub it out")
   expect before(tab, "A1") == "Before A1: blank"
+  tab.click("Strike")
+  drag_through(tab, "A2 B2")
+  expect ask(tab, "Hint") == ["Something has gone astray. Look again at A2 on the street."]
+  expect ask(tab, "Why?") == ["You were too quick to strike the step from A2 to B2."]
+  tab.click("Rub it out")
+  expect read_struck_steps(tab) == "" and read_route(tab) == ""
+}
+
+test "a hint builds on struck steps, and draws its arrow though Strike is on" {
+  tab = open_striking()
+  tap(tab, "A2")
+  drag_through(tab, "A2 A1")
+  drag_through(tab, "A2 A3")
+  expect ask(tab, "Hint") == ["The maps have run dry for now. Look at A2 on the street."]
+  expect ask(tab, "Why?") == [
+    "He called at A2, and can only have gone on to B2.",
+    "Not to A1: you struck it.",
+    "Not to A3: you struck it.",
+  ]
+  tab.click("Write it in")
+  expect read_route(tab) == "A2>B2" and read_struck_steps(tab) == "A2>A1 A2>A3"
+}
+
+test "a drag strikes each step that it takes as one move, and an arrow lifts just its own strike" {
+  tab = open_striking()
+  drag_through(tab, "B2 B1 B2 A2")
+  expect read_route(tab) == "" and read_struck_steps(tab) == "B1>B2 B2>A2 B2>B1"
+  expect announcement(tab) == "A2: 2 before, 4 after, unknown, not from B2"
+  tab.press("right")
+  expect announcement(tab) == "B2: 1 before, blank after, unknown, not from B1, not to B1 or A2"
+  tab.click("Undo")
+  expect read_struck_steps(tab) == "" and tab.is_disabled("Undo")
+  tab.click("Redo")
+  expect read_struck_steps(tab) == "B1>B2 B2>A2 B2>B1"
+  tab.click("Strike")
+  drag_through(tab, "B2 A2")
+  expect announcement(tab) == "A2: 2 before, 4 after, comes from B2, breaks a rule"
+  expect read_struck_steps(tab) == "B1>B2 B2>B1"
+}
+
+test "a step is struck against an arrow but not along it, and a solved case shows no strike" {
+  set_time_limit(120s)
+  tab = open_game()
+  drag_through(tab, "A1 A2")
+  tab.click("Strike")
+  drag_through(tab, "A1 A2")
+  expect read_route(tab) == "A1>A2" and read_struck_steps(tab) == ""
+  tab.press("shift+up")
+  expect announcement(tab) == "A1: blank before, blank after, leads to A2, not from A2"
+  enter(tab, "before", "B4", 2)
+  strikes = css("main .struck-step, main s")
+  expect tab.count(strikes) == 2
+  tab.click("Strike")
+  solve_first_case(tab)
+  expect tab.is_visible("Case closed") and tab.count(strikes) == 0
+}
+
+test "striking a step again lifts it, by a drag or by the keys" {
+  tab = open_striking()
+  drag_through(tab, "A1 D1")
+  drag_through(tab, "B1 C1 C2")
+  expect read_struck_steps(tab) == "A1>B1 C1>C2 C1>D1"
+  for key in "up shift+down shift+left".words() { tab.press(key) }
+
+  expect read_struck_steps(tab) == "A1>B1 C1>D1 C2>B2"
+  expect tab.name_of(street).contains("Shift with an arrow strikes a step")
+}
+
+test "with Strike on, taps, Space and Delete work on arrows and marks, and leave the strikes" {
+  tab = open_game()
+  drag_through(tab, "A1 C1")
+  tab.click("Strike")
+  drag_through(tab, "C1 A1 A2")
+  tap(tab, "A1", east: 50.0)
+  tap(tab, "A1", east: 50.0)
+  expect read_route(tab) == "B1>C1"
+  tap(tab, "A2")
+  tab.press("space")
+  expect announcement(tab) == "A2: 2 before, 4 after, skipped, not from A1, breaks a rule"
+  for key in "delete delete up right delete delete".words() { tab.press(key) }
+
+  reload(tab)
+  expect read_route(tab) == "" and tab.count(css("#street .cottage.unknown")) == 16
+  expect read_struck_steps(tab) == "A1>A2 B1>A1 C1>B1"
 }

@@ -191,7 +191,10 @@ fn on_scale(sheet: Sheet, grades: [Int]) -> Text {
 
 // As in "2, 4 or 5".
 pub fn listed(numbers: [Int], conjunction: Str) -> Text {
-  words = numbers.map(number => "{number}")
+  listed_words(numbers.map(number => "{number}"), conjunction)
+}
+
+pub fn listed_words(words: [Text], conjunction: Str) -> Text {
   if words.size < 2 { return words.join("") }
   "{words[..words.size - 1].join(", ")} {conjunction} {words[words.size - 1]}"
 }

@@ -23,3 +23,5 @@
 .pane rect { fill: var(--glaze, #161b3a); stroke: #10142c; stroke-width: 1.5 }
 .pane text { fill: var(--ink); font: 700 24px var(--font-sans); text-anchor: middle }
 .skipped .pane { opacity: 0.62 }
+
+.struck-step { fill: none; stroke: #dfe8ff; stroke-width: 3; stroke-linecap: round }

@@ -72,15 +72,24 @@ pub view Road(from: House, to: House, ...line) {
 }
 
 pub view Arrowhead(from: House, to: House, ...path) {
+  <path d="M-8,-12 L11,0 L-8,12 L-4,0 Z" transform={along_lane(from, to)} .../>
+}
+
+// A line that sets out from a house, and ends in a cross. It keeps to the right of its lane, and
+// further over if it has to pass an arrow.
+pub view StruckStep(from: House, to: House, passes_arrow: Bool = false) {
+  <g class="struck-step" transform={along_lane(from, to)}>
+    <path d="M-24,0 H5 M-1,-6 L11,6 M-1,6 L11,-6" transform="translate(0 {if passes_arrow { 22 } else { 10 }})"/>
+  </g>
+}
+
+// Puts the origin halfway between two houses, facing the second.
+fn along_lane(from: House, to: House) -> Text {
   degrees = if from.row == to.row {
     90 - 90 * (to.column - from.column)
   } else {
     90 * (to.row - from.row)
   }
 
-  <path
-    d="M-8,-12 L11,0 L-8,12 L-4,0 Z"
-    transform="{translate(middle_of(from).toward(middle_of(to), 0.5))} rotate({degrees})"
-    ...
-  />
+  "{translate(middle_of(from).toward(middle_of(to), 0.5))} rotate({degrees})"
 }

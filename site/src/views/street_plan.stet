@@ -6,11 +6,13 @@ import ../gesture { Point, middle_of }
 import ../pen
 import ../sheet { Sheet }
 import ../street { House }
+import ../wording { listed_words }
 import ./ground { Ground, picture_size, picture_start, view_box }
-import ./house { Arrowhead, Cottage, Road, Windows, spacing, translate }
+import ./house { Arrowhead, Cottage, Road, StruckStep, Windows, spacing, translate }
 
 pub view StreetPlan() {
   live street = game.sheet.street
+  live verb = if game.is_striking { "strikes" } else { "draws" }
 
   // The stroke that solves a case takes this view away, and so is never heard to end.
   task forget_last_stroke { pen.lift() }
@@ -19,7 +21,7 @@ pub view StreetPlan() {
     id="street"
     viewBox={view_box(@street)}
     role="application"
-    aria-label="The street. Arrow keys move, Shift with an arrow draws a step, and Space marks a house."
+    aria-label="The street. Arrow keys move, Shift with an arrow {@verb} a step, and Space marks a house."
     tabindex="0"
     on.focus={game.select(:street, game.cursor)}
     on.pointerdown={if event.button == 0 { pen.press(event.id, point_of(event)) }}
@@ -47,6 +49,13 @@ pub view StreetPlan() {
           <Road class="road" from={from} to={to}/>
           <Arrowhead class="arrowhead" from={from} to={to}/>
         </g>
+      }
+    </g>
+    <g class="struck-steps">
+      for from in @street.houses() key from.name() {
+        for to in struck_exits(game.sheet, from) key to.name() {
+          <StruckStep from={from} to={to} passes_arrow={game.sheet.route.next(to) == from}/>
+        }
       }
     </g>
     for house in @street.houses() key house.name() { <Home house={house}/> }
@@ -102,5 +111,21 @@ fn describe(sheet: Sheet, house: House) -> Text {
     (none, none) => sheet.route.visit(house).name
   }
 
-  "{house.name()}: {before} before, {after} after, {visit}"
+  strikes = denial("from", struck_entries(sheet, house)) + denial("to", struck_exits(sheet, house))
+  "{house.name()}: {before} before, {after} after, {visit}{strikes}"
+}
+
+fn struck_entries(sheet: Sheet, to: House) -> List<House> {
+  sheet.street.neighbors(to).filter(from => sheet.strikes.has(:step(from, to)))
+}
+
+fn struck_exits(sheet: Sheet, from: House) -> List<House> {
+  sheet.street.neighbors(from).filter(to => sheet.strikes.has(:step(from, to)))
+}
+
+// As in ", not to B1 or A2".
+fn denial(preposition: Str, neighbors: [House]) -> Text {
+  if neighbors.is_empty() { return "" }
+  names = neighbors.sorted_by(house => (house.row, house.column)).map(house => house.name())
+  ", not {preposition} {listed_words(names, "or")}"
 }
