@@ -64,3 +64,8 @@ main[inert] { opacity: 0.25; transition: opacity 0.2s 0.15s }
 @media (max-width: 900px) and (min-height: 560px) {
   .desk.in-play { position: sticky; z-index: 3; bottom: 0.25rem }
 }
+
+/* A shorter window can only spare the room for a hint, which may scroll away from the desk. */
+@media (max-width: 900px) {
+  .desk.hinting { position: sticky; z-index: 3; bottom: 0.25rem }
+}

@@ -1,5 +1,6 @@
 import widgets/shortcuts
 import widgets/tooltips { Tooltips }
+import ./coach
 import ./commands
 import ./game
 import ./keys
@@ -52,7 +53,7 @@ view Table() {
     <div class="controls">
       if game.is_solved { <ReplayControls/> } else { <Shelf/> }
     </div>
-    <div class="desk" class.in-play={not game.is_solved}>
+    <div class="desk" class.in-play={not game.is_solved} class.hinting={coach.advice is not none}>
       if game.is_solved { <Verdict/> } else { <Desk/> }
     </div>
     <div class="rules"><Rules top_grade={game.sheet.street.top_grade()}/></div>

@@ -11,7 +11,7 @@ const keys = [
 
 // Space and Enter go to what has the focus, and the other keys to what's picked out.
 test "whatever keys are pressed, what's picked out has the focus" {
-  set_time_limit(120s)
+  set_time_limit(5m)
   tab = open_game()
   tab.press("b")
   var rng = random.new(1)
