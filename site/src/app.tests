@@ -61,6 +61,13 @@ test "the help says that both sides are needed, and not that neither can be fini
   expect not tab.has_text(css("dialog"), "Neither the maps nor the route can be finished alone")
 }
 
+test "the help explains striking, shows its sign and lists its key" {
+  tab = open_game()
+  tab.click("How to play")
+  expect tab.is_visible("Striking out") and tab.count(css("dialog .struck-step")) == 1
+  expect tab.has_text(css("dialog"), "Turn Strike on or off")
+}
+
 test "the largest street fits a phone, a tablet and a small laptop" {
   tab = open_game("/?street=square&case=1")
   for (width, height) in [(340, 700), (768, 1024), (920, 700), (1366, 680)] {

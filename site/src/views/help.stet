@@ -1,7 +1,11 @@
+import icons { Icon }
 import widgets/dialog { Dialog }
 import widgets/shortcuts
 import ../commands
 import ../game
+import ../gesture { middle_of }
+import ../street { House }
+import ./house { Cottage, StruckStep, Windows, translate }
 import ./rules { Rules }
 
 pub view Help(on.close) {
@@ -42,9 +46,42 @@ pub view Help(on.close) {
         <p>
           "By keyboard, Shift with an arrow key draws, Space makes a note, and Delete rubs out."
         </p>
+      </div>
+    </div>
+    <div class="halves">
+      <div>
+        <h3>"Striking out"</h3>
+        <p>
+          "Turn on Strike " <Icon name={icons.strikethrough}/>
+          " to note what you've ruled out. A pot from the shelf, or a digit, then strikes that grade "
+          "from a blank. A drag, or Shift with an arrow key, strikes each step in that direction only."
+        </p>
+        <StrikeExample/>
+        <p>
+          "Strike the same thing again, or write it in, to lift the strike. Hints build on your "
+          "strikes, and tell you if one is wrong."
+        </p>
+      </div>
+      <div>
         <h3>"Shortcuts"</h3>
         <shortcuts.Sheet commands={commands.all}/>
       </div>
     </div>
   </Dialog>
+}
+
+view StrikeExample() {
+  (from, to) = (House { row: 0, column: 0 }, House { row: 0, column: 1 })
+
+  <figure>
+    <svg viewBox="-40 -40 180 76" aria-hidden="true">
+      <StruckStep from={from} to={to}/>
+      for house in [from, to] key house.name() {
+        <g transform={translate(middle_of(house))}>
+          <Cottage house={house} visit={:unknown}><Windows before={none} after={none}/></Cottage>
+        </g>
+      }
+    </svg>
+    <figcaption>"A struck step sets out from a house, and ends in a cross."</figcaption>
+  </figure>
 }
