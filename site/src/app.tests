@@ -124,6 +124,22 @@ test "at any width, the largest case fits the page, and the desk holds each stag
   }
 }
 
+test "on a touch screen, where buttons are larger, the desk's icons stay in one row" {
+  set_time_limit(120s)
+  tab = open_blank_tab()
+  tab.add_touch_screen()
+  tab.visit("/")
+  wait_for_case(tab)
+  for button in ["Hint", "Why?"] { tab.click(button) }
+
+  expect spills(tab, ["section.desk"]) == []
+  for width in widths {
+    tab.resize(width, 600)
+    icons = tab.bounding_boxes(css(".tools > .icon"))
+    expect icons.all(icon => icon.y == icons[0].y and icon.width >= 24.0)
+  }
+}
+
 test "the page survives random use" {
   set_time_limit(120s)
   open_game().run_random_steps(60)

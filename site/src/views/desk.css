@@ -9,8 +9,9 @@
   background: var(--panel);
 }
 
-.tools { display: flex; flex-wrap: wrap; gap: 0.35rem }
-.tools > button:not(.icon) { flex: 1; padding-inline: 0.5rem }
+.tools { display: flex; gap: 0.35rem; min-width: 0 }
+.tools > button:not(.icon) { flex: 1 0 7.75rem; padding-inline: 0.25rem }
+.tools > button.icon { flex: 0 1 auto; min-width: 1.5rem }
 .tools > button.icon[aria-pressed="true"] { border-color: var(--lamp); color: var(--lamp) }
 
 /* Strike changes what the other controls do, so it's the hardest to miss. */
@@ -22,6 +23,7 @@
 
 /* Where Hint's longest label wouldn't fit beside the icons, it always has a row to itself. */
 @container (max-width: 19.5rem) {
+  .tools { flex-wrap: wrap }
   .tools > button:not(.icon) { flex-basis: 100% }
   .tools > button.icon { flex: 1 }
 }
