@@ -45,12 +45,12 @@ pub fn Board.play(edit self, move: Move) {
       identical(self, old self)
     }
     :strike(fact) => if (old self).can_strike(fact) {
-      @sheet.strikes.has(fact)
+      @sheet.is_struck(fact)
     } else {
       identical(self, old self)
     }
     :lift(fact) => if (old self).can_strike(fact) {
-      not @sheet.strikes.has(fact)
+      not @sheet.is_struck(fact)
     } else {
       identical(self, old self)
     }
@@ -110,7 +110,7 @@ pub fn Board.can_strike(self, fact: Fact) -> Bool {
 
 // Striking the same thing again lifts the strike.
 pub fn Board.strike_move(self, fact: Fact) -> Move {
-  if @sheet.strikes.has(fact) { :lift(fact) } else { :strike(fact) }
+  if @sheet.is_struck(fact) { :lift(fact) } else { :strike(fact) }
 }
 
 // What the player has written.

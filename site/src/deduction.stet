@@ -52,7 +52,7 @@ pub fn could_hold(sheet: Sheet, place: Place, grade: Int) -> Bool {
   if sheet.grade(place) is some(written) { return grade == written }
   if not 1 <= grade <= sheet.street.top_grade() { return false }
   if grade == impossible_if_visited(sheet, place) { return false }
-  not is_in_line(sheet, place, grade) and not sheet.strikes.has(:grade(place, grade))
+  not is_in_line(sheet, place, grade) and not sheet.is_struck(:grade(place, grade))
 }
 
 // Grades don't wrap around, so the thief never takes the top grade, and never leaves the lowest.
@@ -205,7 +205,7 @@ pub fn obstacle(sheet: Sheet, from: House, to: House) -> Obstacle? {
   if route.previous(to) is not none { return :already_entered }
   if not could_be_one_pot(sheet, from, to, 1) { return :wrong_grade }
   if closes_too_soon(sheet, from, to) { return :closes_too_soon }
-  if sheet.strikes.has(:step(from, to)) { return :struck }
+  if sheet.is_struck(:step(from, to)) { return :struck }
   none
 }
 

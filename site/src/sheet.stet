@@ -117,6 +117,9 @@ pub fn Sheet.rub_out(edit self, fact: Fact) {
   }
 }
 
+// The setter asks this very often, and strikes nothing, so an empty set isn't searched.
+pub fn Sheet.is_struck(self, fact: Fact) -> Bool { @strikes.size > 0 and @strikes.has(fact) }
+
 // Whether this very fact is written here, even if it's a mark that a step hides.
 pub spec fn Sheet.has(self, fact: Fact) -> Bool {
   match fact {
@@ -208,11 +211,11 @@ pub fn Sheet.mistake_at(self, house: House, heist: Heist) -> Fact? {
 pub fn Sheet.wrong_strike_at(self, house: House, heist: Heist) -> Fact? {
   for time in Time.all {
     fact = Fact.grade(Place { time, house }, heist.grade(time, house))
-    if @strikes.has(fact) { return fact }
+    if @is_struck(fact) { return fact }
   }
 
   step = Fact.step(house, try heist.next(house))
-  if @strikes.has(step) { step } else { none }
+  if @is_struck(step) { step } else { none }
 }
 
 // Nothing that's written here is false of the heist.

@@ -99,7 +99,7 @@ view Plot(place: Place) {
 }
 
 fn struck_grades(place: Place) -> List<Grade> {
-  game.sheet.street.grades().filter(grade => game.sheet.strikes.has(:grade(place, grade)))
+  game.sheet.street.grades().filter(grade => game.sheet.is_struck(:grade(place, grade)))
 }
 
 fn describe(grade: Int?, is_clue: Bool, pencil: List<Grade>?, struck: [Grade]) -> Text {

@@ -116,11 +116,11 @@ fn describe(sheet: Sheet, house: House) -> Text {
 }
 
 fn struck_entries(sheet: Sheet, to: House) -> List<House> {
-  sheet.street.neighbors(to).filter(from => sheet.strikes.has(:step(from, to)))
+  sheet.street.neighbors(to).filter(from => sheet.is_struck(:step(from, to)))
 }
 
 fn struck_exits(sheet: Sheet, from: House) -> List<House> {
-  sheet.street.neighbors(from).filter(to => sheet.strikes.has(:step(from, to)))
+  sheet.street.neighbors(from).filter(to => sheet.is_struck(:step(from, to)))
 }
 
 // As in ", not to B1 or A2".
