@@ -5,7 +5,15 @@ import ./game
 import ./keys { focus_cursor }
 import ./pen
 
-pub type Command = hint | undo | redo | start_over | pencil | strike | help | go_to(panel: game.Panel)
+pub type Command =
+  | hint
+  | undo
+  | redo
+  | start_over
+  | pencil
+  | strike
+  | help
+  | go_to(panel: game.Panel)
 
 pub const all: List<shortcuts.Command<Command>> = [
   shortcuts.Command { id: :go_to(:map(:before)), label: "Go to the Before map", keys: "b" },

@@ -80,9 +80,10 @@ pub fn read_struck_steps(tab: BrowserTab) -> Text {
   for index in 1..=tab.count(css(".struck-steps > *")) {
     placing = tab.attribute(css(".struck-steps > :nth-child({index})"), "transform")
       else panic("a sign is placed")
-    numbers = placing.replace("translate(", "").replace(".0", "").replace("rotate(", "").replace(")", "")
-    [some(x), some(y), some(degrees)] = numbers.words().list().map(word => word.to_int())
-      else panic("the sign is at {placing}")
+    numbers =
+      placing.replace("translate(", "").replace(".0", "").replace("rotate(", "").replace(")", "")
+    [some(x), some(y), some(degrees)] =
+      numbers.words().list().map(word => word.to_int()) else panic("the sign is at {placing}")
     (east, south) = [(50, 0), (0, 50), (-50, 0), (0, -50)][(degrees / 90).floor_mod(4)]
     steps.push("{house_named(x - east, y - south)}>{house_named(x + east, y + south)}")
   }

@@ -69,8 +69,8 @@ data Reader {
   ruled_out: List<Int> = [],
 }
 
-// Expects every clause to be true, and returns their shapes. `move` is what the hint would write, rub
-// out or lift the strike from.
+// Expects every clause to be true, and returns their shapes. `move` is what the hint would write,
+// rub out or lift the strike from.
 pub fn check_words(board: Board, move: Fact, subject: House, text: Str) -> List<Text> {
   var reader = Reader {
     sheet: board.sheet,
@@ -102,8 +102,11 @@ fn Reader.agrees(edit self, clause: Clause) -> Bool {
   grades = clause.grades.first() else []
   is_wrong = not @move.is_true_of(heist)
   match clause.shape.trim() {
-    "Something has gone astray" =>
-      if is_wrong { @sheet.facts().has(@move) } else { @sheet.strikes.has(@move) }
+    "Something has gone astray" => if is_wrong {
+      @sheet.facts().has(@move)
+    } else {
+      @sheet.strikes.has(@move)
+    }
     "Look at @ on the % map" | "Look again at @ on the % map" =>
       here == subject and @move is :grade(spot, _) and spot == place
     "Look at @ on the street" | "Look again at @ on the street" => here == subject

@@ -20,7 +20,8 @@ pub fn scribbled(puzzle: Puzzle, right: Size, blind: Size, edit rng: Rng) -> Boa
 pub fn with_strikes(board: Board, right: Size, wrong: Size, edit rng: Rng) -> Board {
   puzzle = board.puzzle
   untrue = all_facts(puzzle).filter(fact => not fact.is_true_of(puzzle.heist))
-  strikes = rng.sample(untrue, min(right, untrue.size)) + rng.sample(answer_facts(puzzle.heist), wrong)
+  strikes =
+    rng.sample(untrue, min(right, untrue.size)) + rng.sample(answer_facts(puzzle.heist), wrong)
   Board.restore(puzzle, board.entries(), strikes: strikes)
 }
 

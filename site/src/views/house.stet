@@ -79,7 +79,10 @@ pub view Arrowhead(from: House, to: House, ...path) {
 // further over if it has to pass an arrow.
 pub view StruckStep(from: House, to: House, passes_arrow: Bool = false) {
   <g class="struck-step" transform={along_lane(from, to)}>
-    <path d="M-24,0 H5 M-1,-6 L11,6 M-1,6 L11,-6" transform="translate(0 {if passes_arrow { 22 } else { 10 }})"/>
+    <path
+      d="M-24,0 H5 M-1,-6 L11,6 M-1,6 L11,-6"
+      transform="translate(0 {if passes_arrow { 22 } else { 10 }})"
+    />
   </g>
 }
 
