@@ -25,6 +25,22 @@ pub type Board { pub readonly puzzle: Puzzle, pub readonly sheet: Sheet }
     (if @puzzle.clues.before.at(house) is some(clue) { @sheet.before.at(house) == clue })
       and (if @puzzle.clues.after.at(house) is some(clue) { @sheet.after.at(house) == clue })
   }
+  // Nothing is ever both written and struck.
+  claim every fact: Fact { not (@sheet.has(fact) and @sheet.is_struck(fact)) }
+  claim every fact: Fact {
+    if @sheet.is_struck(fact) { is_strikable(@puzzle.clues, fact) }
+  }
+
+// Only a grade that a blank could be given, or a step along one of the street's lanes.
+spec fn is_strikable(clues: Sheet, fact: Fact) -> Bool {
+  street = clues.street
+  match fact {
+    :grade(place, grade) =>
+      street.has(place.house) and grade <= street.top_grade() and clues.grade(place) is none
+    :step(from, to) => street.has(from) and street.has(to) and from.is_beside(to)
+    :visited(_) | :skipped(_) => false
+  }
+}
 
 pub fn Board.new(take puzzle: Puzzle) -> Board { Board { sheet: puzzle.clues, puzzle } }
 
@@ -75,6 +91,20 @@ pub fn Board.play(edit self, move: Move) {
     }
   }
 
+  // Striking never changes a pot, an arrow or a house's mark.
+  claim if move is :strike(_) | :lift(_) {
+    identical(@sheet, Sheet { ..old @sheet, strikes: @sheet.strikes })
+  }
+
+  // A strike only comes by striking it, and only goes by lifting it or writing that very fact.
+  claim every fact: Fact {
+    if (old @sheet).is_struck(fact) {
+      @sheet.is_struck(fact) or move == :lift(fact) or move == :write(fact)
+    } else {
+      not @sheet.is_struck(fact) or move == :strike(fact)
+    }
+  }
+
   match move {
     :write(fact) => if @allows(fact) { @sheet.write(fact) }
     :rub_out(fact) => if @allows(fact) { @sheet.rub_out(fact) }
@@ -101,6 +131,11 @@ pub fn Board.allows(self, fact: Fact) -> Bool {
 
 // Whether this can be struck, or have its strike lifted, as the board stands.
 pub fn Board.can_strike(self, fact: Fact) -> Bool {
+  claim result
+    == (is_strikable(@puzzle.clues, fact)
+      and not @sheet.has(fact)
+      and not (fact is :grade(place, _) and @sheet.grade(place) is not none))
+
   @allows(fact) and match fact {
     :grade(place, _) => @sheet.grade(place) is none
     :step(from, to) => @sheet.route.next(from) != to
@@ -120,26 +155,39 @@ pub fn Board.entries(self) -> List<Fact> {
   @sheet.facts().filter(fact => @allows(fact))
 }
 
-pub spec fn Board.is_listed_by(self, entries: [Fact]) -> Bool {
+spec fn Board.is_listed_by(self, entries: [Fact]) -> Bool {
   every fact: Fact { entries.has(fact) == (@sheet.has(fact) and @allows(fact)) }
+}
+
+pub spec fn Board.is_saved_as(self, entries: [Fact], strikes: [Fact]) -> Bool {
+  @is_listed_by(entries) and every fact: Fact { strikes.has(fact) == @sheet.is_struck(fact) }
 }
 
 // These are played as moves, so even damaged ones can't make a board that's not allowed.
 pub fn Board.restore(puzzle: Puzzle, entries: [Fact], strikes: [Fact] = []) -> Board {
-  // A board's entries bring all of it back.
+  // A board's entries and strikes bring all of it back.
   claim every saved: Board {
-    if saved.puzzle == puzzle and saved.is_listed_by(entries) { result == saved }
+    if saved.puzzle == puzzle and saved.is_saved_as(entries, strikes) { result == saved }
   }
 
   // The strikes go first, since a plot can't be struck once it has a pot.
   var board = Board(puzzle)
-  for strike in strikes { board.play(:strike(strike)) }
+  for at, strike in strikes {
+    invariant identical(board.puzzle, puzzle)
+    invariant identical(board.sheet, Sheet { ..puzzle.clues, strikes: board.sheet.strikes })
+    invariant every fact: Fact {
+      board.sheet.is_struck(fact) == (strikes[..at].has(fact) and is_strikable(puzzle.clues, fact))
+    }
+
+    board.play(:strike(strike))
+  }
 
   for at, entry in entries {
     invariant every saved: Board {
-      if saved.puzzle == puzzle and saved.is_listed_by(entries) {
+      if saved.puzzle == puzzle and saved.is_saved_as(entries, strikes) {
         every fact: Fact {
           board.sheet.has(fact) == (puzzle.clues.has(fact) or entries[..at].has(fact))
+            and board.sheet.is_struck(fact) == strikes.has(fact)
         }
       }
     }
@@ -148,7 +196,7 @@ pub fn Board.restore(puzzle: Puzzle, entries: [Fact], strikes: [Fact] = []) -> B
   }
 
   prove every saved: Board {
-    if saved.puzzle == puzzle and saved.is_listed_by(entries) { board.sheet == saved.sheet }
+    if saved.puzzle == puzzle and saved.is_saved_as(entries, strikes) { board.sheet == saved.sheet }
   } by {
     sheets_are_equal(board.sheet, saved.sheet)
   }
@@ -160,7 +208,7 @@ pub fn Board.first_mistake(self) -> Fact? {
   claim if result is some(fact) {
     @sheet.has(fact) and not fact.is_true_of(@puzzle.heist)
   } else {
-    @sheet.fits(@puzzle.heist)
+    @sheet.fits_as_written(@puzzle.heist)
   }
 
   houses = @sheet.street.houses()
@@ -170,6 +218,12 @@ pub fn Board.first_mistake(self) -> Fact? {
 }
 
 pub fn Board.first_wrong_strike(self) -> Fact? {
+  claim if result is some(fact) {
+    @sheet.is_struck(fact) and fact.is_true_of(@puzzle.heist)
+  } else {
+    @sheet.has_no_wrong_strike(@puzzle.heist)
+  }
+
   @sheet.street.houses().filter_map(house => @sheet.wrong_strike_at(house, @puzzle.heist)).first()
 }
 

@@ -41,6 +41,7 @@ pub fn Casebook.record(edit self, case: Case, board: Board) {
   claim every other: Case {
     if other != case {
       @unfinished.get(other) == (old @unfinished).get(other)
+        and @strikes.get(other) == (old @strikes).get(other)
         and @solved.has(other) == (old @solved).has(other)
     }
   }
@@ -74,7 +75,7 @@ pub fn Casebook.board_for(self, case: Case, take puzzle: Puzzle) -> Board {
 }
 
 spec fn Casebook.has_work(self, case: Case, board: Board) -> Bool {
-  @unfinished.get(case) is some(entries) and board.is_listed_by(entries)
+  @unfinished.get(case) is some(entries) and board.is_saved_as(entries, @strikes.get(case) else [])
 }
 
 pub fn Casebook.first_unsolved(self, from: Case) -> Case {

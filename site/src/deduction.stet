@@ -135,6 +135,11 @@ pub fn options(sheet: Sheet, place: Place) -> List<Grade> {
 
   claim result.all_distinct(grade => grade)
 
+  // A struck grade is no pencil mark.
+  claim if sheet.grade(place) is none {
+    every grade in result { not sheet.is_struck(:grade(place, grade)) }
+  }
+
   sheet.street.grades().filter(grade => could_hold(sheet, place, grade))
 }
 

@@ -17,9 +17,9 @@ pub type Fault =
   | left_out_of_loop(house: House)
 
 pub fn faults_in(sheet: Sheet) -> List<Fault> {
-  // If nothing that's written is wrong, nothing is red.
+  // If nothing that's written is wrong, nothing is red, whatever is struck.
   claim every heist: Heist {
-    if sheet.fits(heist) { result.is_empty() }
+    if sheet.fits_as_written(heist) { result.is_empty() }
   }
 
   // A player who seems to have finished, and hasn't, is shown where to look.
@@ -32,7 +32,7 @@ pub fn faults_in(sheet: Sheet) -> List<Fault> {
   houses = sheet.street.houses()
   round = sheet.route.closed_loop(sheet.street)
   prove every heist: Heist {
-    if sheet.fits(heist) and round is some(closed) {
+    if sheet.fits_as_written(heist) and round is some(closed) {
       every house: House {
         if heist.visits(house) { closed.has(house) }
       }
@@ -124,7 +124,7 @@ fn without_blanks(map: Grid<Grade?>) -> Grid<Grade> {
 
 fn repeat_at(sheet: Sheet, place: Place) -> Fault? {
   claim every heist: Heist {
-    if sheet.fits(heist) { result is none }
+    if sheet.fits_as_written(heist) { result is none }
   }
 
   grade = try sheet.grade(place)
@@ -133,7 +133,7 @@ fn repeat_at(sheet: Sheet, place: Place) -> Fault? {
 
 fn fault_in_step(sheet: Sheet, from: House) -> Fault? {
   claim every heist: Heist {
-    if sheet.fits(heist) { result is none }
+    if sheet.fits_as_written(heist) { result is none }
   }
 
   to = try sheet.route.next(from)

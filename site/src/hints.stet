@@ -16,6 +16,8 @@ pub fn Hint.fact(self) -> Fact {
 
 // What the hint offers to do.
 pub fn Hint.move(self) -> Move {
+  claim result is not :strike(_)
+
   match self {
     :mistake(fact) => :rub_out(fact)
     :wrong_strike(fact) => :lift(fact)
@@ -40,6 +42,10 @@ pub fn hint_for(board: Board, near: House) -> Hint? {
   // A hint never leads a player astray, or has them rub out something that's right.
   claim if result is some(:next(found)) { found.fact.is_true_of(board.puzzle.heist) }
   claim if result is some(:mistake(fact)) { not fact.is_true_of(board.puzzle.heist) }
+  claim if result is some(:wrong_strike(fact)) { fact.is_true_of(board.puzzle.heist) }
+
+  // Nothing is deduced from a board that has a mistake or a wrong strike.
+  claim if result is some(:next(_)) { board.sheet.fits(board.puzzle.heist) }
 
   // There's always a hint to give, and it's always news.
   claim result is not none or board.is_solved()
@@ -48,9 +54,11 @@ pub fn hint_for(board: Board, near: House) -> Hint? {
   }
 
   claim if result is some(:mistake(fact)) { board.sheet.has(fact) }
+  claim if result is some(:wrong_strike(fact)) { board.sheet.is_struck(fact) }
 
   // The move that it offers is never refused.
   claim if result is some(hint) { board.allows(hint.fact()) }
+  claim if result is some(:wrong_strike(fact)) { board.can_strike(fact) }
 
   if board.first_mistake() is some(fact) { return :mistake(fact) }
 

@@ -37,9 +37,18 @@ pub spec fn knows(sheet: Sheet, fact: Fact) -> Bool {
   }
 }
 
-// Both sheets are true of the heist, and `more` knows all that's written on `less`.
+// Both sheets are true of the heist, and `more` knows all that's written or struck on `less`.
 pub spec fn covers(more: Sheet, less: Sheet, heist: Heist) -> Bool {
-  more.fits(heist) and less.fits(heist) and every house: House { covers_at(more, less, house) }
+  more.fits(heist)
+    and less.fits(heist)
+    and has_strikes_of(more, less)
+    and every house: House { covers_at(more, less, house) }
+}
+
+spec fn has_strikes_of(more: Sheet, less: Sheet) -> Bool {
+  every fact: Fact {
+    if less.is_struck(fact) { more.is_struck(fact) }
+  }
 }
 
 spec fn covers_at(more: Sheet, less: Sheet, house: House) -> Bool {
@@ -121,7 +130,7 @@ pub spec fn advances(from: Sheet, to: Sheet, side: Side) -> Bool {
 
 // `to` has nothing new on it but this fact.
 pub spec fn adds_only(from: Sheet, to: Sheet, fact: Fact) -> Bool {
-  from.street == to.street and every other: Fact {
+  from.street == to.street and has_strikes_of(from, to) and every other: Fact {
     if to.has(other) { from.has(other) or other == fact }
   }
 }
@@ -140,7 +149,7 @@ pub proof fn stays_covered(stuck: Sheet, from: Sheet, to: Sheet, heist: Heist, f
 }
 
 proof fn covers_facts(more: Sheet, less: Sheet, heist: Heist) {
-  require more.fits(heist) and less.street == more.street
+  require more.fits(heist) and less.street == more.street and has_strikes_of(more, less)
   require every fact: Fact {
     if less.has(fact) { knows(more, fact) and fact.is_true_of(heist) }
   }

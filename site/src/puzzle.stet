@@ -18,6 +18,7 @@ pub type Puzzle {
 }
   // The clues are true, and give away nothing of the route.
   claim @clues.fits(@heist) and every house: House { @clues.route.visit(house) == :unknown }
+  claim @clues.strikes.is_empty()
   // There's only one answer.
   claim every other: Heist {
     if @clues.fits(other) { is_same_night(other, @heist) }
@@ -63,6 +64,7 @@ pub fn Puzzle.of(heist: Heist, given: [Place]) -> Puzzle? {
 
 pub fn clues_at(heist: Heist, given: [Place]) -> Sheet {
   claim result.fits(heist) and every house: House { result.route.visit(house) == :unknown }
+  claim result.strikes.is_empty()
 
   var clues = Sheet { street: heist.street }
   for place in given {

@@ -130,9 +130,10 @@ pub spec fn Sheet.has(self, fact: Fact) -> Bool {
   }
 }
 
-// There's nothing more to a sheet than its facts.
+// There's nothing more to a sheet than its facts and its strikes.
 pub proof fn sheets_are_equal(a: Sheet, b: Sheet) {
   require a.street == b.street and every fact: Fact { a.has(fact) == b.has(fact) }
+  require every fact: Fact { a.is_struck(fact) == b.is_struck(fact) }
   claim a == b
 
   prove every house: House {
@@ -218,8 +219,18 @@ pub fn Sheet.wrong_strike_at(self, house: House, heist: Heist) -> Fact? {
   if @is_struck(step) { step } else { none }
 }
 
-// Nothing that's written here is false of the heist.
+// Nothing that's written here is false of the heist, and nothing that's struck is true of it.
 pub spec fn Sheet.fits(self, heist: Heist) -> Bool {
+  @fits_as_written(heist) and @has_no_wrong_strike(heist)
+}
+
+pub spec fn Sheet.has_no_wrong_strike(self, heist: Heist) -> Bool {
+  every fact: Fact {
+    if @is_struck(fact) { not fact.is_true_of(heist) }
+  }
+}
+
+pub spec fn Sheet.fits_as_written(self, heist: Heist) -> Bool {
   @street == heist.street and every house: House { @fits_at(heist, house) }
 }
 
