@@ -173,7 +173,6 @@ pub fn Board.restore(puzzle: Puzzle, entries: [Fact], strikes: [Fact] = []) -> B
   // The strikes go first, since a plot can't be struck once it has a pot.
   var board = Board(puzzle)
   for at, strike in strikes {
-    invariant identical(board.puzzle, puzzle)
     invariant identical(board.sheet, Sheet { ..puzzle.clues, strikes: board.sheet.strikes })
     invariant every fact: Fact {
       board.sheet.is_struck(fact) == (strikes[..at].has(fact) and is_strikable(puzzle.clues, fact))

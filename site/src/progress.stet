@@ -240,6 +240,8 @@ proof fn knows_whole_route(sheet: Sheet, heist: Heist, round: List<House>, fact:
 
   has_one_loop(heist, round)
   prove every house in round { sheet.route.next(house) is not none }
+
+  // A house outside the loop would still have a deduction, unless it's marked or needs no mark.
   house = fact.house()
   prove deduce_route(sheet, house) is none or needs_no_mark(sheet, house) by {
     unfold is_stuck(sheet, :route)
@@ -260,12 +262,12 @@ proof fn keeps_route_deduction(more: Sheet, less: Sheet, heist: Heist, house: Ho
         and (obstacle(less, other, house) is none or obstacle(more, other, house) is not none)
     }
   } by {
+    // Once for the way out, and once for the way in.
     keeps_obstacle(more, less, heist, house, other)
     keeps_obstacle(more, less, heist, other, house)
   }
 
   narrows_pots(more, less, heist, house, house, 0)
-  prove less.route.closed_loop(less.street) is none and more.route.closed_loop(more.street) is none
   prove every to in ways_out(more, house) { ways_out(less, house).has(to) }
   prove every from in ways_in(more, house) { ways_in(less, house).has(from) }
   if ways_out(less, house) is [to] { at_most(ways_out(more, house), to) }
@@ -275,6 +277,7 @@ proof fn keeps_route_deduction(more: Sheet, less: Sheet, heist: Heist, house: Ho
   found = deduce_route(less, house) else return
   prove found.fact.is_true_of(heist)
   if less.route.visit(house) == :unknown {
+    // The deduction is a mark, and `more` would make it too if it had none.
     prove found.fact == :visited(house) or found.fact == :skipped(house)
     prove more.route.visit(house) != :unknown
   } else {
@@ -329,5 +332,6 @@ proof fn has_one_trail(route: Route, a: [House], b: [House]) {
     and (route.next(b[b.size - 1]) is none or route.has_loop(b))
   claim a == b
 
+  // They agree house by house, so they end together.
   prove every stop in 0..min(a.size, b.size) { a[stop] == b[stop] }
 }

@@ -179,7 +179,6 @@ fn write_down(edit sheet: Sheet, fact: Fact) {
     stays_covered(stuck, old sheet, sheet, heist, fact)
   }
 
-  prove advances(old sheet, sheet, fact.side())
   prove every start: Sheet {
     if advances(start, old sheet, fact.side()) { advances(start, sheet, fact.side()) }
   } by {
