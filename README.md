@@ -13,7 +13,7 @@ It's written in Stet, whose pages are experimental. It has only been tried in Ch
 
 - **On a map,** pick a blank and then a pot from the shelf, or use the arrow keys and the digits.
 - **On the street,** drag from house to house, the way that he went. A drag that cuts a corner leaves a gap there. Tap an arrow, or drag against it, to rub it out. Tap a house to note that he called there or skipped it. Each house's windows show its two grades.
-- **Hint** says where to look, then why, and then makes the move. It scrolls the house or plot into sight, clear of the desk. **Pencil** shows what each blank could hold. `?` lists the keys.
+- **Hint** says where to look, then why, and then makes the move. It scrolls the house or plot into sight, clear of the desk. On a phone the desk stays in sight while a hint shows, however short the window. **Pencil** shows what each blank could hold. `?` lists the keys.
 
 There are four streets, from 4×4 to 6×6, each with numbered cases. A case's address always gives the same puzzle, so it can be shared. Your work is saved in the browser.
 
@@ -26,7 +26,7 @@ Turn on **Strike**, or press X, to note what you've ruled out. It's off whenever
 - **Striking the same thing again** lifts the strike, and so does writing that grade or drawing that step. A pot hides its plot's other strikes until it's rubbed out.
 - Striking does nothing on a filled plot, or along an arrow the way that it points. Taps, Space, Delete, Rub out and "Write it in" work as they do with Strike off.
 - Strikes are undone, saved, shared between tabs and cleared like other work. They're never red, don't change what is, and have no say in whether a case is solved.
-- **Hints** build on right strikes, and never offer one. Striking part of the answer is a mistake, which they point out after any wrong pots, arrows and marks. They name a strike only where nothing else rules the thing out.
+- **Hints** build on right strikes, and never offer one. Striking part of the answer is a mistake, which they point out after any wrong pots, arrows and marks. They say "you struck" only where nothing else rules the thing out, and leave out a row and column that have no pots.
 
 ### With a screen reader
 
@@ -80,14 +80,17 @@ The proofs are about the rules' files, and about calls that return. None says wh
 - A board counts as solved exactly when its maps and its route keep rules 1 to 4.
 - No move changes a clue, and a drawn route never forks, merges or leaps.
 - Anything true can be written, and anything that the player wrote can be rubbed out. Writing removes only what contradicts it. Rubbing out removes nothing else.
-- If nothing on the board is wrong, no fault is found, so there's nothing to show in red.
+- Nothing is ever both written and struck, and striking or lifting never changes a pot, an arrow or a mark.
+- Any grade can be struck from a blank, and any step that isn't drawn can be struck. Nothing else can. A strike goes only when it's lifted, or when that very grade or step is written.
+- If nothing that's written is wrong, no fault is found, whatever is struck. So there's nothing to show in red.
 - If both maps are full and a loop is closed, but the case isn't solved, a fault is found at some pot, arrow or house. Until then, a wrong entry may show no red.
 
 **Hints**
 
-- Each of the solver's deductions is true of every answer that fits what's been written, so none is a guess.
-- An unsolved board always has a hint, whatever marks and mistakes are on it, and the board allows the move that it offers.
+- Each of the solver's deductions is true of every answer that fits what's been written and struck, so none is a guess.
+- An unsolved board always has a hint, whatever marks, strikes and mistakes are on it, and the board allows the move that it offers.
 - The fact that a hint offers follows from what's on the board, is true of the answer, and isn't written yet. What a hint calls a mistake is on the board, and is one.
+- No hint deduces anything while part of the answer is struck, and none offers to strike. A strike that a hint calls wrong is one, and no pot hides it.
 
 **The replay**
 
@@ -97,7 +100,7 @@ The proofs are about the rules' files, and about calls that return. None says wh
 
 **Saving**
 
-- An unsolved board that's recorded in the casebook comes back from it exactly.
+- An unsolved board that's recorded in the casebook comes back from it exactly, with all its strikes.
 - Recording one case's work changes no other case, and never forgets that a case was solved.
 - A case that the casebook has no record of opens with just its clues.
 
@@ -108,7 +111,7 @@ A *turn* is a spell of writing on the maps, or on the street. Marking a house as
 - **By the deductions that the hints use, it takes at least four turns,** in any order and starting from either side. The harder streets take at least six, eight and twelve. Each of those deductions adds one fact, from what's already written down.
 - **Neither side is settled by its own rules,** however far a player reasons. Each map has a second way to be filled in if the route is ignored, and a second loop suits the clues if rule 4 is ignored.
 
-So everyone needs both the maps and the route. But nothing stops a player from taking fewer turns by keeping facts in their head, or by reasoning that the hints don't use. In particular, the second loop may not survive the pencil marks, which apply rule 4. A search that runs with the tests finds these cases in which the opening pencil marks leave only one loop:
+So everyone needs both the maps and the route. But nothing stops a player from taking fewer turns by keeping facts in their head, or as strikes, or by reasoning that the hints don't use. In particular, the second loop may not survive the pencil marks, which apply rule 4. A search that runs with the tests finds these cases in which the opening pencil marks leave only one loop:
 
 | Street | Cases searched | Cases with only one loop |
 |-|-|-|
@@ -123,13 +126,13 @@ A search that isn't among the tests counted turns without the marks, using the h
 
 - That making a puzzle ends, that it's the size that its street says, and that it can be solved in just its number of turns.
 - That a case number keeps its puzzle. The clues and answers are pinned for the first 1,000 cases of the Mews, 500 of the Lane, 200 of the Crescent and 100 of the Square, and for seven large numbers on each.
-- A hint's words. A reader takes them apart and checks each clause against the board, on generated boards that have marks and mistakes.
-- Which hint comes first, and that following the hints reaches the end.
-- Just which pots, arrows and houses are red, and the words for each fault.
+- A hint's words. A reader takes them apart and checks each clause against the board, on generated boards that have marks, strikes and mistakes.
+- Which hint comes first, that the hints make use of right strikes, and that following them reaches the end. With nothing struck, the hints for 100 boards are pinned as they were before there were strikes.
+- Just which pots, arrows and houses are red, that strikes don't change which, and the words for each fault.
 - What a screen reader is told. Every plot's name and every house's announcement is compared with what's drawn, on generated boards of each street. The tests read that text from the page, and it hasn't been tried with a real screen reader.
 - The replay's captions and timing, and the paths that the pots take as they're swapped.
-- Writing the casebook to the browser and reading it back, sharing it between tabs, and that a solved case comes back solved.
-- All that the page draws, that it fits the window, the pointer and the keys, Undo and links.
+- Writing the casebook to the browser and reading it back, sharing it between tabs, opening an earlier version's, and that a solved case comes back solved.
+- All that the page draws, that it fits the window, that a hint's house is in sight, the pointer and the keys, the Strike switch, Undo and links.
 
 Indexes, arithmetic and a few `require`s are checked at run time wherever the compiler hasn't proved them. Nothing claims that the page never panics.
 
@@ -140,7 +143,7 @@ It's all in site/src.
 | Files | What they have |
 |-|-|
 | street, heist | The grid, and rules 1 to 4 |
-| route, sheet, board, faults | What's been written down, a player's moves, and the rules that those break |
+| route, sheet, board, faults | What's been written down and struck out, a player's moves, and the rules that those break |
 | deduction, solver, hints, wording | The reasoning, which both tests the clues and gives the hints |
 | progress, turns | Proofs only: knowing more never loses a deduction, and so no order of them beats the solver |
 | rounds, planner, decoys, puzzle, setter | Making puzzles |
