@@ -17,6 +17,15 @@ It's written in Stet, whose pages are experimental. It has only been tried in Ch
 
 There are four streets, from 4×4 to 6×6, each with numbered cases. A case's address always gives the same puzzle, so it can be shared. Your work is saved in the browser.
 
+### Asking about one house
+
+**Hint here**, or Shift+H, asks about the house that's picked out. A solved case doesn't have it.
+
+- **It gives a deduction about that house,** if one can be made from what's on the board, whatever Hint would have said first. A deduction is about the house that its nudge names. It tries the panel that you're on, then the Before map, the After map and the street. That includes marking a house outside the closed loop, which Hint doesn't bother with once the house has both its pots.
+- **From there it's an ordinary hint,** and Hint or H goes on to "Why?" and "Write it in". Hint here never does. It always asks afresh, and replaces any hint that's showing.
+- **If there's no such deduction,** it says "Nothing more can be worked out about B3 for now.", and rings nothing. That doesn't mean that the house is right. The words go when the board changes or another hint is asked for, and Undo doesn't bring them back.
+- **It never builds on a mistake.** A deduction is passed over unless it would be made, and explained in the same words, with every wrong pot, arrow, mark and strike taken away. If that passes over them all, it points out the mistake that Hint would. A mistake that has no bearing on the deduction isn't mentioned.
+
 ### Striking out
 
 Turn on **Strike**, or press X, to note what you've ruled out. It's off whenever a case opens.
@@ -49,12 +58,14 @@ The brief left three things open, and they were decided like this:
 - The route has a direction, and at least four houses. Two neighbors swapping pots isn't a loop.
 - A visited house can end with the grade that it began with.
 
-Five more rules always have to hold:
+Seven more rules always have to hold:
 
 - A street and a case number give the same puzzle for good, since links and saved work name nothing else.
 - Unfinished work comes back just as it was left, including a house's mark that an arrow hides and the strikes that a pot hides. Work that an earlier version saved still opens.
 - Nothing is ever both written and struck, and striking never changes a pot, an arrow or a house's mark.
 - Whatever is struck, an unsolved board has a hint, and no hint builds on a wrong strike.
+- Pressing Hint here never changes the board, the saved work or what Undo would do.
+- A player who never presses Hint here gets the same hints as before it was added.
 - On any board, a screen reader is told the pencil marks, strikes, arrows and red that are drawn at the place it's on, and none that aren't. Arrows are told on the street. Their tracings on the maps lie between the plots, and aren't in a plot's name.
 
 ## Limits
