@@ -2,7 +2,7 @@
 import page
 import ./game
 import ./hints { Hint, hint_for }
-import ./sheet { Sheet }
+import ./sheet { Panel, Sheet }
 import ./street { House }
 
 pub data Advice { sheet: Sheet, hint: Hint, is_explained: Bool = false }
@@ -30,7 +30,7 @@ pub fn go_on() {
 fn nudge() {
   hint = hint_for(game.board, game.cursor) else panic("an unsolved board always has a hint")
   @latest = Advice { sheet: game.sheet, hint }
-  game.select(panel_of(hint), hint.subject())
+  game.select(hint.fact().panel(), hint.subject())
 }
 
 // Pixels to spare around a house or a plot, for its ring.
@@ -52,11 +52,7 @@ action bring_into_sight() {
   Window.scroll("html", 0, (distance - whole.y).round().to_int() else return)
 }
 
-pub fn points_at(panel: game.Panel, house: House) -> Bool {
+pub fn points_at(panel: Panel, house: House) -> Bool {
   hint = @advice?.hint else return false
-  panel == panel_of(hint) and house == hint.subject()
-}
-
-fn panel_of(hint: Hint) -> game.Panel {
-  if hint.fact() is :grade(place, _) { :map(place.time) } else { :street }
+  panel == hint.fact().panel() and house == hint.subject()
 }

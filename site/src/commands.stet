@@ -4,6 +4,7 @@ import ./coach
 import ./game
 import ./keys { focus_cursor }
 import ./pen
+import ./sheet { Panel }
 
 pub type Command =
   | hint
@@ -13,7 +14,7 @@ pub type Command =
   | pencil
   | strike
   | help
-  | go_to(panel: game.Panel)
+  | go_to(panel: Panel)
 
 pub const all: List<shortcuts.Command<Command>> = [
   shortcuts.Command { id: :go_to(:map(:before)), label: "Go to the Before map", keys: "b" },

@@ -4,20 +4,18 @@ import extra/undo { History }
 import ./board { Board, Move }
 import ./casebook { Case, Casebook }
 import ./faults { faults_in }
-import ./heist { Time }
 import ./puzzle { Puzzle }
 import ./setter { set_puzzle }
-import ./sheet { Fact, Place }
+import ./sheet { Fact, Panel, Place }
 import ./street { Direction, Grade, House }
-
-// One house is picked out on all three panels, and the keys act on it in just one of them.
-pub type Panel = map(time: Time) | street
 
 // This stands in, unseen, until the first case is opened.
 const placeholder = set_puzzle(:mews, 1)
 
 pub var case: Case? = none
 pub var board = Board(placeholder)
+
+// One house is picked out on all three panels, and the keys act on it in just one of them.
 pub var cursor = House { row: 0, column: 0 }
 pub var panel = Panel.map(:before)
 

@@ -27,6 +27,13 @@ pub fn Fact.side(self) -> Side {
   if self is :grade(_, _) { :maps } else { :route }
 }
 
+// Where a fact is written.
+pub type Panel = map(time: Time) | street
+
+pub fn Fact.panel(self) -> Panel {
+  if self is :grade(place, _) { :map(place.time) } else { :street }
+}
+
 // For a step, this is where it starts.
 pub fn Fact.house(self) -> House {
   match self {
