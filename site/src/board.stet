@@ -226,6 +226,26 @@ pub fn Board.first_wrong_strike(self) -> Fact? {
   @sheet.street.houses().filter_map(house => @sheet.wrong_strike_at(house, @puzzle.heist)).first()
 }
 
+// The board as it would be with each wrong pot, arrow and mark rubbed out, and each wrong strike
+// lifted.
+pub fn Board.without_mistakes(self) -> Board {
+  claim identical(result.puzzle, @puzzle) and result.sheet.fits(@puzzle.heist)
+  claim if @sheet.fits(@puzzle.heist) { identical(result, self) }
+
+  // All that's right stays, and nothing is added.
+  claim every fact: Fact {
+    result.sheet.has(fact) == (@sheet.has(fact) and fact.is_true_of(@puzzle.heist))
+      and result.sheet.is_struck(fact)
+        == (@sheet.is_struck(fact) and not fact.is_true_of(@puzzle.heist))
+  }
+
+  var board = self
+  while board.first_mistake() is some(fact) { board.play(:rub_out(fact)) }
+  while board.first_wrong_strike() is some(fact) { board.play(:lift(fact)) }
+
+  board
+}
+
 // A board is solved exactly when what's written on it is a heist that keeps the rules. Such a heist
 // agrees with the clues, and only one does, so it's enough to compare with that one.
 pub fn Board.is_solved(self) -> Bool {

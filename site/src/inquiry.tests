@@ -1,0 +1,140 @@
+import random
+import ./board { Move }
+import ./hints { deductions }
+import ./reader { check_words }
+import ./samples { after_at, at, before_at }
+import ./scribbles { scribbled, with_strikes }
+import ./setter { Level, set_puzzle }
+import ./sheet { Fact, answer_facts }
+import ./wording { nudge }
+
+const first_case = set_puzzle(:mews, 1)
+const panels: List<Panel> = [:map(:before), :map(:after), :street]
+
+fn after_moves(moves: [Move]) -> Board {
+  var board = Board(first_case)
+  for move in moves { board.play(move) }
+
+  board
+}
+
+fn offered(board: Board, house: Str, panel: Panel) -> Move? {
+  hint_about(board, at(house), panel).map(hint => hint.move())
+}
+
+test "the player's panel is tried first, and then Before, After and the street" {
+  (before, after) = (Fact.grade(before_at("A1"), 3), Fact.grade(after_at("A1"), 3))
+  var board = after_moves([
+    :strike(:grade(before_at("A1"), 1)),
+    :strike(:grade(after_at("A1"), 2)),
+  ])
+  expect offered(board, "A1", :map(:after)) == :write(after)
+  expect offered(board, "A1", :street) == :write(before)
+  board.play(:write(before))
+  expect offered(board, "A1", :map(:before)) == :write(after)
+}
+
+test "a step that's the only way in is about the house that it leads to" {
+  board = after_moves([:write(:visited(at("A2")))])
+  expect offered(board, "A1", :street) is none
+  expect offered(board, "A2", :street) == :write(:step(at("A1"), at("A2")))
+}
+
+test "a house outside the closed loop can be asked about, though it has both its pots" {
+  steps = answer_facts(first_case.heist).filter(fact => fact is :step(_, _))
+  board = after_moves(steps.map(step => Move.write(step)))
+  expect offered(board, "D4", :street) == :write(:skipped(at("D4")))
+}
+
+test "a deduction that rests on a wrong strike, pot or mark gives way to the mistake" {
+  three = Fact.grade(before_at("A1"), 3)
+  expect offered(after_moves([:strike(three)]), "A1", :map(:before)) == :lift(three)
+  pot = Fact.grade(before_at("B1"), 3)
+  expect offered(after_moves([:write(pot)]), "A1", :map(:before)) == :rub_out(pot)
+  mark = Fact.skipped(at("B2"))
+  expect offered(after_moves([:write(mark)]), "B2", :map(:after)) == :rub_out(mark)
+}
+
+test "so does a true deduction whose explanation would quote a wrong strike" {
+  var board = after_moves([:write(:visited(at("B3")))])
+  expect offered(board, "B3", :street) == :write(:step(at("B3"), at("B4")))
+
+  // It would now say that A3 ended with a 2 or 3.
+  five = Fact.grade(after_at("A3"), 5)
+  board.play(:strike(five))
+  expect deduce_on(board.sheet, :street, at("B3"))?.fact == :step(at("B3"), at("B4"))
+  expect offered(board, "B3", :street) == :lift(five)
+}
+
+test "a deduction that rests on a mistake is passed over for one that doesn't" {
+  board = after_moves([:strike(:grade(before_at("A1"), 3)), :strike(:grade(after_at("A1"), 2))])
+  expect deduce_on(board.sheet, :map(:before), at("A1"))?.fact == :grade(before_at("A1"), 1)
+  expect offered(board, "A1", :map(:before)) == :write(:grade(after_at("A1"), 3))
+}
+
+test "a mistake that has no bearing on the house makes no difference" {
+  for mistake in [Move.strike(:grade(before_at("A1"), 3)), :write(:grade(after_at("B3"), 3))] {
+    expect offered(after_moves([mistake]), "D2", :street) == :write(:skipped(at("D2")))
+    expect offered(after_moves([mistake]), "C3", :street) is none
+  }
+}
+
+// The ticket's rule, going by the words of every nudge that could be given.
+fn named_by_nudges(sheet: Sheet, house: House, panel: Panel) -> List<Hint> {
+  all = deductions(sheet).map(found => Hint.next(found))
+  ([panel] + panels).flat_map(tried => {
+    where = if tried is :map(time) { "the {time.title} map" } else { "the street" }
+    all.filter(hint => {
+      hint.subject() == house and nudge(sheet, hint).ends_with("Look at {house.name()} on {where}.")
+    })
+  })
+}
+
+test "on a board with no mistakes, it gives the first deduction whose nudge names the house" (
+  level: Level,
+  seed: u16,
+) {
+  set_time_limit(120s)
+  var rng = random.new(seed)
+  written = scribbled(set_puzzle(level, seed), rng.below(40), 0, edit rng)
+  board = with_strikes(written, rng.below(100), 0, edit rng)
+  for house in board.sheet.street.houses() {
+    panel = panels[rng.below(3)]
+    expect hint_about(board, house, panel) == named_by_nudges(board.sheet, house, panel).first()
+  }
+}
+
+test "on a board with mistakes, an explanation is true of it both with them and without" (
+  level: Level,
+  seed: u16,
+) {
+  set_time_limit(120s)
+  var rng = random.new(seed)
+  written = scribbled(set_puzzle(level, seed), rng.below(40), rng.below(6), edit rng)
+  board = with_strikes(written, rng.below(100), rng.below(4), edit rng)
+  heist = board.puzzle.heist
+  right = Board.restore(
+    board.puzzle,
+    board.entries().filter(fact => fact.is_true_of(heist)),
+    strikes: board.sheet.strikes.keys().filter(fact => not fact.is_true_of(heist)),
+  )
+  expect board.without_mistakes() == right
+  for house in board.sheet.street.houses() {
+    panel = panels[rng.below(3)]
+    possible = named_by_nudges(board.sheet, house, panel)
+    answer = hint_about(board, house, panel)
+    expect (answer is none) == possible.is_empty()
+    hint = answer else continue
+    unaffected = named_by_nudges(right.sheet, house, panel).filter(other => {
+      possible.has(other) and explain(board.sheet, other) == explain(right.sheet, other)
+    })
+
+    expect answer == if unaffected.is_empty() { hint_for(board, house) } else { unaffected.first() }
+    if hint is not :next(_) { continue }
+    expect hint.fact().is_true_of(heist)
+    explanation = explain(board.sheet, hint)
+    for text in [explanation.summary] + explanation.details {
+      for judged in [board, right] { _ = check_words(judged, hint.fact(), house, text) }
+    }
+  }
+}
