@@ -23,8 +23,8 @@ fn press(event: KeyEvent) {
   if @listener.press(event, commands.all) is some(command) {
     commands.run(command)
 
-    // The focus follows a hint's cursor only here, since the Hint button has to keep it.
-    if command == :hint and not game.is_solved { keys.focus_cursor() }
+    // The focus follows a hint's cursor only here, since a button that's pressed has to keep it.
+    if command is :hint | :hint_here and not game.is_solved { keys.focus_cursor() }
   } else if keys.press_at_cursor(event) {
     event.prevent_default()
   }
@@ -53,7 +53,7 @@ view Table() {
     <div class="controls">
       if game.is_solved { <ReplayControls/> } else { <Shelf/> }
     </div>
-    <div class="desk" class.in-play={not game.is_solved} class.hinting={coach.advice is not none}>
+    <div class="desk" class.in-play={not game.is_solved} class.hinting={coach.is_speaking}>
       if game.is_solved { <Verdict/> } else { <Desk/> }
     </div>
     <div class="rules"><Rules top_grade={game.sheet.street.top_grade()}/></div>

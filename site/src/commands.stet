@@ -8,6 +8,7 @@ import ./sheet { Panel }
 
 pub type Command =
   | hint
+  | hint_here
   | undo
   | redo
   | start_over
@@ -21,6 +22,7 @@ pub const all: List<shortcuts.Command<Command>> = [
   shortcuts.Command { id: :go_to(:street), label: "Go to the street", keys: "s" },
   shortcuts.Command { id: :go_to(:map(:after)), label: "Go to the After map", keys: "a" },
   shortcuts.Command { id: :hint, label: "Hint", keys: "h" },
+  shortcuts.Command { id: :hint_here, label: "Hint here", keys: "shift+h" },
   shortcuts.Command { id: :pencil, label: "Pencil in what fits", keys: "p" },
   shortcuts.Command { id: :strike, label: "Turn Strike on or off", keys: "x" },
   shortcuts.Command { id: :undo, label: "Undo", keys: "mod+z" },
@@ -36,6 +38,7 @@ pub fn run(command: Command) {
   pen.lift()
   match command {
     :hint => coach.go_on()
+    :hint_here => coach.ask_here()
     :help => @shows_help = true
     :undo => game.undo()
     :redo => game.redo()

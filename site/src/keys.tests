@@ -5,7 +5,7 @@ import ./playing { open_game }
 with test_tabs
 
 const keys = [
-  "b", "s", "a", "h", "p", "x", "ctrl+z", "ctrl+shift+z", "up", "down", "left", "right",
+  "b", "s", "a", "h", "shift+h", "p", "x", "ctrl+z", "ctrl+shift+z", "up", "down", "left", "right",
   "shift+down", "shift+left", "space", "enter", "3", "delete",
 ]
 

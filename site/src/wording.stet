@@ -17,6 +17,10 @@ pub fn nudge(sheet: Sheet, hint: Hint) -> Text {
   }
 }
 
+pub fn nothing_more(house: House) -> Text {
+  "Nothing more can be worked out about {house.name()} for now."
+}
+
 // `details` has a line for each neighbor that's ruled out.
 pub data Explanation { summary: Text, details: List<Text> = [] }
 

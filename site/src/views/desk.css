@@ -10,7 +10,8 @@
 }
 
 .tools { display: flex; gap: 0.35rem; min-width: 0 }
-.tools > button:not(.icon) { flex: 1 0 7.75rem; padding-inline: 0.25rem }
+.tools > button.primary { flex: 1 0 7.75rem; padding-inline: 0.25rem }
+.tools > button.here { flex: none; padding-inline: 0.5rem }
 .tools > button.icon { flex: 0 1 auto; min-width: 1.5rem }
 .tools > button.icon[aria-pressed="true"] { border-color: var(--lamp); color: var(--lamp) }
 
@@ -21,11 +22,26 @@
   color: var(--night);
 }
 
-/* Where Hint's longest label wouldn't fit beside the icons, it always has a row to itself. */
+/* A second row would cover more of a phone's street, so the hints' buttons get narrower first. */
+@container (max-width: 25rem) {
+  .tools > button.primary { flex-basis: 5.5rem }
+  .tools > button.primary > :global(svg) { display: none }
+
+  .tools > button.here {
+    width: 2.75rem;
+    padding: 0 0.25rem;
+    font-size: 0.8rem;
+    line-height: 1.05;
+    white-space: normal;
+  }
+}
+
+/* Where Hint's longest label wouldn't fit beside the icons, the hints have a row to themselves. */
 @container (max-width: 19.5rem) {
-  .tools { flex-wrap: wrap }
-  .tools > button:not(.icon) { flex-basis: 100% }
-  .tools > button.icon { flex: 1 }
+  .tools { display: grid; grid-template-columns: repeat(5, minmax(0, 1fr)) }
+  .tools > button.primary { grid-column: span 3 }
+  .tools > button.here { grid-column: span 2; width: auto }
+  .tools > button.icon { width: auto }
 }
 
 .progress {

@@ -14,6 +14,13 @@ pub view Desk() {
         <Icon name={icons.lightbulb}/>{hint_label(coach.advice)}
       </button>
       <button
+        class="here"
+        data-tip="Ask about the house that's picked out"
+        on.click={run(:hint_here)}
+      >
+        "Hint here"
+      </button>
+      <button
         class="icon"
         aria-label="Pencil"
         aria-pressed={game.shows_pencil}
@@ -72,7 +79,7 @@ pub view Desk() {
 view Note() {
   <div
     class="note"
-    class.hint={coach.advice is not none}
+    class.hint={coach.is_speaking}
     class.fault={not game.faults.is_empty()}
     role="status"
   >
@@ -86,6 +93,8 @@ view Note() {
       } else {
         <p>{wording.nudge(shown.sheet, shown.hint)}</p>
       }
+    } else if coach.stumped_by is some(house) {
+      <p>{wording.nothing_more(house)}</p>
     } else if game.faults.first() is some(fault) {
       <p>{fault.text()}</p>
     } else if guidance(game.sheet, game.is_untouched) is some(text) {
