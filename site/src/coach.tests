@@ -1,6 +1,7 @@
 import test_tabs { BrowserTab, css }
 import ./playing {
-  drag_through, enter, first_after, first_before, open_game, plot, read_map, read_route, tap,
+  drag_through, enter, first_after, first_before, is_in_sight, open_game, plot, read_map,
+  read_route, tap,
 }
 
 with test_tabs
@@ -94,14 +95,6 @@ test "hints alone solve the case, and more presses then do nothing" {
 
   expect read_map(tab, "before") == first_before and read_map(tab, "after") == first_after
   expect tab.is_visible("Case closed")
-}
-
-// Whether the house or plot that's ringed is all in the window, and clear of the desk.
-fn is_in_sight(tab: BrowserTab, height: Int) -> Bool {
-  ringed = tab.bounding_box(css(".plot.hinted, .home:has(.hinted)"))
-  ringed.y >= 0.0
-    and ringed.y + ringed.height <= F64(height)
-    and not ringed.overlaps(tab.bounding_box(css("section.desk")))
 }
 
 const hint_button = css(".tools .primary")

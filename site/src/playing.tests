@@ -102,6 +102,14 @@ fn whole_number(tab: BrowserTab, element: Str, name: Str) -> Int {
   text.to_int() else panic("{name} is {text}")
 }
 
+// Whether the house or plot that's ringed is all in the window, and clear of the desk.
+pub fn is_in_sight(tab: BrowserTab, height: Int) -> Bool {
+  ringed = tab.bounding_box(css(".plot.hinted, .home:has(.hinted)"))
+  ringed.y >= 0.0
+    and ringed.y + ringed.height <= F64(height)
+    and not ringed.overlaps(tab.bounding_box(css("section.desk")))
+}
+
 // Fills in both maps of the first case by the keys.
 pub fn fill_first_maps(tab: BrowserTab) {
   for (map, answer) in [("before", first_before), ("after", first_after)] {

@@ -75,5 +75,8 @@ dd { margin: 0; font-weight: 600 }
   .progress { display: none }
   .note { min-height: 0; font-size: 0.85rem }
   .note ul { font-size: 0.78rem }
-  .note:has(.reminder) { display: none }
+  .note .reminder { display: none }
+
+  /* The empty note takes no room, but stays, so that a screen reader hears what's put in it. */
+  .note:has(.reminder) { position: absolute; width: 1px; height: 1px; padding: 0; border: 0 }
 }
