@@ -68,6 +68,13 @@ test "the help explains striking, shows its sign and lists its key" {
   expect tab.has_text(css("dialog"), "Turn Strike on or off")
 }
 
+test "the help explains Hint here, and lists its key" {
+  tab = open_game()
+  tab.click("How to play")
+  expect tab.has_text(css("dialog"), "To ask about one house, pick it out and press Hint here.")
+  expect tab.texts(css("dialog dt")).has("Hint here")
+}
+
 test "the largest street fits a phone, a tablet and a small laptop" {
   tab = open_game("/?street=square&case=1")
   for (width, height) in [(340, 700), (768, 1024), (920, 700), (1366, 680)] {

@@ -46,6 +46,11 @@ pub view Help(on.close) {
         <p>
           "By keyboard, Shift with an arrow key draws, Space makes a note, and Delete rubs out."
         </p>
+        <h3>"If you're stuck"</h3>
+        <p>
+          "Hint gives the easiest step, wherever it is. To ask about one house, pick it out and press "
+          "Hint here. Either way, the Hint button goes on to say why, and then to write it in."
+        </p>
       </div>
     </div>
     <div class="halves">
