@@ -231,19 +231,35 @@ pub fn Board.first_wrong_strike(self) -> Fact? {
 pub fn Board.without_mistakes(self) -> Board {
   claim identical(result.puzzle, @puzzle) and result.sheet.fits(@puzzle.heist)
   claim if @sheet.fits(@puzzle.heist) { identical(result, self) }
-
-  // All that's right stays, and nothing is added.
-  claim every fact: Fact {
-    result.sheet.has(fact) == (@sheet.has(fact) and fact.is_true_of(@puzzle.heist))
-      and result.sheet.is_struck(fact)
-        == (@sheet.is_struck(fact) and not fact.is_true_of(@puzzle.heist))
-  }
+  claim result.keeps_what_is_right_of(self)
 
   var board = self
-  while board.first_mistake() is some(fact) { board.play(:rub_out(fact)) }
-  while board.first_wrong_strike() is some(fact) { board.play(:lift(fact)) }
+  while board.first_mistake() is some(mistake) {
+    invariant board.keeps_what_is_right_of(self)
+
+    board.play(:rub_out(mistake))
+  }
+
+  while board.first_wrong_strike() is some(mistake) {
+    invariant board.keeps_what_is_right_of(self) and board.sheet.fits_as_written(@puzzle.heist)
+
+    board.play(:lift(mistake))
+  }
 
   board
+}
+
+// All that's right on the other board is on this one, and nothing has been added.
+spec fn Board.keeps_what_is_right_of(self, other: Board) -> Bool {
+  every fact: Fact {
+    if fact.is_true_of(other.puzzle.heist) {
+      @sheet.has(fact) == other.sheet.has(fact)
+        and (other.sheet.is_struck(fact) or not @sheet.is_struck(fact))
+    } else {
+      @sheet.is_struck(fact) == other.sheet.is_struck(fact)
+        and (other.sheet.has(fact) or not @sheet.has(fact))
+    }
+  }
 }
 
 // A board is solved exactly when what's written on it is a heist that keeps the rules. Such a heist

@@ -42,6 +42,11 @@ pub fn go_on() {
 
 // Starts afresh, with a hint about the house that's picked out.
 pub fn ask_here() {
+  // It makes no move, and saves nothing.
+  claim game.play never called and game.start_over never called
+  claim game.undo never called and game.redo never called
+  claim never uses Storage
+
   if game.is_solved { return }
   if hint_about(game.board, game.cursor, game.panel) is some(hint) {
     nudge(hint)
