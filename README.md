@@ -24,7 +24,7 @@ There are four streets, from 4×4 to 6×6, each with numbered cases. A case's ad
 - **It gives a deduction about that house,** if one can be made from what's on the board, whatever Hint would have said first. A deduction is about the house that its nudge names. It tries the panel that you're on, then the Before map, the After map and the street. That includes marking a house outside the closed loop, which Hint doesn't bother with once the house has both its pots.
 - **From there it's an ordinary hint,** and Hint or H goes on to "Why?" and "Write it in". Hint here never does. It always asks afresh, and replaces any hint that's showing.
 - **If there's no such deduction,** it says "Nothing more can be worked out about B3 for now.", and rings nothing. That doesn't mean that the house is right. The words go when the board changes or another hint is asked for, and Undo doesn't bring them back.
-- **It never builds on a mistake.** A deduction is passed over unless it would be made, and explained in the same words, with every wrong pot, arrow, mark and strike taken away. If that passes over them all, it points out the mistake that Hint would. A mistake that has no bearing on the deduction isn't mentioned.
+- **It never builds on a mistake.** A deduction is passed over unless it would be made, and explained in the same words, with every wrong pot, arrow, mark and strike taken away. If that passes over them all, it points out the mistake that Hint would. A mistake that has no bearing on the deduction doesn't hold it back.
 
 ### Striking out
 
@@ -78,7 +78,7 @@ These stay, because lifting any of them would change which puzzles the case numb
 
 ## What's proved
 
-The proofs are about the rules' files, and about calls that return. None says what the page draws, or which of those functions it calls.
+The proofs are about the rules' files, and about calls that return. None says what the page draws, or which of those functions it calls, apart from one about Hint here.
 
 **Puzzles.** The setter proposes puzzles, and throws away those that fail a check. It's proved that whatever passes has these properties:
 
@@ -99,9 +99,16 @@ The proofs are about the rules' files, and about calls that return. None says wh
 **Hints**
 
 - Each of the solver's deductions is true of every answer that fits what's been written and struck, so none is a guess.
-- An unsolved board always has a hint, whatever marks, strikes and mistakes are on it, and the board allows the move that it offers.
+- Hint always has something to give on an unsolved board, whatever marks, strikes and mistakes are on it, and the board allows the move that it offers.
 - The fact that a hint offers follows from what's on the board, is true of the answer, and isn't written yet. What a hint calls a mistake is on the board, and is one.
-- No hint deduces anything while part of the answer is struck, and none offers to strike. A strike that a hint calls wrong is one, and no pot hides it.
+- Hint deduces nothing while there's a mistake on the board, or part of the answer is struck. No hint offers to strike. A strike that a hint calls wrong is one, and no pot hides it.
+
+**Hint here**
+
+- It has nothing to say exactly when none of the three panels has a deduction about the house. What it deduces is about that house, and the board allows the move that it offers.
+- On a board with no mistakes, it gives the first deduction from the player's panel, the Before map, the After map and the street, in that order.
+- A deduction that it gives would be made, in the same words, with all that's wrong taken off the board and all that's right left on. That's checked on every call. It points out a mistake only when no deduction about the house passes the check.
+- The function that answers it never plays a move, undoes, redoes, starts over or uses the browser's storage.
 
 **The replay**
 
@@ -139,6 +146,7 @@ A search that isn't among the tests counted turns without the marks, using the h
 - That a case number keeps its puzzle. The clues and answers are pinned for the first 1,000 cases of the Mews, 500 of the Lane, 200 of the Crescent and 100 of the Square, and for seven large numbers on each.
 - A hint's words. A reader takes them apart and checks each clause against the board, on generated boards that have marks, strikes and mistakes.
 - Which hint comes first, that the hints make use of right strikes, and that following them reaches the end. With nothing struck, the hints for 100 boards are pinned as they were before there were strikes.
+- Hint here's order of panels on a board with mistakes, which mistake it points out, and when its words go. That the button and the key leave the board, the saved work and Undo alone is tested on the page.
 - Just which pots, arrows and houses are red, that strikes don't change which, and the words for each fault.
 - What a screen reader is told. Every plot's name and every house's announcement is compared with what's drawn, on generated boards of each street. The tests read that text from the page, and it hasn't been tried with a real screen reader.
 - The replay's captions and timing, and the paths that the pots take as they're swapped.
@@ -155,7 +163,7 @@ It's all in site/src.
 |-|-|
 | street, heist | The grid, and rules 1 to 4 |
 | route, sheet, board, faults | What's been written down and struck out, a player's moves, and the rules that those break |
-| deduction, solver, hints, wording | The reasoning, which both tests the clues and gives the hints |
+| deduction, solver, hints, inquiry, wording | The reasoning, which both tests the clues and gives the hints |
 | progress, turns | Proofs only: knowing more never loses a deduction, and so no order of them beats the solver |
 | rounds, planner, decoys, puzzle, setter | Making puzzles |
 | gesture, night, choreography, casebook | What a drag means, the replay's scenes, and what's saved |
