@@ -78,9 +78,9 @@ These stay, because lifting any of them would change which puzzles the case numb
 
 ## What's proved
 
-The proofs are about the rules' files, and about calls that return. None says what the page draws, or which of those functions it calls, apart from one about Hint here.
+The proofs cover the game's rules and reasoning. What the page draws, and what its buttons and keys do, is only tested, apart from the last line under Hint here. No proof says that the code always finishes, or never panics.
 
-**Puzzles.** The setter proposes puzzles, and throws away those that fail a check. It's proved that whatever passes has these properties:
+**Puzzles.** The page makes up puzzles, and throws away those that fail a check. These are proved of every puzzle that passes:
 
 - Its answer keeps rules 1 to 4, and its clues are true.
 - It has exactly one answer.
@@ -96,27 +96,32 @@ The proofs are about the rules' files, and about calls that return. None says wh
 - If nothing that's written is wrong, no fault is found, whatever is struck. So there's nothing to show in red.
 - If both maps are full and a loop is closed, but the case isn't solved, a fault is found at some pot, arrow or house. Until then, a wrong entry may show no red.
 
-**Hints**
+**Hints.** These hold for both Hint and Hint here. The reasons that "Why?" gives are only tested, and so is that "Write it in" and "Rub it out" make the move that the hint describes.
 
-- Each of the solver's deductions is true of every answer that fits what's been written and struck, so none is a guess.
-- Hint always has something to give on an unsolved board, whatever marks, strikes and mistakes are on it, and the board allows the move that it offers.
-- The fact that a hint offers follows from what's on the board, is true of the answer, and isn't written yet. What a hint calls a mistake is on the board, and is one.
-- Hint deduces nothing while there's a mistake on the board, or part of the answer is struck. No hint offers to strike. A strike that a hint calls wrong is one, and no pot hides it.
+- What a hint deduces follows from what's written and struck, so it's never a guess. It's true of the answer, isn't written yet, and can be written.
+- What a hint calls a mistake is on the board, is wrong, and can be taken away. If it's a strike, no pot hides it.
+- No hint offers to strike.
 
-**Hint here**
+**Hint**
 
-- It has nothing to say exactly when none of the three panels has a deduction about the house. What it deduces is about that house, and the board allows the move that it offers.
-- On a board with no mistakes, it gives the first deduction from the player's panel, the Before map, the After map and the street, in that order.
-- A deduction that it gives would be made, in the same words, with all that's wrong taken off the board and all that's right left on. That's checked on every call. It points out a mistake only when no deduction about the house passes the check.
-- The function that answers it never plays a move, undoes, redoes, starts over or uses the browser's storage.
+- It always has something to give on an unsolved board, whatever marks, strikes and mistakes are on it.
+- It deduces nothing while there's a mistake on the board, or part of the answer is struck.
+
+**Hint here.** It looks at no more than one deduction about the house from each panel: the Before map, the After map and the street.
+
+- It says "Nothing more" exactly when no panel has one. A player may still work out more by reasoning that the hints don't use.
+- What it deduces is about that house. On a board with no mistakes, it tries the player's panel first, and then the Before map, the After map and the street.
+- It never builds on a mistake. With every mistake taken away, it would make the same deduction and explain it in the same words. That's checked on every call.
+- It points out a mistake only when none of the deductions that it looked at passes that check. That's less than the rule that an unrelated mistake holds no deduction back, since the street can have a second one that it doesn't look at ([REVIEWS.md](REVIEWS.md), bug 2).
+- The code that answers it never plays a move, undoes, redoes, starts over or uses the browser's storage.
 
 **The replay**
 
-- At every moment, the pose that the page is given has the right pot in each window, and the right ones out of doors.
+- At every moment, the right pot is in each window, and the right ones are out of doors.
 - The thief stands at each house of the round in order, and walks from it to the next on the route, along the road. He carries that house's pot, which gains its grade halfway.
 - It ends with the After map, and he keeps nothing.
 
-**Saving**
+**Saving.** Work is recorded in a *casebook*. Keeping the casebook in the browser is only tested.
 
 - An unsolved board that's recorded in the casebook comes back from it exactly, with all its strikes.
 - Recording one case's work changes no other case, and never forgets that a case was solved.
