@@ -41,3 +41,37 @@ These look deliberate, or README.md names them, but they could hurt a player.
 4. **Should a hint's words be kept in sight on a short laptop screen?** At 1366 by 650, with no scrolling by hand, the note ran off the foot of the window after 42 of the 303 presses that solve Square case 2. README.md promises this only for phones.
 
 README.md's three Limits have already been decided. Mews cases 5 and 10 do share their maps, and the test that lists the cases with only one loop passes. The count of turns without marks wasn't repeated.
+
+## 2027-01-09, at 68b0540
+
+One new bug was found, in dragging on a touch screen. No code has changed since the review above, so its two bugs are still open.
+
+### What was tried
+
+That review mostly used the keys, so this one began with the pointer, and went on to the browser's settings and the network. All on the released site in Chromium, with touch and the settings emulated. No real phone or screen reader was used.
+
+- 373 random drags, taps on arrows, Strike switches and Undos, by mouse and by an unsteady finger, on three streets in three window sizes, against a separate model. They agreed, except for one drag that began on the desk where it lay over the street, and so scrolled the page.
+- Drawing by hand the step that a hint had just explained, with the page scrolled to its foot, in eight window sizes.
+- A tab of the version before strikes, left open beside this one. Its work opened here, and it said that it couldn't save instead of wiping the strikes.
+- Blocked storage, no network after loading, a missing or slow worker, and 150 moves in one tab while another kept opening cases. Nothing was lost without a notice.
+- A casebook of 3,000 solved and 500 unfinished cases, in which a move took 48 ms.
+- The pinned puzzles as JavaScript (`stet test --js site/src/numbering.tests`), since the gate runs most of them as native code. They're the same.
+- The Tab order, keys after the focused button is disabled, a held key, French and Russian keyboards, an Arabic locale, large fonts and high contrast. On the Russian one H does nothing, though Ctrl+Z works.
+
+### Bugs
+
+**1. On a phone or a tablet, the street can jump during a drag, which then draws an arrow that the player didn't and removes a right one.**
+
+- **Input:** a touch screen of 390 by 844, and an untouched Mews case 1. Tap the Hint button 26 times, until it says "He called at A2, and can only have gone on to B2." Swipe to the foot of the page, where the whole street and the desk are in sight. Drag straight across from A2 to B2.
+- **Right answer:** one new arrow, from A2 to B2, as the same drag gives at the top of the page. README.md says to "drag from house to house, the way that he went", and the finger only moved sideways.
+- **What it did:** as the arrow was drawn, the hint's words went and the street dropped 65 px under the finger. It also drew a wrong arrow from B2 to B1, and removed the right one from C1 to B1. Undo takes the whole drag back.
+- A downward drag can rub out its own arrow. On an untouched Mews case 1, tap A2, Hint here and "Why?", swipe to the foot, and drag from A1 to A2. At two of three speeds, no arrow was left.
+- Of 56 such drags of a hint's step on touch screens, 14 drew an extra arrow, and 7 of those removed a right one. It happened at 375 by 667, 390 by 844, 412 by 915 and 820 by 1180. It didn't at 768 by 1024, or in 24 drags at laptop sizes.
+
+### For the owner to decide
+
+Neither SPEC.md nor README.md promises these, but they could hurt a player.
+
+1. **Should the maps work in high contrast?** With forced colors on, as in Windows' contrast themes, they have no grid lines, and nothing on them shows which plot is picked, which pots are clues or which are red. In Mews case 1, write a 2 at Before A1 to see it.
+2. **Should the page allow for a large browser font?** At 1024 by 768 with a default font of 24 px (Chromium's "Very large"), Square case 1's plots shrink from 32 px to 15 px. The pencil marks spill out of them, and the desk runs off the right edge. With 20 px, or from 1280 wide, the plots stay at 27 px or more and the page fits.
+3. **Should holding H count as one press?** Each repeat of the key goes on to the next stage of a hint. In Mews case 1, 30 repeats, which is about a second, wrote in ten of the answer's moves. Undo can't unspoil them.
