@@ -1,14 +1,12 @@
 // Hint here, as a player meets it.
-import test_tabs { BrowserTab, css, open_blank_tab, role }
+import test_tabs { BrowserTab, css, role }
 import ./playing {
-  enter, is_in_sight, open_game, plot, read_map, solve_first_case, tap, wait_for_case,
+  enter, is_in_sight, open_game, open_on_phone, plot, read_map, said, solve_first_case, tap, wait_for_case,
 }
 
 with test_tabs
 
 const ring = css(".hinted")
-
-fn said(tab: BrowserTab) -> Text { tab.texts(css(".note[role='status'] p")).join("") }
 
 fn answer_to(tab: BrowserTab, button: Str) -> Text {
   tab.click(button)
@@ -180,15 +178,6 @@ test "asking about every house changes no pot, saved work, Undo or Redo" {
   for _ in 0..2 { tab.click("Undo") }
 
   expect tab.is_disabled("Undo") and tab.is_disabled("Start over")
-}
-
-fn open_on_phone(address: Str, width: Int, height: Int) -> BrowserTab {
-  tab = open_blank_tab()
-  tab.add_touch_screen()
-  tab.resize(width, height)
-  tab.visit(address)
-  wait_for_case(tab)
-  tab
 }
 
 fn is_in_window(tab: BrowserTab, target: Str, height: Int) -> Bool {

@@ -1,6 +1,6 @@
 import test_tabs { BrowserTab, css }
 import ./playing {
-  drag_through, enter, first_after, first_before, is_in_sight, open_game, plot, read_map,
+  drag_through, enter, first_after, first_before, hint_button, is_in_sight, open_game, plot, read_map,
   read_route, tap,
 }
 
@@ -96,8 +96,6 @@ test "hints alone solve the case, and more presses then do nothing" {
   expect read_map(tab, "before") == first_before and read_map(tab, "after") == first_after
   expect tab.is_visible("Case closed")
 }
-
-const hint_button = css(".tools .primary")
 
 test "on a phone, the house that a hint points at is brought clear of the desk" {
   set_time_limit(120s)

@@ -1,5 +1,5 @@
 // Steps and questions that the page tests share.
-import test_tabs { BrowserTab, becomes_true, css, open_tab }
+import test_tabs { BrowserTab, becomes_true, css, open_blank_tab, open_tab }
 
 // The first case of the Mews, worked out by hand.
 pub const first_before = "3241 2135 5314 1423"
@@ -12,9 +12,24 @@ pub fn open_game(address: Str = "/") -> BrowserTab {
   tab
 }
 
+pub fn open_on_phone(address: Str, width: Int, height: Int) -> BrowserTab {
+  tab = open_blank_tab()
+  tab.add_touch_screen()
+  tab.resize(width, height)
+  tab.visit(address)
+  wait_for_case(tab)
+  tab
+}
+
 pub fn wait_for_case(tab: BrowserTab) {
   expect becomes_true(1s, () => tab.count(css("main:not([inert])")) == 1)
 }
+
+pub fn scroll_to_foot(tab: BrowserTab) { tab.scroll_by(css("main"), 0.0, 5000.0) }
+
+pub const hint_button = css(".tools .primary")
+
+pub fn said(tab: BrowserTab) -> Text { tab.texts(css(".note[role='status'] p")).join("") }
 
 pub fn plot(map: Str, house: Str) -> Text { css("#plot-{map}-{house}") }
 
