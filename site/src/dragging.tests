@@ -1,20 +1,30 @@
 // The street has to stay under the hand that's drawing on it.
-import test_tabs { BrowserTab }
-import ./playing { hint_button, open_on_phone, read_route, said, scroll_to_foot, street, tap }
+import random
+import test_tabs { BrowserTab, css }
 import ./gesture { middle_of }
-import ./samples { at }
+import ./playing {
+  drag_through, fill_first_maps, hint_button, open_on_phone, read_route, read_struck_steps, said,
+  scroll_to_foot, tap,
+}
+import ./samples { at, lane }
 
 with test_tabs
 
 // Slides a finger between two houses in this many stretches, and expects the street to keep still.
 fn slide(tab: BrowserTab, from: Str, to: Str, stretches: Int = 1) {
   (start, end) = (middle_of(at(from)), middle_of(at(to)))
-  before = tab.bounding_box(street)
-  tab.finger_down(street, 100.0 * start.x, 100.0 * start.y)
+  before = tab.bounding_box(css(".street"))
+
+  // Aiming at the street would scroll all of it into sight, so this aims from the first house.
+  house = css("#house-{from}")
+  size = tab.bounding_box(house)
+  spacing = tab.bounding_box(css("#house-B1")).x - tab.bounding_box(css("#house-A1")).x
+  (x, y) = (size.width / 2.0, size.height / 2.0)
+  tab.finger_down(house, x, y)
   for done in 1..=stretches {
-    point = start.toward(end, F64(done) / F64(stretches))
-    tab.finger_move(street, 100.0 * point.x, 100.0 * point.y)
-    expect tab.bounding_box(street) == before
+    distance = spacing * F64(done) / F64(stretches)
+    tab.finger_move(house, x + (end.x - start.x) * distance, y + (end.y - start.y) * distance)
+    expect tab.bounding_box(css(".street")) == before
   }
 
   tab.finger_up()
@@ -46,5 +56,64 @@ test "at any speed, a drag down the street doesn't rub out its own arrow" {
     slide(tab, "A1", "A2", stretches: stretches)
     expect read_route(tab) == "A1>A2"
     tab.tap("Start over")
+  }
+}
+
+// One for each of the layouts in the style sheets.
+const windows = [(320, 568), (390, 844), (820, 1180), (844, 390), (915, 412), (1366, 650)]
+
+fn are_in_reach(tab: BrowserTab, houses: [Str], height: Int) -> Bool {
+  desk = tab.bounding_box(css("section.desk"))
+  houses.all(house => {
+    box = tab.bounding_box(css("#house-{house}"))
+    0.0 <= box.y <= F64(height) - box.height and not box.overlaps(desk)
+  })
+}
+
+fn signs(tab: BrowserTab) -> List<Text> {
+  "{read_route(tab)} {read_struck_steps(tab)}".words().list().map(sign => copy sign)
+}
+
+test "in any window, whatever words come or go, a drag changes only the houses that it crosses" {
+  set_time_limit(10m)
+  tab = open_on_phone("/", 390, 844)
+  var rng = random.new(1)
+  for (width, height) in windows {
+    tab.resize(width, height)
+    var drags = 0
+    while drags < 8 {
+      for key in ["h h", "h", "shift+h h", "x", "ctrl+z"][rng.below(5)].words() { tab.press(key) }
+
+      scroll_to_foot(tab)
+      if rng.chance(0.3) { tab.scroll_by(css("main"), 0.0, -F64(rng.below(400))) }
+      house = lane.houses()[rng.below(16)]
+      (from, to) = (house.name(), rng.sample(lane.neighbors(house), 1)[0].name())
+      if not are_in_reach(tab, [from, to], height) { continue }
+      before = signs(tab)
+      slide(tab, from, to)
+      after = signs(tab)
+      expect after.all(sign => before.has(sign) or sign == "{from}>{to}")
+      expect before.all(sign => after.has(sign) or sign.contains(from) or sign.contains(to))
+      drags += 1
+    }
+
+    tab.click("Start over")
+  }
+}
+
+test "in any window, the drag that solves the case doesn't move the street either" {
+  set_time_limit(5m)
+  tab = open_on_phone("/", 820, 1180)
+  fill_first_maps(tab)
+  drag_through(tab, "B4 C4 C3 C2 C1 B1 A1 A2 B2 B3")
+  for (width, height) in windows {
+    tab.resize(width, height)
+    scroll_to_foot(tab)
+    while not are_in_reach(tab, ["B3", "B4"], height) { tab.scroll_by(css("main"), 0.0, -40.0) }
+
+    slide(tab, "B3", "B4")
+    expect tab.is_visible("Case closed")
+    expect not tab.bounding_box(css(".replay")).overlaps(tab.bounding_box(css(".street")))
+    tab.press("ctrl+z")
   }
 }
