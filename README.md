@@ -12,7 +12,7 @@ It's written in Stet, whose pages are experimental. It has only been tried in Ch
 ## How to play
 
 - **On a map,** pick a blank and then a pot from the shelf, or use the arrow keys and the digits.
-- **On the street,** drag from house to house, the way that he went. A drag that cuts a corner leaves a gap there. Tap an arrow, or drag against it, to rub it out. Tap a house to note that he called there or skipped it. Each house's windows show its two grades.
+- **On the street,** drag from house to house, the way that he went. A drag that cuts a corner leaves a gap there, and the street keeps still until you let go. Tap an arrow, or drag against it, to rub it out. Tap a house to note that he called there or skipped it. Each house's windows show its two grades.
 - **Hint** says where to look, then why, and then makes the move. It scrolls the house or plot into sight, clear of the desk. On a phone the desk stays in sight while a hint shows, however short the window. **Pencil** shows what each blank could hold. `?` lists the keys.
 
 There are four streets, from 4×4 to 6×6, each with numbered cases. A case's address always gives the same puzzle, so it can be shared. Your work is saved in the browser.
@@ -58,11 +58,12 @@ The brief left three things open, and they were decided like this:
 - The route has a direction, and at least four houses. Two neighbors swapping pots isn't a loop.
 - A visited house can end with the grade that it began with.
 
-Seven more rules always have to hold:
+Eight more rules always have to hold:
 
 - A street and a case number give the same puzzle for good, since links and saved work name nothing else.
 - Unfinished work comes back just as it was left, including a house's mark that an arrow hides and the strikes that a pot hides. Work that an earlier version saved still opens.
 - Nothing is ever both written and struck, and striking never changes a pot, an arrow or a house's mark.
+- A drag draws, strikes or rubs out only along the houses that it moved across. From its start to its end the street stays where it is on the screen, whatever words come or go.
 - Whatever is struck, an unsolved board has a hint, and no hint builds on a wrong strike.
 - Pressing Hint here never changes the board, the saved work or what Undo would do.
 - A player who never presses Hint here gets the same hints as before it was added.
@@ -156,6 +157,7 @@ A search that isn't among the tests counted turns without the marks, using the h
 - What a screen reader is told. Every plot's name and every house's announcement is compared with what's drawn, on generated boards of each street. The tests read that text from the page, and it hasn't been tried with a real screen reader.
 - The replay's captions and timing, and the paths that the pots take as they're swapped.
 - Writing the casebook to the browser and reading it back, sharing it between tabs, opening an earlier version's, and that a solved case comes back solved.
+- That the street keeps still during a drag, on random drags in six sizes of window.
 - All that the page draws, that it fits the window, that a hint's house is in sight, the pointer and the keys, the Strike switch, Undo and links.
 
 Indexes, arithmetic and a few `require`s are checked at run time wherever the compiler hasn't proved them. Nothing claims that the page never panics.
@@ -172,7 +174,7 @@ It's all in site/src.
 | progress, turns | Proofs only: knowing more never loses a deduction, and so no order of them beats the solver |
 | rounds, planner, decoys, puzzle, setter | Making puzzles |
 | gesture, night, choreography, casebook | What a drag means, the replay's scenes, and what's saved |
-| game, pen, keys, commands, coach, replay, navigation | The page's state |
+| game, pen, keys, commands, coach, sight, replay, navigation | The page's state |
 | app, views/ | The drawing |
 
 A change to the setter, or to anything that it calls, can change which puzzle a case number gives. That would break links and saved work, so numbering.tests pins them. If a pin fails, undo the change.

@@ -1,4 +1,5 @@
-.page { min-height: 100dvh; padding: 0 1.5rem 1.5rem; background: none }
+/* While its size is held for a drag, longer words mustn't bring a scroll bar. */
+.page { min-height: 100dvh; padding: 0 1.5rem 1.5rem; overflow-y: clip; background: none }
 
 main {
   /* The street is as large as will leave room for the heading and the shelf. */

@@ -5,6 +5,8 @@ import ./commands
 import ./game
 import ./keys
 import ./navigation
+import ./pen
+import ./sight
 import ./views/desk { Desk }
 import ./views/help { Help }
 import ./views/map { MapSheet }
@@ -34,7 +36,16 @@ view Page() {
   <title>
     "The Improving Thief: {navigation.wanted.level.title}, case {navigation.wanted.number}"
   </title>
-  <div class="page dark" on.keydown={press(event)}>
+
+  // A stroke's end is heard here, since the one that solves a case takes the street's plan away.
+  <div
+    class="page dark"
+    style.width={if sight.held_page is some(box) { "{box.width}px" }}
+    style.height={if sight.held_page is some(box) { "{box.height}px" }}
+    on.keydown={press(event)}
+    on.pointerup={pen.release(event.id)}
+    on.pointercancel={pen.lift()}
+  >
     <Masthead case={navigation.wanted}/>
     if navigation.is_loading { <p class="loading" role="status">"Casing the street…"</p> }
     if game.case is not none { <Table/> }
@@ -50,7 +61,7 @@ view Table() {
       if game.is_solved { <Stage/> } else { <StreetPlan/> }
     </div>
     <div class="after"><MapSheet time={:after}/></div>
-    <div class="controls">
+    <div class="controls" style.height={if sight.held_controls is some(box) { "{box.height}px" }}>
       if game.is_solved { <ReplayControls/> } else { <Shelf/> }
     </div>
     <div class="desk" class.in-play={not game.is_solved} class.hinting={coach.is_speaking}>

@@ -1,7 +1,8 @@
 // Hint here, as a player meets it.
 import test_tabs { BrowserTab, css, role }
 import ./playing {
-  enter, is_in_sight, open_game, open_on_phone, plot, read_map, said, solve_first_case, tap, wait_for_case,
+  enter, is_in_sight, open_game, open_on_phone, plot, read_map, said, solve_first_case, tap,
+  wait_for_case,
 }
 
 with test_tabs

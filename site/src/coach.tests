@@ -1,7 +1,7 @@
 import test_tabs { BrowserTab, css }
 import ./playing {
-  drag_through, enter, first_after, first_before, hint_button, is_in_sight, open_game, plot, read_map,
-  read_route, tap,
+  drag_through, enter, first_after, first_before, hint_button, is_in_sight, open_game, plot,
+  read_map, read_route, tap,
 }
 
 with test_tabs

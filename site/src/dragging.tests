@@ -1,29 +1,31 @@
 // The street has to stay under the hand that's drawing on it.
 import random
 import test_tabs { BrowserTab, css }
-import ./gesture { middle_of }
+import ./gesture { Point }
 import ./playing {
   drag_through, fill_first_maps, hint_button, open_on_phone, read_route, read_struck_steps, said,
   scroll_to_foot, tap,
 }
-import ./samples { at, lane }
+import ./samples { lane }
 
 with test_tabs
 
+// A test scrolls whatever it aims at into sight, so fingers are aimed at the whole page.
+const whole = css(".page")
+
+fn middle_on_page(tab: BrowserTab, house: Str) -> Point {
+  (box, origin) = (tab.bounding_box(css("#house-{house} .cottage")), tab.bounding_box(whole))
+  Point { x: box.x + box.width / 2.0 - origin.x, y: box.y + box.height * 0.6 - origin.y }
+}
+
 // Slides a finger between two houses in this many stretches, and expects the street to keep still.
 fn slide(tab: BrowserTab, from: Str, to: Str, stretches: Int = 1) {
-  (start, end) = (middle_of(at(from)), middle_of(at(to)))
+  (start, end) = (middle_on_page(tab, from), middle_on_page(tab, to))
   before = tab.bounding_box(css(".street"))
-
-  // Aiming at the street would scroll all of it into sight, so this aims from the first house.
-  house = css("#house-{from}")
-  size = tab.bounding_box(house)
-  spacing = tab.bounding_box(css("#house-B1")).x - tab.bounding_box(css("#house-A1")).x
-  (x, y) = (size.width / 2.0, size.height / 2.0)
-  tab.finger_down(house, x, y)
+  tab.finger_down(whole, start.x, start.y)
   for done in 1..=stretches {
-    distance = spacing * F64(done) / F64(stretches)
-    tab.finger_move(house, x + (end.x - start.x) * distance, y + (end.y - start.y) * distance)
+    point = start.toward(end, F64(done) / F64(stretches))
+    tab.finger_move(whole, point.x, point.y)
     expect tab.bounding_box(css(".street")) == before
   }
 
@@ -116,4 +118,14 @@ test "in any window, the drag that solves the case doesn't move the street eithe
     expect not tab.bounding_box(css(".replay")).overlaps(tab.bounding_box(css(".street")))
     tab.press("ctrl+z")
   }
+}
+
+test "an arrow key doesn't move the street during a drag" {
+  set_time_limit(120s)
+  tab = open_on_phone("/", 375, 667)
+  scroll_to_foot(tab)
+  (start, before) = (middle_on_page(tab, "B3"), tab.bounding_box(css(".street")))
+  tab.finger_down(whole, start.x, start.y)
+  tab.press("up")
+  expect before.y < 0.0 and tab.bounding_box(css(".street")) == before
 }

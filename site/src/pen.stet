@@ -20,6 +20,8 @@ data Stroke {
 
 var stroke: Stroke? = none
 
+pub live is_down = @stroke is not none
+
 pub fn press(pointer: Int, start: Point) {
   if @stroke is some(held) and held.pointer != pointer { return }
   house = gesture.nearest_house(game.sheet.street, start) else return

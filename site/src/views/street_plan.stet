@@ -14,7 +14,7 @@ pub view StreetPlan() {
   live street = game.sheet.street
   live verb = if game.is_striking { "strikes" } else { "draws" }
 
-  // The stroke that solves a case takes this view away, and so is never heard to end.
+  // The stroke that solves a case isn't heard to end if it's let go outside the page.
   task forget_last_stroke { pen.lift() }
 
   <svg
@@ -26,8 +26,6 @@ pub view StreetPlan() {
     on.focus={game.select(:street, game.cursor)}
     on.pointerdown={if event.button == 0 { pen.press(event.id, point_of(event)) }}
     on.pointermove={pen.drag(event.id, point_of(event))}
-    on.pointerup={pen.release(event.id)}
-    on.pointercancel={pen.lift()}
     on.keydown.space.prevent={pen.mark()}
   >
     <Ground street={@street}/>
