@@ -1,6 +1,15 @@
 // All of a hint has to be in sight, with no scrolling by hand.
-import test_tabs { BoundingBox, BrowserTab, css }
-import ./playing { hint_button, open_game, open_on_phone, plot, said, scroll_to_foot }
+import json
+import random
+import test_tabs { BoundingBox, BrowserTab, css, open_blank_tab }
+import ./board { Board }
+import ./casebook { Case, Casebook }
+import ./hints { hint_for }
+import ./playing {
+  hint_button, open_game, open_on_phone, plot, said, scroll_to_foot, wait_for_case,
+}
+import ./samples { at }
+import ./setter { set_puzzle }
 
 with test_tabs
 
@@ -68,4 +77,65 @@ test "on a short laptop screen, every hint of a large case is in sight" {
   }
 
   expect tab.is_visible("Case closed")
+}
+
+// Here B4 has six reasons, which was the longest explanation in a search of 60 Square cases.
+fn open_wordiest_case(has_touch_screen: Bool) -> BrowserTab {
+  case = Case { level: :square, number: 42 }
+  var board = Board(set_puzzle(case.level, case.number)), book = Casebook {}
+  for _ in 0..45 {
+    board.play((hint_for(board, at("A1")) else panic("it's unsolved")).move())
+  }
+
+  book.record(case, board)
+  tab = open_blank_tab()
+  if has_touch_screen { tab.add_touch_screen() }
+  tab.store(:local, "casebook", json.encode(book))
+  tab.visit("/?street=square&case=42")
+  wait_for_case(tab)
+  tab
+}
+
+fn ask_about_wordiest_house(tab: BrowserTab) {
+  tab.focus(plot("before", "B4"))
+  for key in ["s", "shift+h", "h"] { tab.press(key) }
+
+  expect tab.count(css(".note li")) == 6
+}
+
+// The narrowest and lowest window for each layout in the style sheets, and some common ones.
+const windows = [
+  (320, 480), (360, 360), (390, 844), (667, 375), (900, 360), (901, 360), (915, 412), (1280, 559),
+  (901, 560), (1024, 560), (1366, 650), (1280, 800),
+]
+
+test "in any window, wherever it's scrolled to, all of whatever a hint says and rings is in sight" {
+  set_time_limit(10m)
+  has_touch_screen = each(false, true)
+  tab = open_wordiest_case(has_touch_screen)
+  var rng = random.new(if has_touch_screen { 1 } else { 2 })
+  for (width, height) in windows {
+    tab.resize(width, height)
+    ask_about_wordiest_house(tab)
+    expect_in_sight(tab, width, height)
+    for _ in 0..5 {
+      column = ["A", "B", "C", "D", "E", "F"][rng.below(6)]
+      tab.focus(plot(["before", "after"][rng.below(2)], "{column}{1 + rng.below(6)}"))
+      for (button, key) in [("Hint here", "shift+h"), (hint_button, "h")] {
+        tab.scroll_by(css("main"), 0.0, [-5000.0, 150.0, 5000.0][rng.below(3)])
+        if rng.chance(0.5) { tab.click(button) } else { tab.press(key) }
+        expect_in_sight(tab, width, height)
+      }
+    }
+  }
+}
+
+test "in a window that can't hold them all, the words and the button come before the ring" {
+  set_time_limit(120s)
+  tab = open_wordiest_case(true)
+  for (width, height) in [(320, 400), (360, 250), (667, 250), (915, 250)] {
+    tab.resize(width, height)
+    ask_about_wordiest_house(tab)
+    expect is_in_window(tab.bounding_box(css("section.desk")), width, height)
+  }
 }
