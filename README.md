@@ -13,7 +13,7 @@ It's written in Stet, whose pages are experimental. It has only been tried in Ch
 
 - **On a map,** pick a blank and then a pot from the shelf, or use the arrow keys and the digits.
 - **On the street,** drag from house to house, the way that he went. A drag that cuts a corner leaves a gap there, and the street keeps still until you let go. Tap an arrow, or drag against it, to rub it out. Tap a house to note that he called there or skipped it. Each house's windows show its two grades.
-- **Hint** says where to look, then why, and then makes the move. It scrolls the house or plot into sight, clear of the desk. On a phone the desk stays in sight while a hint shows, however short the window. **Pencil** shows what each blank could hold. `?` lists the keys.
+- **Hint** says where to look, then why, and then makes the move. Whenever it or Hint here says something, all the words, the Hint button and the ringed house or plot are brought into sight, if [the window can hold them](#small-windows). **Pencil** shows what each blank could hold. `?` lists the keys.
 
 There are four streets, from 4×4 to 6×6, each with numbered cases. A case's address always gives the same puzzle, so it can be shared. Your work is saved in the browser.
 
@@ -37,6 +37,15 @@ Turn on **Strike**, or press X, to note what you've ruled out. It's off whenever
 - Strikes are undone, saved, shared between tabs and cleared like other work. They're never red, don't change what is, and have no say in whether a case is solved.
 - **Hints** build on right strikes, and never offer one. Striking part of the answer is a mistake, which they point out after any wrong pots, arrows and marks. They say "you struck" only where nothing else rules the thing out, and leave out a row and column that have no pots.
 
+### Small windows
+
+While a hint shows, the desk stays above the foot of the window. On a laptop the page first scrolls its masthead away, and after that the desk rides up over the After map. In a window that's under 560 px high, it lies along the foot.
+
+- **The longest hint, the Hint button and the ring all fit** in a window of at least 360 by 360 px, or 320 by 480.
+- **In a smaller one the words and the button come first,** and the desk may cover the ring. They fit down to 360 by 250, or 320 by 400. Below that, a long explanation has to be scrolled to.
+
+Those sizes are for the browser's usual size of text.
+
 ### With a screen reader
 
 - **A plot's name** has its grade, and says if that's a clue. With Pencil on, a blank's ends with the marks that it shows, in rising order: "Before B4: blank, could be 2, 4 or 5". If it has none, it ends with "nothing fits".
@@ -58,13 +67,14 @@ The brief left three things open, and they were decided like this:
 - The route has a direction, and at least four houses. Two neighbors swapping pots isn't a loop.
 - A visited house can end with the grade that it began with.
 
-Eight more rules always have to hold:
+Nine more rules always have to hold:
 
 - A street and a case number give the same puzzle for good, since links and saved work name nothing else.
 - Unfinished work comes back just as it was left, including a house's mark that an arrow hides and the strikes that a pot hides. Work that an earlier version saved still opens.
 - Nothing is ever both written and struck, and striking never changes a pot, an arrow or a house's mark.
 - A drag draws, strikes or rubs out only along the houses that it moved across. From its start to its end the street stays where it is on the screen, whatever words come or go.
 - Whatever is struck, an unsolved board has a hint, and no hint builds on a wrong strike.
+- A hint that's asked for can be read without scrolling, in any window that can hold it.
 - Pressing Hint here never changes the board, the saved work or what Undo would do.
 - A player who never presses Hint here gets the same hints as before it was added.
 - On any board, a screen reader is told the pencil marks, strikes, arrows and red that are drawn at the place it's on, and none that aren't. Arrows are told on the street. Their tracings on the maps lie between the plots, and aren't in a plot's name.
@@ -158,7 +168,8 @@ A search that isn't among the tests counted turns without the marks, using the h
 - The replay's captions and timing, and the paths that the pots take as they're swapped.
 - Writing the casebook to the browser and reading it back, sharing it between tabs, opening an earlier version's, and that a solved case comes back solved.
 - That the street keeps still during a drag, on random drags in six sizes of window.
-- All that the page draws, that it fits the window, that a hint's house is in sight, the pointer and the keys, the Strike switch, Undo and links.
+- That a hint's words, its button and its ring are in sight. That's tried on the longest explanation that a search found, and on others at random, in twelve sizes of window.
+- All that the page draws, that it fits the window, the pointer and the keys, the Strike switch, Undo and links.
 
 Indexes, arithmetic and a few `require`s are checked at run time wherever the compiler hasn't proved them. Nothing claims that the page never panics.
 

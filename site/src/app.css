@@ -66,7 +66,10 @@ main[inert] { opacity: 0.25; transition: opacity 0.2s 0.15s }
   .desk.in-play { position: sticky; z-index: 3; bottom: 0.25rem }
 }
 
-/* A shorter window can only spare the room for a hint, which may scroll away from the desk. */
-@media (max-width: 900px) {
-  .desk.hinting { position: sticky; z-index: 3; bottom: 0.25rem }
+/* A hint may scroll away from the desk, so in every window the desk follows it. */
+.desk.hinting { position: sticky; z-index: 3; bottom: 0.25rem }
+
+/* A low window can't hold a long hint in a column, so the desk lies along its foot instead. */
+@media (min-width: 901px) and (max-height: 559px) {
+  .desk.hinting { grid-area: 4 / 1 / auto / -1 }
 }

@@ -1,9 +1,9 @@
 // The hint that's on show. It's given in stages, so that a nudge needn't spoil the deduction.
-import page
 import ./game
 import ./hints { Hint, hint_for }
 import ./inquiry { hint_about }
 import ./sheet { Panel, Sheet }
+import ./sight
 import ./street { House }
 
 pub data Advice { sheet: Sheet, hint: Hint, is_explained: Bool = false }
@@ -37,7 +37,7 @@ pub fn go_on() {
     }
   }
 
-  if @advice is not none { bring_into_sight() }
+  if @advice is not none { sight.bring_into_sight() }
 }
 
 // Starts afresh, with a hint about the house that's picked out.
@@ -50,36 +50,18 @@ pub fn ask_here() {
   if game.is_solved { return }
   if hint_about(game.board, game.cursor, game.panel) is some(hint) {
     nudge(hint)
-    bring_into_sight()
   } else {
     @latest = none
     @stumped_by = game.cursor
   }
+
+  sight.bring_into_sight()
 }
 
 fn nudge(hint: Hint) {
   @stumped_by = none
   @latest = Advice { sheet: game.sheet, hint }
   game.select(hint.fact().panel(), hint.subject())
-}
-
-// Pixels to spare around a house or a plot, for its ring.
-const clearance = 10.0
-
-// Scrolls just far enough to show what's ringed. On a phone the desk lies over the foot of the
-// window, and grows with the hint's words, so it has to be measured once they're drawn.
-action bring_into_sight() {
-  restart if running
-
-  await next_draw()
-  (some(ringed), some(desk), some(whole)) =
-    (page.rect(".hinted"), page.rect(".desk"), page.rect("html")) else return
-  is_above_desk = ringed.x < desk.x + desk.width and desk.x < ringed.x + ringed.width
-  height = F64(Window.size().1)
-  floor = if is_above_desk { min(desk.y, height) } else { height }
-  distance = max(ringed.y + ringed.height + clearance - floor, min(ringed.y - clearance, 0.0))
-  if distance == 0.0 { return }
-  Window.scroll("html", 0, (distance - whole.y).round().to_int() else return)
 }
 
 pub fn points_at(panel: Panel, house: House) -> Bool {

@@ -71,6 +71,8 @@ test "on a short laptop screen, every hint of a large case is in sight" {
     if press == 14 {
       expect said(tab) == "He called at D4, and can only have come from E4."
       expect tab.count(css(".note li")) == 3
+      expect not tab.bounding_box(css(".after .plots"))
+        .overlaps(tab.bounding_box(css("section.desk")))
     }
 
     if press % 3 != 0 { expect_in_sight(tab, 1366, 650) }

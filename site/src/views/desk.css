@@ -69,6 +69,11 @@ dd { margin: 0; font-weight: 600 }
 .note ul { margin: 0.3rem 0 0; padding: 0; color: #a9d8d4; font-size: 0.85rem; list-style: none }
 .note li { margin: 0 }
 
+/* In the narrowest column, six reasons would otherwise make the desk taller than the window. */
+@container (max-width: 14rem) {
+  .note ul { font-size: 0.78rem }
+}
+
 @media (max-width: 900px) {
   .desk { gap: 0.4rem; padding: 0.5rem; box-shadow: 0 -4px 16px #0008 }
   .tools { order: 1 }
@@ -79,4 +84,21 @@ dd { margin: 0; font-weight: 600 }
 
   /* The empty note takes no room, but stays, so that a screen reader hears what's put in it. */
   .note:has(.reminder) { position: absolute; width: 1px; height: 1px; padding: 0; border: 0 }
+}
+
+/* Along the foot of a low window, the tools are beside the note, and stay put as it grows. */
+@media (min-width: 901px) and (max-height: 559px) {
+  .desk:has(.hint) {
+    grid-template-columns: 1fr auto;
+    align-items: end;
+    padding: 0.5rem;
+    box-shadow: 0 -4px 16px #0008;
+  }
+
+  .desk:has(.hint) .progress { display: none }
+  .note.hint { order: -1; align-self: center; min-height: 0; font-size: 0.85rem }
+  .note.hint ul { font-size: 0.78rem }
+
+  /* Hint stays below its usual place, so that a second tap there doesn't land on Undo. */
+  .desk:has(.hint) .tools > button.icon { order: -1 }
 }
