@@ -1,8 +1,8 @@
 // Hint here, as a player meets it.
 import test_tabs { BrowserTab, css, role }
 import ./playing {
-  enter, is_in_sight, open_game, open_on_phone, plot, read_map, said, solve_first_case, tap,
-  wait_for_case,
+  drag_through, enter, is_in_sight, open_game, open_on_phone, plot, read_map, said,
+  solve_first_case, tap, wait_for_case,
 }
 
 with test_tabs
@@ -156,6 +156,47 @@ test "a wrong strike is pointed out in place of what would follow from it, and o
   expect hint_label(tab) == "Rub it out"
   tab.click(plot("before", "D2"))
   expect ask(tab) == "Look at D2 on the street."
+}
+
+fn explanation(tab: BrowserTab) -> List<Text> {
+  tab.click("Why?")
+  tab.texts(css(".note p, .note li"))
+}
+
+test "a wrong pot that bears on the way out of a house doesn't hold back the way in" {
+  tab = open_game()
+  tap(tab, "A2")
+  enter(tab, "after", "B3", 3)
+  tab.click(plot("before", "A2"))
+  tab.click("Hint here")
+  expect tab.count(css("#house-A2 .hinted")) == 1
+  expect explanation(tab) == [
+    "He called at A2, and can only have come from A1.",
+    "Not from B2: it began with a 1, not a 3.",
+    "Not from A3: it began with a 5, not a 3.",
+  ]
+}
+
+test "nor does a wrong strike" {
+  tab = open_game("/?street=mews&case=2")
+  tap(tab, "B1")
+  tab.press("x")
+  drag_through(tab, "B1 B2")
+  for key in ["up", "shift+h"] { tab.press(key) }
+
+  expect tab.count(css("#house-B1 .hinted")) == 1
+  expect explanation(tab) == [
+    "He called at B1, and can only have come from A1.",
+    "Not from C1: it began with a 5, not a 3.",
+    "Not from B2: it began with a 1, not a 3.",
+  ]
+}
+
+test "a wrong pot that makes a skipped house's pot seem to have changed is pointed out" {
+  tab = open_game()
+  enter(tab, "before", "A1", 1)
+  tab.click(plot("before", "D1"))
+  expect ask(tab) == "Something has gone astray. Look again at A1 on the Before map."
 }
 
 test "asking about every house changes no pot, saved work, Undo or Redo" {
