@@ -1,7 +1,7 @@
 import random
 import ./board { Move }
 import ./hints { deductions }
-import ./reader { check_words }
+import ./reader { check_words, is_still_true }
 import ./samples { after_at, at, before_at }
 import ./scribbles { scribbled, with_strikes }
 import ./setter { Level, set_puzzle }
@@ -79,6 +79,19 @@ test "a mistake that has no bearing on the house makes no difference" {
   }
 }
 
+test "a wrong arrow or mark doesn't hold back the last grade that a row and column leave" {
+  three = Fact.grade(before_at("A1"), 3)
+  for mistake in [Fact.step(at("A1"), at("B1")), :skipped(at("A1"))] {
+    board = after_moves([:strike(:grade(before_at("A1"), 1)), :write(mistake)])
+    expect offered(board, "A1", :map(:before)) == :write(three)
+  }
+}
+
+test "a mistake that only adds to the reasons against a neighbor holds nothing back" {
+  board = after_moves([:write(:visited(at("A2"))), :write(:skipped(at("B2")))])
+  expect offered(board, "A2", :street) == :write(:step(at("A1"), at("A2")))
+}
+
 // The ticket's rule, going by the words of every nudge that could be given.
 fn named_by_nudges(sheet: Sheet, house: House, panel: Panel) -> List<Hint> {
   all = deductions(sheet).map(found => Hint.next(found))
@@ -104,7 +117,42 @@ test "on a board with no mistakes, it gives the first deduction whose nudge name
   }
 }
 
-test "on a board with mistakes, an explanation is true of it both with them and without" (
+// Every deduction about the house, including one about its way in that another comes before.
+fn every_hint_about(sheet: Sheet, house: House, panel: Panel) -> List<Hint> {
+  var all = named_by_nudges(sheet, house, panel)
+  (visit, entries) = (sheet.route.visit(house), deduction.ways_in(sheet, house))
+  if visit == :unknown and entries.is_empty() {
+    all.push(:next(Deduction { fact: :skipped(house), reason: :no_way_in }))
+  }
+
+  if visit == :visited and sheet.route.previous(house) is none and entries is [from] {
+    all.push(:next(Deduction { fact: :step(from, house), reason: :only_way_in }))
+  }
+
+  all.sorted_by(hint => ([panel] + panels).find(hint.fact().panel()) else panic("it has a panel"))
+}
+
+// Whether a player who believed all of the sheet would have this still to decide.
+fn is_undecided(sheet: Sheet, fact: Fact) -> Bool {
+  match fact {
+    :grade(place, grade) =>
+      sheet.grade(place) is none and deduction.options(sheet, place).has(grade)
+    :step(from, to) => sheet.route.next(from) is none and deduction.ways_out(sheet, from).has(to)
+    :visited(house) => sheet.route.visit(house) == :unknown
+    :skipped(house) => {
+      after = deduction.options(sheet, Place { time: :after, house })
+      sheet.route.visit(house) == :unknown
+        and deduction.options(sheet, Place { time: :before, house }).any(grade => after.has(grade))
+    }
+  }
+}
+
+fn lines_of(sheet: Sheet, hint: Hint) -> List<Text> {
+  explanation = explain(sheet, hint)
+  [explanation.summary] + explanation.details
+}
+
+test "on a board with mistakes, it gives the first deduction that's true both with them and without" (
   level: Level,
   seed: u16,
 ) {
@@ -121,20 +169,19 @@ test "on a board with mistakes, an explanation is true of it both with them and 
   expect board.without_mistakes() == right
   for house in board.sheet.street.houses() {
     panel = panels[rng.below(3)]
-    possible = named_by_nudges(board.sheet, house, panel)
     answer = hint_about(board, house, panel)
-    expect (answer is none) == possible.is_empty()
-    hint = answer else continue
-    unaffected = named_by_nudges(right.sheet, house, panel).filter(other => {
-      possible.has(other) and explain(board.sheet, other) == explain(right.sheet, other)
+    unaffected = every_hint_about(right.sheet, house, panel).first_where(hint => {
+      is_undecided(board.sheet, hint.fact())
+        and lines_of(right.sheet, hint).all(text => is_still_true(board, hint.fact(), house, text))
     })
 
-    expect answer == if unaffected.is_empty() { hint_for(board, house) } else { unaffected.first() }
-    if hint is not :next(_) { continue }
-    expect hint.fact().is_true_of(heist)
-    explanation = explain(board.sheet, hint)
-    for text in [explanation.summary] + explanation.details {
-      for judged in [board, right] { _ = check_words(judged, hint.fact(), house, text) }
+    if unaffected is some(hint) {
+      expect answer == hint and hint.fact().is_true_of(heist)
+      for text in lines_of(right.sheet, hint) { _ = check_words(right, hint.fact(), house, text) }
+    } else if named_by_nudges(board.sheet, house, panel).is_empty() {
+      expect answer is none
+    } else {
+      expect answer == hint_for(board, house) and answer is not some(:next(_))
     }
   }
 }

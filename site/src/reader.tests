@@ -69,9 +69,9 @@ data Reader {
   ruled_out: List<Int> = [],
 }
 
-// Expects every clause to be true, and returns their shapes. `move` is what the hint would write,
-// rub out or lift the strike from.
-pub fn check_words(board: Board, move: Fact, subject: House, text: Str) -> List<Text> {
+// Each clause's shape, and whether it's true. `move` is what the hint would write, rub out or lift
+// the strike from.
+fn verdicts(board: Board, move: Fact, subject: House, text: Str) -> List<(Text, Bool)> {
   var reader = Reader {
     sheet: board.sheet,
     heist: board.puzzle.heist,
@@ -80,16 +80,34 @@ pub fn check_words(board: Board, move: Fact, subject: House, text: Str) -> List<
     latest: subject,
   }
 
-  var shapes = List<Text>(), untrue = List<Text>()
+  var found = List<(Text, Bool)>()
   for clause in clauses(text) {
     if clause.houses.first() is some(house) { reader.latest = house }
     if clause.times.first() is some(time) { reader.time = time }
-    if not reader.agrees(clause) { untrue.push("{clause.shape.trim()}, in: {text}") }
-    shapes.push(clause.shape.trim())
+    found.push((clause.shape.trim(), reader.agrees(clause)))
   }
 
+  found
+}
+
+// Expects every clause to be true, and returns their shapes.
+pub fn check_words(board: Board, move: Fact, subject: House, text: Str) -> List<Text> {
+  found = verdicts(board, move, subject, text)
+  untrue = found.filter(((_, is_true)) => not is_true).map(((shape, _)) => "{shape}, in: {text}")
   expect untrue == []
-  shapes
+  found.map(((shape, _)) => shape)
+}
+
+// `agrees` takes these to give the only reasons. Writing more can add others, but leaves them true.
+const exhaustive_shapes: List<Text> = [
+  "The row and column of @ already have #", "You struck #", "you struck it",
+  "the loop would close too soon",
+]
+
+// Whether words that were true of a board still are, now that more is written or struck on it.
+pub fn is_still_true(board: Board, move: Fact, subject: House, text: Str) -> Bool {
+  verdicts(board, move, subject, text)
+    .all(((shape, is_true)) => is_true or exhaustive_shapes.has(shape))
 }
 
 // How many shapes `agrees` knows.
