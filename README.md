@@ -24,7 +24,9 @@ There are four streets, from 4×4 to 6×6, each with numbered cases. A case's ad
 - **It gives a deduction about that house,** if one can be made from what's on the board, whatever Hint would have said first. A deduction is about the house that its nudge names. It tries the panel that you're on, then the Before map, the After map and the street. That includes marking a house outside the closed loop, which Hint doesn't bother with once the house has both its pots.
 - **From there it's an ordinary hint,** and Hint or H goes on to "Why?" and "Write it in". Hint here never does. It always asks afresh, and replaces any hint that's showing.
 - **If there's no such deduction,** it says "Nothing more can be worked out about B3 for now.", and rings nothing. That doesn't mean that the house is right. The words go when the board changes or another hint is asked for, and Undo doesn't bring them back.
-- **It never builds on a mistake.** A deduction is passed over unless it would be made, and explained in the same words, with every wrong pot, arrow, mark and strike taken away. If that passes over them all, it points out the mistake that Hint would. A mistake that has no bearing on the deduction doesn't hold it back.
+- **It never builds on a mistake.** It makes the deduction, and finds its reasons, with every wrong pot, arrow, mark and strike taken away. On the street it tries the ways into the house as well as the ways out.
+- **A mistake holds a deduction back only if it bears on it.** It does if it rules out the move or fills its place, or if it changes a pot or a pencil mark that "Why?" would quote. A mistake that makes a house's pot seem to have changed rules out skipping that house.
+- **It points out a mistake** only when the board as it stands has a deduction about the house, and every one is held back or needs a mistake. Then it points out the one that Hint would.
 
 ### Striking out
 
@@ -67,7 +69,7 @@ The brief left three things open, and they were decided like this:
 - The route has a direction, and at least four houses. Two neighbors swapping pots isn't a loop.
 - A visited house can end with the grade that it began with.
 
-Nine more rules always have to hold:
+Ten more rules always have to hold:
 
 - A street and a case number give the same puzzle for good, since links and saved work name nothing else.
 - Unfinished work comes back just as it was left, including a house's mark that an arrow hides and the strikes that a pot hides. Work that an earlier version saved still opens.
@@ -75,6 +77,7 @@ Nine more rules always have to hold:
 - A drag draws, strikes or rubs out only along the houses that it moved across. From its start to its end the street stays where it is on the screen, whatever words come or go.
 - Whatever is struck, an unsolved board has a hint, and no hint builds on a wrong strike.
 - A hint that's asked for can be read without scrolling, in any window that can hold it.
+- Hint here never builds on a mistake, and a mistake that has no bearing on a deduction never holds it back.
 - Pressing Hint here never changes the board, the saved work or what Undo would do.
 - A player who never presses Hint here gets the same hints as before it was added.
 - On any board, a screen reader is told the pencil marks, strikes, arrows and red that are drawn at the place it's on, and none that aren't. Arrows are told on the street. Their tracings on the maps lie between the plots, and aren't in a plot's name.
@@ -118,12 +121,12 @@ The proofs cover the game's rules and reasoning. What the page draws, and what i
 - It always has something to give on an unsolved board, whatever marks, strikes and mistakes are on it.
 - It deduces nothing while there's a mistake on the board, or part of the answer is struck.
 
-**Hint here.** It looks at no more than one deduction about the house from each panel: the Before map, the After map and the street.
+**Hint here.** It looks at a deduction about the house from each map, and up to two from the street. That those are all that it needs is only tested, and so is the check of whether a mistake bears on one.
 
-- It says "Nothing more" exactly when no panel has one. A player may still work out more by reasoning that the hints don't use.
+- It says "Nothing more" only when no panel has one, and on a board with no mistakes it always does then. A player may still work out more by reasoning that the hints don't use.
 - What it deduces is about that house. On a board with no mistakes, it tries the player's panel first, and then the Before map, the After map and the street.
-- It never builds on a mistake. With every mistake taken away, it would make the same deduction and explain it in the same words. That's checked on every call.
-- It points out a mistake only when none of the deductions that it looked at passes that check. That's less than the rule that an unrelated mistake holds no deduction back, since the street can have a second one that it doesn't look at ([REVIEWS.md](REVIEWS.md), bug 2).
+- It never builds on a mistake. What it deduces is found on the board with every mistake taken away. That no mistake bears on it is checked on every call.
+- If any deduction that it looks at passes that check, it gives one, and points out no mistake. Nor does it point one out when no panel has a deduction.
 - The code that answers it never plays a move, undoes, redoes, starts over or uses the browser's storage.
 
 **The replay**
@@ -162,7 +165,7 @@ A search that isn't among the tests counted turns without the marks, using the h
 - That a case number keeps its puzzle. The clues and answers are pinned for the first 1,000 cases of the Mews, 500 of the Lane, 200 of the Crescent and 100 of the Square, and for seven large numbers on each.
 - A hint's words. A reader takes them apart and checks each clause against the board, on generated boards that have marks, strikes and mistakes.
 - Which hint comes first, that the hints make use of right strikes, and that following them reaches the end. With nothing struck, the hints for 100 boards are pinned as they were before there were strikes.
-- Hint here's order of panels on a board with mistakes, which mistake it points out, and when its words go. That the button and the key leave the board, the saved work and Undo alone is tested on the page.
+- Which deduction Hint here gives on a board with mistakes. On generated boards, it has to be the first that the reader finds true both with them and without. Which mistake it points out, and when its words go, are also only tested. That the button and the key leave the board, the saved work and Undo alone is tested on the page.
 - Just which pots, arrows and houses are red, that strikes don't change which, and the words for each fault.
 - What a screen reader is told. Every plot's name and every house's announcement is compared with what's drawn, on generated boards of each street. The tests read that text from the page, and it hasn't been tried with a real screen reader.
 - The replay's captions and timing, and the paths that the pots take as they're swapped.

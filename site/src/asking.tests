@@ -192,6 +192,14 @@ test "nor does a wrong strike" {
   ]
 }
 
+test "a wrong mark on a neighbor isn't given as a reason" {
+  tab = open_game()
+  for key in "s down right space space left space shift+h".words() { tab.press(key) }
+
+  expect tab.count(css("#house-B2 .skipped")) == 1
+  expect explanation(tab)[1] == "Not from B2: it began with a 1, not a 3."
+}
+
 test "a wrong pot that makes a skipped house's pot seem to have changed is pointed out" {
   tab = open_game()
   enter(tab, "before", "A1", 1)

@@ -232,16 +232,25 @@ pub fn Board.without_mistakes(self) -> Board {
   claim identical(result.puzzle, @puzzle) and result.sheet.fits(@puzzle.heist)
   claim if @sheet.fits(@puzzle.heist) { identical(result, self) }
   claim result.keeps_what_is_right_of(self)
+  claim every heist: Heist {
+    if @sheet.fits(heist) { result.sheet.fits(heist) }
+  }
 
   var board = self
   while board.first_mistake() is some(mistake) {
     invariant board.keeps_what_is_right_of(self)
+    invariant every heist: Heist {
+      if @sheet.fits(heist) { board.sheet.fits(heist) }
+    }
 
     board.play(:rub_out(mistake))
   }
 
   while board.first_wrong_strike() is some(mistake) {
     invariant board.keeps_what_is_right_of(self) and board.sheet.fits_as_written(@puzzle.heist)
+    invariant every heist: Heist {
+      if @sheet.fits(heist) { board.sheet.fits(heist) }
+    }
 
     board.play(:lift(mistake))
   }

@@ -280,6 +280,21 @@ pub fn deduce_route(sheet: Sheet, house: House) -> Deduction? {
   }
 }
 
+// What follows from the ways into a house alone. `deduce_route` looks at the ways out first, and
+// doesn't get this far if they settle something.
+pub fn deduce_arrival(sheet: Sheet, house: House) -> Deduction? {
+  require sheet.street.has(house)
+  claim if result is some(found) { follows_from(sheet, found.fact) }
+  claim if result is not none { deduce_route(sheet, house) is not none }
+
+  if sheet.route.previous(house) is not none { return none }
+  match (sheet.route.visit(house), ways_in(sheet, house)) {
+    (:unknown, []) => Deduction { fact: :skipped(house), reason: :no_way_in }
+    (:visited, [from]) => Deduction { fact: :step(from, house), reason: :only_way_in }
+    else => none
+  }
+}
+
 fn deduce_visit(sheet: Sheet, house: House) -> Deduction? {
   require sheet.street.has(house) and sheet.route.visit(house) == :unknown
   claim if result is some(found) { follows_from(sheet, found.fact) }

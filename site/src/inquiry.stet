@@ -1,20 +1,30 @@
 // Answers a player who asks about one house.
 import ./board { Board }
-import ./deduction { Deduction, deduce_grade, deduce_route, follows_from }
+import ./deduction {
+  Deduction, could_be_one_pot, could_hold, deduce_arrival, deduce_grade, deduce_route, follows_from,
+  obstacle,
+}
 import ./hints { Hint, hint_for }
-import ./sheet { Panel, Place, Sheet }
+import ./sheet { Fact, Panel, Place, Sheet }
 import ./street { House }
-import ./wording { explain }
+import ./wording { Explanation, explain, explain_quoting }
 
-// A deduction about this house, from the panel that the player is on if it has one. A mistake is
-// pointed out only when every such deduction rests on one.
+// A deduction about this house, from the panel that the player is on if it has one. It's made from
+// the board without its mistakes, and one is pointed out only when they bear on every deduction.
 pub fn hint_about(board: Board, house: House, panel: Panel) -> Hint? {
   require board.sheet.street.has(house)
   spec sheet = board.sheet
   spec heist = board.puzzle.heist
+  spec right = board.without_mistakes().sheet
 
-  // It has nothing to say just when no panel has a deduction about the house.
-  claim (result is none) == every tried: Panel { deduce_on(sheet, tried, house) is none }
+  // It has nothing to say only when no panel has a deduction about the house. Then it points out no
+  // mistake, though it may find a deduction that one was hiding.
+  spec is_dry = every tried: Panel { deduce_on(sheet, tried, house) is none }
+  claim if result is none { is_dry }
+  claim if is_dry {
+    result is none or (result is some(:next(_)) and not sheet.fits(heist))
+  }
+
   claim if sheet.fits(heist) and first_deduction(sheet, house, panel) is some(found) {
     result == :next(found)
   }
@@ -29,13 +39,13 @@ pub fn hint_about(board: Board, house: House, panel: Panel) -> Hint? {
 
   // It builds on no mistake, and no mistake keeps back a deduction that doesn't rest on it.
   claim if result is some(:next(found)) {
-    stands_on(board.without_mistakes().sheet, sheet, house, found)
+    deductions_on(right, found.fact.panel(), house).has(found)
+      and is_unaffected(sheet, right, found)
   }
 
   claim every tried: Panel {
-    if deduce_on(sheet, tried, house) is some(found)
-        and stands_on(board.without_mistakes().sheet, sheet, house, found) {
-      result is some(:next(_))
+    every found in deductions_on(right, tried, house) {
+      if is_unaffected(sheet, right, found) { result is some(:next(_)) }
     }
   }
 
@@ -47,14 +57,19 @@ pub fn hint_about(board: Board, house: House, panel: Panel) -> Hint? {
 
   claim if result is some(hint) { board.allows(hint.fact()) }
 
-  possible = [panel, :map(:before), :map(:after), :street].filter_map(
-    tried => deduce_on(board.sheet, tried, house)
-  )
-  prove possible.first() == first_deduction(sheet, house, panel)
-  if possible.is_empty() { return none }
+  panels = [panel, :map(:before), :map(:after), :street]
   corrected = board.without_mistakes().sheet
-  sound = possible.first_where(found => stands_on(corrected, board.sheet, house, found))
-  :next(sound else return hint_for(board, house))
+  sound = panels.filter_map(tried => deduce_soundly(board.sheet, corrected, tried, house))
+  prove if sheet.fits(heist) { sound.first() == first_deduction(sheet, house, panel) }
+  if sound.first() is some(found) { return :next(found) }
+  if panels.all(tried => deduce_on(board.sheet, tried, house) is none) { return none }
+  prove not sheet.fits(heist)
+  hint_for(board, house)
+}
+
+// The reasons come from the board without its mistakes, as the deduction did.
+pub fn explanation_on(board: Board, hint: Hint) -> Explanation {
+  explain(board.without_mistakes().sheet, hint)
 }
 
 spec fn first_deduction(sheet: Sheet, house: House, panel: Panel) -> Deduction? {
@@ -73,7 +88,7 @@ fn deduce_on(sheet: Sheet, panel: Panel, house: House) -> Deduction? {
   }
 
   claim if result is some(found) {
-    follows_from(sheet, found.fact) and not sheet.has(found.fact)
+    follows_from(sheet, found.fact) and not sheet.has(found.fact) and is_open(sheet, found.fact)
   }
 
   match panel {
@@ -82,12 +97,56 @@ fn deduce_on(sheet: Sheet, panel: Panel, house: House) -> Deduction? {
   }
 }
 
-// Whether a deduction from the sheet owes nothing to its mistakes. The words are compared too,
-// since even a true deduction can be explained by a wrong pot, or by pencil marks that a wrong
-// strike cut.
-fn stands_on(corrected: Sheet, sheet: Sheet, house: House, found: Deduction) -> Bool {
+// The panel's first deduction that holds both with the sheet's mistakes and without them.
+fn deduce_soundly(sheet: Sheet, corrected: Sheet, panel: Panel, house: House) -> Deduction? {
   require corrected.street.has(house)
+  claim if identical(sheet, corrected) { result == deduce_on(sheet, panel, house) }
+  claim if result is some(found) {
+    deductions_on(corrected, panel, house).has(found) and is_unaffected(sheet, corrected, found)
+  } else {
+    every found in deductions_on(corrected, panel, house) {
+      not is_unaffected(sheet, corrected, found)
+    }
+  }
 
-  deduce_on(corrected, found.fact.panel(), house) == found
-    and explain(corrected, :next(found)) == explain(sheet, :next(found))
+  claim if result is some(found) {
+    found.fact.panel() == panel
+      and Hint.next(found).subject() == house
+      and follows_from(corrected, found.fact)
+  }
+
+  deductions_on(corrected, panel, house)
+    .first_where(found => is_unaffected(sheet, corrected, found))
+}
+
+// A mistake can bear on the ways out of a house and not on the ways in, so the street may have two.
+fn deductions_on(sheet: Sheet, panel: Panel, house: House) -> List<Deduction> {
+  require sheet.street.has(house)
+  claim result.first() == deduce_on(sheet, panel, house)
+  claim every found in result {
+    found.fact.panel() == panel
+      and Hint.next(found).subject() == house
+      and follows_from(sheet, found.fact)
+  }
+
+  arrival = if panel == :street { deduce_arrival(sheet, house) } else { none }
+  [deduce_on(sheet, panel, house), arrival].filter_map(found => found)
+}
+
+// Whether none of the sheet's mistakes bears on a deduction that was made without them. One does if
+// it rules out the move, or changes a pot or a pencil mark that the explanation quotes.
+fn is_unaffected(sheet: Sheet, corrected: Sheet, found: Deduction) -> Bool {
+  is_open(sheet, found.fact)
+    and explain_quoting(corrected, sheet, :next(found)) == explain(corrected, :next(found))
+}
+
+// Whether the sheet has yet to settle this, either way.
+fn is_open(sheet: Sheet, fact: Fact) -> Bool {
+  match fact {
+    :grade(place, grade) => sheet.grade(place) is none and could_hold(sheet, place, grade)
+    :step(from, to) => sheet.route.next(from) is none and obstacle(sheet, from, to) is none
+    :visited(house) => sheet.route.visit(house) == :unknown
+    :skipped(house) =>
+      sheet.route.visit(house) == :unknown and could_be_one_pot(sheet, house, house, 0)
+  }
 }

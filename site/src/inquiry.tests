@@ -177,6 +177,7 @@ test "on a board with mistakes, it gives the first deduction that's true both wi
 
     if unaffected is some(hint) {
       expect answer == hint and hint.fact().is_true_of(heist)
+      expect explanation_on(board, hint) == explain(right.sheet, hint)
       for text in lines_of(right.sheet, hint) { _ = check_words(right, hint.fact(), house, text) }
     } else if named_by_nudges(board.sheet, house, panel).is_empty() {
       expect answer is none

@@ -100,7 +100,9 @@ pub fn check_words(board: Board, move: Fact, subject: House, text: Str) -> List<
 
 // `agrees` takes these to give the only reasons. Writing more can add others, but leaves them true.
 const exhaustive_shapes: List<Text> = [
-  "The row and column of @ already have #", "You struck #", "you struck it",
+  "The row and column of @ already have #",
+  "You struck #",
+  "you struck it",
   "the loop would close too soon",
 ]
 

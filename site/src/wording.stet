@@ -24,14 +24,17 @@ pub fn nothing_more(house: House) -> Text {
 // `details` has a line for each neighbor that's ruled out.
 pub data Explanation { summary: Text, details: List<Text> = [] }
 
-pub fn explain(sheet: Sheet, hint: Hint) -> Explanation {
+pub fn explain(sheet: Sheet, hint: Hint) -> Explanation { explain_quoting(sheet, sheet, hint) }
+
+// Takes its reasons from `sheet`, but the pots and pencil marks that it quotes from `quoted`.
+pub fn explain_quoting(sheet: Sheet, quoted: Sheet, hint: Hint) -> Explanation {
   match hint {
     :mistake(fact) => Explanation { summary: denial(fact) }
     :wrong_strike(fact) => Explanation { summary: "You were too quick to strike {struck(fact)}." }
     :next(found) => if found.fact is :grade(place, grade) {
-      Explanation { summary: explain_grade(sheet, place, grade, found.reason) }
+      Explanation { summary: explain_grade(sheet, quoted, place, grade, found.reason) }
     } else {
-      explain_route(sheet, hint.subject(), found)
+      explain_route(sheet, quoted, hint.subject(), found)
     }
   }
 }
@@ -53,7 +56,13 @@ fn struck(fact: Fact) -> Text {
   }
 }
 
-fn explain_grade(sheet: Sheet, place: Place, grade: Int, reason: deduction.Reason) -> Text {
+fn explain_grade(
+  sheet: Sheet,
+  quoted: Sheet,
+  place: Place,
+  grade: Int,
+  reason: deduction.Reason,
+) -> Text {
   (:same_pot(twin) | :only_grade_for_both(twin)) =
     reason else return explain_last_grade(sheet, place, grade)
   (before, after) = if place.time == :before { (place, twin) } else { (twin, place) }
@@ -64,9 +73,9 @@ fn explain_grade(sheet: Sheet, place: Place, grade: Int, reason: deduction.Reaso
   }
 
   known = if reason is :same_pot(_) {
-    holding(sheet, twin)
+    holding(quoted, twin)
   } else {
-    both_holdings(sheet, before, after)
+    both_holdings(quoted, before, after)
   }
 
   who = if twin.house == place.house { "it" } else { place.house.name() }
@@ -94,19 +103,19 @@ fn explain_last_grade(sheet: Sheet, place: Place, grade: Int) -> Text {
   "{sentences.join(" ")} That leaves {grade}."
 }
 
-fn explain_route(sheet: Sheet, house: House, found: Deduction) -> Explanation {
+fn explain_route(sheet: Sheet, quoted: Sheet, house: House, found: Deduction) -> Explanation {
   name = house.name()
   (before, after) = (Place { time: :before, house }, Place { time: :after, house })
-  (exits, entries) = (closed_exits(sheet, house), closed_entries(sheet, house))
+  (exits, entries) = (closed_exits(sheet, quoted, house), closed_entries(sheet, quoted, house))
   match (found.reason, found.fact) {
     (:pot_changed, _) => Explanation {
-      summary: "{both_holdings(sheet, before, after)}. The pot changed, so he called there.",
+      summary: "{both_holdings(quoted, before, after)}. The pot changed, so he called there.",
     }
     (:no_way_out, _) if options(sheet, before) == [sheet.street.top_grade()] => Explanation {
-      summary: "{holding(sheet, before)}, which can't be improved. So he skipped it.",
+      summary: "{holding(quoted, before)}, which can't be improved. So he skipped it.",
     }
     (:no_way_in, _) if options(sheet, after) == [1] => Explanation {
-      summary: "{holding(sheet, after)}, and no polished pot is that poor. So he skipped it.",
+      summary: "{holding(quoted, after)}, and no polished pot is that poor. So he skipped it.",
     }
     (:no_way_out, _) => Explanation {
       summary: "The pot from {name} has nowhere to go, so he skipped it.",
@@ -132,7 +141,7 @@ fn explain_route(sheet: Sheet, house: House, found: Deduction) -> Explanation {
   }
 }
 
-fn closed_exits(sheet: Sheet, from: House) -> List<Text> {
+fn closed_exits(sheet: Sheet, quoted: Sheet, from: House) -> List<Text> {
   sheet.street.neighbors(from).filter_map(to => {
     why = match try obstacle(sheet, from, to) {
       :skipped => "he skipped it"
@@ -141,8 +150,8 @@ fn closed_exits(sheet: Sheet, from: House) -> List<Text> {
       :closes_too_soon => "the loop would close too soon"
       :struck => "you struck it"
       :wrong_grade => {
-        gifts = options(sheet, Place { time: :before, house: from }).map(grade => grade + 1)
-        "it ended with {choices(sheet, Place { time: :after, house: to })}, not {on_scale(sheet, gifts)}"
+        gifts = options(quoted, Place { time: :before, house: from }).map(grade => grade + 1)
+        "it ended with {choices(quoted, Place { time: :after, house: to })}, not {on_scale(sheet, gifts)}"
       }
     }
 
@@ -150,7 +159,7 @@ fn closed_exits(sheet: Sheet, from: House) -> List<Text> {
   })
 }
 
-fn closed_entries(sheet: Sheet, to: House) -> List<Text> {
+fn closed_entries(sheet: Sheet, quoted: Sheet, to: House) -> List<Text> {
   sheet.street.neighbors(to).filter_map(from => {
     why = match try obstacle(sheet, from, to) {
       :skipped => "he skipped it"
@@ -159,8 +168,8 @@ fn closed_entries(sheet: Sheet, to: House) -> List<Text> {
       :closes_too_soon => "the loop would close too soon"
       :struck => "you struck it"
       :wrong_grade => {
-        needs = options(sheet, Place { time: :after, house: to }).map(grade => grade - 1)
-        "it began with {choices(sheet, Place { time: :before, house: from })}, not {on_scale(sheet, needs)}"
+        needs = options(quoted, Place { time: :after, house: to }).map(grade => grade - 1)
+        "it began with {choices(quoted, Place { time: :before, house: from })}, not {on_scale(sheet, needs)}"
       }
     }
 

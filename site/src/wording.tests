@@ -86,14 +86,14 @@ test "a struck step is the reason only where there's no other, and the pencil ma
   var sheet = without_grades(sheet_of(".... .1..", ".3", ["B1 A1"]), before_at("C1"), [2])
   sheet.strikes.add(:step(at("A1"), at("B1")))
   sheet.strikes.add(:step(at("B2"), at("B1")))
-  expect closed_entries(sheet, at("B1")) == [
+  expect closed_entries(sheet, sheet, at("B1")) == [
     "Not from C1: it began with a 1, 3, 4 or 5, not a 2.",
     "Not from B2: it began with a 1, not a 2.",
     "Not from A1: he went there next.",
   ]
   sheet.strikes.swap_remove(:grade(before_at("C1"), 2))
   sheet.strikes.add(:step(at("C1"), at("B1")))
-  expect closed_entries(sheet, at("B1"))[0] == "Not from C1: you struck it."
+  expect closed_entries(sheet, sheet, at("B1"))[0] == "Not from C1: you struck it."
 }
 
 test "a wrong strike is named" {
