@@ -1,6 +1,6 @@
 import random
-import test_tabs { css }
-import ./playing { open_game }
+import test_tabs { BrowserTab, css }
+import ./playing { hint_button, open_game, plot, said }
 
 with test_tabs
 
@@ -19,4 +19,30 @@ test "whatever keys are pressed, what's picked out has the focus" {
     tab.press(keys[rng.below(keys.size)])
     expect tab.is_focused(css(".plot.selected, #street:has(.cursor.active)"))
   }
+}
+
+// Holds down a key, or keys such as "shift+h", while the last one repeats.
+fn hold(tab: BrowserTab, chord: Str, repeats: Int) {
+  held = chord.split('+').list()
+  for key in held { tab.key_down(key) }
+
+  for _ in 0..repeats { tab.key_repeat(held[held.size - 1]) }
+
+  for key in held.reversed() { tab.key_up(key) }
+}
+
+test "holding H counts as one press, while a held arrow key and Ctrl+Z repeat" {
+  tab = open_game()
+  hold(tab, "h", 30)
+  expect said(tab) == "The maps have run dry for now. Look at A2 on the street."
+  expect tab.texts(hint_button) == ["Why?"] and tab.is_disabled("Start over")
+  tab.press("h")
+  expect said(tab) == "A2 began with a 2 and ended with a 4. The pot changed, so he called there."
+  tab.click(plot("before", "A1"))
+  hold(tab, "right", 2)
+  expect tab.count(css("#plot-before-D1.selected")) == 1
+  for grade in ["1", "2", "3", "4"] { tab.press(grade) }
+
+  hold(tab, "ctrl+z", 2)
+  expect tab.name_of(plot("before", "D1")) == "Before D1: 1"
 }
