@@ -1,6 +1,6 @@
 import random
-import test_tabs { BrowserTab, css }
-import ./playing { hint_button, open_game, plot, said }
+import test_tabs { BrowserTab, css, open_tab }
+import ./playing { enter, hint_button, open_game, plot, said, wait_for_case }
 
 with test_tabs
 
@@ -45,4 +45,35 @@ test "holding H counts as one press, while a held arrow key and Ctrl+Z repeat" {
 
   hold(tab, "ctrl+z", 2)
   expect tab.name_of(plot("before", "D1")) == "Before D1: 1"
+}
+
+// What the page shows after each of four presses. The first finds a mistake at another house.
+fn screens_after(focus: Str, chord: Str, repeats: Int) -> List<Text> {
+  tab = open_tab("/", browser: "with {repeats} repeats")
+  wait_for_case(tab)
+  enter(tab, "before", "A1", 1)
+  tab.click(plot("before", "D1"))
+  tab.focus(focus)
+  var screens = List<Text>()
+  for _ in 0..4 {
+    hold(tab, chord, repeats)
+    screens.push(tab.screen())
+  }
+
+  screens
+}
+
+test "any key that asks for a hint does just the same when it's held as when it's pressed" {
+  set_time_limit(5m)
+  (focus, chord) = each(
+    (plot("before", "D1"), "h"),
+    (plot("before", "D1"), "shift+h"),
+    (hint_button, "enter"),
+    (hint_button, "space"),
+    ("Hint here", "enter"),
+    ("Hint here", "space"),
+  )
+  pressed = screens_after(focus, chord, 0)
+  expect pressed[0].contains("Something has gone astray.")
+  expect screens_after(focus, chord, 4) == pressed
 }
