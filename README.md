@@ -13,7 +13,7 @@ It's written in Stet, whose pages are experimental. It has only been tried in Ch
 
 - **On a map,** pick a blank and then a pot from the shelf, or use the arrow keys and the digits.
 - **On the street,** drag from house to house, the way that he went. A drag that cuts a corner leaves a gap there, and the street keeps still until you let go. Tap an arrow, or drag against it, to rub it out. Tap a house to note that he called there or skipped it. Each house's windows show its two grades.
-- **Hint** says where to look, then why, and then makes the move. Whenever it or Hint here says something, all the words, the Hint button and the ringed house or plot are brought into sight, if [the window can hold them](#small-windows). **Pencil** shows what each blank could hold. `?` lists the keys.
+- **Hint** says where to look, then why, and then makes the move. Whenever it or Hint here says something, all the words, the Hint button and the ringed house or plot are brought into sight, if [the window can hold them](#small-windows). Holding H or Shift+H counts as one press. **Pencil** shows what each blank could hold. `?` lists the keys.
 
 There are four streets, from 4×4 to 6×6, each with numbered cases. A case's address always gives the same puzzle, so it can be shared. Your work is saved in the browser.
 

@@ -23,10 +23,14 @@ var listener = shortcuts.Listener()
 fn press(event: KeyEvent) {
   if navigation.is_loading { return }
   if @listener.press(event, commands.all) is some(command) {
+    is_hint = command is :hint | :hint_here
+
+    // A held key would run through one hint after another, and give the answer away.
+    if is_hint and event.repeat { return }
     commands.run(command)
 
     // The focus follows a hint's cursor only here, since a button that's pressed has to keep it.
-    if command is :hint | :hint_here and not game.is_solved { keys.focus_cursor() }
+    if is_hint and not game.is_solved { keys.focus_cursor() }
   } else if keys.press_at_cursor(event) {
     event.prevent_default()
   }

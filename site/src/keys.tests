@@ -47,7 +47,7 @@ test "holding H counts as one press, while a held arrow key and Ctrl+Z repeat" {
   expect tab.name_of(plot("before", "D1")) == "Before D1: 1"
 }
 
-// What the page shows after each of four presses. The first finds a mistake at another house.
+// What the game shows after each of four presses. The first finds a mistake at another house.
 fn screens_after(focus: Str, chord: Str, repeats: Int) -> List<Text> {
   tab = open_tab("/", browser: "with {repeats} repeats")
   wait_for_case(tab)
@@ -57,7 +57,7 @@ fn screens_after(focus: Str, chord: Str, repeats: Int) -> List<Text> {
   var screens = List<Text>()
   for _ in 0..4 {
     hold(tab, chord, repeats)
-    screens.push(tab.screen())
+    screens.push(tab.texts(css("main")).join(""))
   }
 
   screens
