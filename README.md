@@ -9,6 +9,13 @@ A logic puzzle in a web page. A courteous burglar walks a loop of houses, takes 
 
 It's written in Stet, whose pages are experimental. It has only been tried in Chromium.
 
+## An open question
+
+**When does a mistake bear on a deduction?** Hint here takes it to do so if the board then contradicts the deduction's move or its explanation, even where the deduction would hold without it.
+
+- In Mews case 1, a wrong 1 at Before A1 makes D1's pot seem to have changed. Asking about D1 points out the mistake, as the owner asked, though "D1 ended with a 1… So he skipped it." doesn't need it.
+- With B3 marked as visited, a wrong strike of 5 from After A3 holds back the step to B4, since "Why?" would quote pencil marks that the player has struck. Giving it would spoil less, but its words wouldn't match the board.
+
 ## How to play
 
 - **On a map,** pick a blank and then a pot from the shelf, or use the arrow keys and the digits.
@@ -37,7 +44,7 @@ Turn on **Strike**, or press X, to note what you've ruled out. It's off whenever
 - **Striking the same thing again** lifts the strike, and so does writing that grade or drawing that step. A pot hides its plot's other strikes until it's rubbed out.
 - Striking does nothing on a filled plot, or along an arrow the way that it points. Taps, Space, Delete, Rub out and "Write it in" work as they do with Strike off.
 - Strikes are undone, saved, shared between tabs and cleared like other work. They're never red, don't change what is, and have no say in whether a case is solved.
-- **Hints** build on right strikes, and never offer one. Striking part of the answer is a mistake, which they point out after any wrong pots, arrows and marks. They say "you struck" only where nothing else rules the thing out, and leave out a row and column that have no pots.
+- **Hints** build on right strikes, and never offer one. Striking part of the answer is a mistake, which they point out after any wrong pots, arrows and marks. They say "you struck" only where nothing else rules the thing out, mistakes aside, and leave out a row and column that have no pots.
 
 ### Small windows
 
