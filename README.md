@@ -9,13 +9,6 @@ A logic puzzle in a web page. A courteous burglar walks a loop of houses, takes 
 
 It's written in Stet, whose pages are experimental. It has only been tried in Chromium.
 
-## An open question
-
-**When does a mistake bear on a deduction?** Hint here takes it to do so if the board then contradicts the deduction's move or its explanation, even where the deduction would hold without it.
-
-- In Mews case 1, a wrong 1 at Before A1 makes D1's pot seem to have changed. Asking about D1 points out the mistake, as the owner asked, though "D1 ended with a 1… So he skipped it." doesn't need it.
-- With B3 marked as visited, a wrong strike of 5 from After A3 holds back the step to B4, since "Why?" would quote pencil marks that the player has struck. Giving it would spoil less, but its words wouldn't match the board.
-
 ## How to play
 
 - **On a map,** pick a blank and then a pot from the shelf, or use the arrow keys and the digits.
@@ -32,7 +25,7 @@ There are four streets, from 4×4 to 6×6, each with numbered cases. A case's ad
 - **From there it's an ordinary hint,** and Hint or H goes on to "Why?" and "Write it in". Hint here never does. It always asks afresh, and replaces any hint that's showing.
 - **If there's no such deduction,** it says "Nothing more can be worked out about B3 for now.", and rings nothing. That doesn't mean that the house is right. The words go when the board changes or another hint is asked for, and Undo doesn't bring them back.
 - **It never builds on a mistake.** It makes the deduction, and finds its reasons, with every wrong pot, arrow, mark and strike taken away. On the street it tries the ways into the house as well as the ways out.
-- **A mistake holds a deduction back only if it bears on it.** It does if it rules out the move or fills its place, or if it changes a pot or a pencil mark that "Why?" would quote. A mistake that makes a house's pot seem to have changed rules out skipping that house.
+- **A mistake holds a deduction back only if it bears on it.** A mistake bears on a deduction if it rules out the move, fills its place, or changes a pot or pencil mark that "Why?" would quote.
 - **It points out a mistake** only when the board as it stands has a deduction about the house, and every one is held back or needs a mistake. Then it points out the one that Hint would.
 
 ### Striking out
@@ -91,7 +84,12 @@ Ten more rules always have to hold:
 
 ## Limits
 
-These stay, because lifting any of them would change which puzzles the case numbers give.
+- Start over doesn't ask first, and it can't be undone after a reload or a visit to another case.
+- Saved work that was damaged from outside the page is dropped with no notice.
+- With forced colors, the maps lose their grid, the picked plot, the clues' shading and the red.
+- With a 24 px browser font in a window of 1024 by 768, the Square's plots are about half size and the page overflows.
+
+Three more stay, because lifting any of them would change which puzzles the case numbers give.
 
 1. **Rule 5 is measured by the hints' deductions,** with neither side settled by its own rules. Reasoning about whole loops shortens a few cases, about 1 in 100 on the Mews. In Mews case 51 only one loop suits the opening pencil marks, so a player who sees that can draw it and then finish the maps, in two turns. [How far rule 5 is guaranteed](#how-far-rule-5-is-guaranteed) lists them.
 2. **Marking a house counts as a turn on the street.** A player who keeps the marks in their head can finish about half of the Mews cases in three turns, and not four. The same section has the figures for each street.
