@@ -1,11 +1,8 @@
 import random
 import ./faults { faults_in }
-import ./samples { after_at, at, before_at }
+import ./samples { after_at, at, before_at, first_case }
 import ./scribbles { random_moves }
-import ./setter { set_puzzle }
 import ./sheet { answer_facts }
-
-const first_case = set_puzzle(:mews, 1)
 
 test "a clue can't be overwritten or rubbed out" {
   var board = Board(first_case)

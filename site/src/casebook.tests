@@ -1,10 +1,7 @@
 import random
 import ./board { Move }
-import ./samples { before_at }
+import ./samples { before_at, first_case }
 import ./scribbles { random_moves }
-import ./setter { set_puzzle }
-
-const first_puzzle = set_puzzle(:mews, 1)
 
 test "a link has to name a level and a case number" {
   expect Case.parse("square", "12") == Case { level: :square, number: 12 }
@@ -13,31 +10,31 @@ test "a link has to name a level and a case number" {
 }
 
 test "a solved case comes back solved, until it's started over" {
-  var book = Casebook {}, board = Board(first_puzzle)
-  for fact in answer_facts(first_puzzle.heist) { board.play(:write(fact)) }
+  var book = Casebook {}, board = Board(first_case)
+  for fact in answer_facts(first_case.heist) { board.play(:write(fact)) }
 
   book.record(Case {}, board)
   book.record(Case {}, board)
   expect book == Casebook { solved: [Case {}] }
-  expect book.board_for(Case {}, first_puzzle).is_solved()
-  book.record(Case {}, Board(first_puzzle))
-  expect book.board_for(Case {}, first_puzzle) == Board(first_puzzle) and book.solved == [Case {}]
+  expect book.board_for(Case {}, first_case).is_solved()
+  book.record(Case {}, Board(first_case))
+  expect book.board_for(Case {}, first_case) == Board(first_case) and book.solved == [Case {}]
 }
 
 test "work comes back from the text that's saved" (seed: u16, moves: List<Move>, case: Case) {
-  var rng = random.new(seed), book = Casebook {}, board = Board(first_puzzle)
-  for move in random_moves(first_puzzle, rng.below(200), edit rng) + moves { board.play(move) }
+  var rng = random.new(seed), book = Casebook {}, board = Board(first_case)
+  for move in random_moves(first_case, rng.below(200), edit rng) + moves { board.play(move) }
 
   book.record(case, board)
-  expect json.decode<Casebook>(json.encode(book)).board_for(case, first_puzzle) == board
+  expect json.decode<Casebook>(json.encode(book)).board_for(case, first_case) == board
 }
 
 test "a case's strikes are its own, and go when it's solved" {
-  var book = Casebook {}, board = Board(first_puzzle)
+  var book = Casebook {}, board = Board(first_case)
   board.play(:strike(:grade(before_at("B4"), 2)))
   book.record(Case {}, board)
-  expect book.board_for(Case { number: 2 }, first_puzzle) == Board(first_puzzle)
-  for fact in answer_facts(first_puzzle.heist) { board.play(:write(fact)) }
+  expect book.board_for(Case { number: 2 }, first_case) == Board(first_case)
+  for fact in answer_facts(first_case.heist) { board.play(:write(fact)) }
 
   book.record(Case {}, board)
   expect book == Casebook { solved: [Case {}] }

@@ -6,7 +6,7 @@ import ./playing {
   drag_through, fill_first_maps, hint_button, open_on_phone, read_route, read_struck_steps, said,
   scroll_to_foot, tap,
 }
-import ./samples { lane }
+import ./samples { small_street }
 
 with test_tabs
 
@@ -88,8 +88,8 @@ test "in any window, whatever words come or go, a drag changes only the houses t
 
       scroll_to_foot(tab)
       if rng.chance(0.3) { tab.scroll_by(css("main"), 0.0, -F64(rng.below(400))) }
-      house = lane.houses()[rng.below(16)]
-      (from, to) = (house.name(), rng.sample(lane.neighbors(house), 1)[0].name())
+      house = small_street.houses()[rng.below(16)]
+      (from, to) = (house.name(), rng.sample(small_street.neighbors(house), 1)[0].name())
       if not are_in_reach(tab, [from, to], height) { continue }
       before = signs(tab)
       slide(tab, from, to)

@@ -1,10 +1,8 @@
 import random
-import ./samples { after_at, at, before_at }
+import ./samples { after_at, at, before_at, first_case }
 import ./scribbles { scribbled, with_strikes }
 import ./setter { Level, set_puzzle }
 import ./sheet { answer_facts }
-
-const first_case = set_puzzle(:mews, 1)
 
 test "a mistake is pointed out before anything is deduced" {
   var board = Board(first_case)

@@ -2,13 +2,12 @@ import random
 import ./board { Move }
 import ./hints { deductions }
 import ./reader { check_words, is_still_true }
-import ./samples { after_at, at, before_at }
+import ./samples { after_at, at, before_at, first_case }
 import ./scribbles { scribbled, with_strikes }
 import ./setter { Level, set_puzzle }
 import ./sheet { Fact, answer_facts }
 import ./wording { nudge }
 
-const first_case = set_puzzle(:mews, 1)
 const panels: List<Panel> = [:map(:before), :map(:after), :street]
 
 fn after_moves(moves: [Move]) -> Board {
@@ -92,7 +91,8 @@ test "a mistake that only adds to the reasons against a neighbor holds nothing b
   expect offered(board, "A2", :street) == :write(:step(at("A1"), at("A2")))
 }
 
-// The ticket's rule, going by the words of every nudge that could be given.
+// A deduction is about the house that its nudge names. These are in the order that the panels are
+// tried, going by the words of every nudge that could be given.
 fn named_by_nudges(sheet: Sheet, house: House, panel: Panel) -> List<Hint> {
   all = deductions(sheet).map(found => Hint.next(found))
   ([panel] + panels).flat_map(tried => {

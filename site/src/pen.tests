@@ -1,7 +1,7 @@
 import random
 import test_tabs { BrowserTab }
 import ./playing { open_game, point_at, read_route }
-import ./samples { lane }
+import ./samples { small_street }
 import ./street { House }
 
 with test_tabs
@@ -37,7 +37,7 @@ fn as_read(arrows: [(House, House)]) -> Text {
 
 test "a drag draws on just the roads that the pointer follows, wherever it goes and whatever moves the cursor" {
   set_time_limit(120s)
-  (tab, houses) = (open_game(), lane.houses())
+  (tab, houses) = (open_game(), small_street.houses())
   var rng = random.new(1), arrows = List<(House, House)>()
   for _ in 0..15 {
     stops = rng.sample(houses, 8)

@@ -1,4 +1,4 @@
-import ./samples { houses, lane }
+import ./samples { houses, small_street }
 
 test "a round stays a loop of different houses however it's bent" (seed: u16) {
   var rng = random.new(seed)
@@ -9,6 +9,6 @@ test "a round stays a loop of different houses however it's bent" (seed: u16) {
 }
 
 test "a loop in the corner can be stretched two ways" {
-  expect variations(lane, houses("A1 B1 B2 A2"))
+  expect variations(small_street, houses("A1 B1 B2 A2"))
     == [houses("A1 B1 C1 C2 B2 A2"), houses("A1 B1 B2 B3 A3 A2")]
 }

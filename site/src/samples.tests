@@ -1,9 +1,13 @@
-// A night's work that was checked by hand, and short ways to write others.
+// A puzzle, a night's work that was checked by hand, and short ways to write others.
 import ./heist { Heist, Time }
+import ./setter { set_puzzle }
 import ./sheet { Place, Sheet }
 import ./street { Grade, Grid, House, Street }
 
-pub const lane = Street { width: 4 }
+pub const small_street = Street { width: 4 }
+
+// Mews case 1, which the page opens with.
+pub const first_case = set_puzzle(:mews, 1)
 
 // D1, D3 and A2 are visited, and yet end the night with the grade that they began with.
 pub const sample_before = "2134 4312 1523 3451"
@@ -15,7 +19,7 @@ pub fn sample_heist() -> Heist {
 }
 
 pub fn heist_of(before: Str, after: Str, round: Str) -> Heist? {
-  Heist.of(lane, full_map(before), full_map(after), houses(round))
+  Heist.of(small_street, full_map(before), full_map(after), houses(round))
 }
 
 pub fn at(name: Str) -> House {
@@ -39,7 +43,7 @@ pub fn partial_map(rows: Str) -> Grid<Grade?> {
 fn full_map(rows: Str) -> Grid<Grade> {
   written = partial_map(rows)
   var map = Grid<Grade>.filled(1)
-  for house in lane.houses() {
+  for house in small_street.houses() {
     map.set(house, written.at(house) else panic("the map is full"))
   }
 
@@ -48,7 +52,7 @@ fn full_map(rows: Str) -> Grid<Grade> {
 
 // A sheet with these maps, and with a line drawn through each list of houses.
 pub fn sheet_of(before: Str = "", after: Str = "", lines: [Str] = []) -> Sheet {
-  var sheet = Sheet { street: lane, before: partial_map(before), after: partial_map(after) }
+  var sheet = Sheet { street: small_street, before: partial_map(before), after: partial_map(after) }
   for line in lines {
     stops = houses(line)
     for stop in 1..stops.size { sheet.write(:step(stops[stop - 1], stops[stop])) }
