@@ -1,5 +1,5 @@
 import test_tabs { BrowserTab, css, open_blank_tab }
-import ./playing { enter, open_game, plot, read_map, wait_for_case }
+import ./playing { enter, note, open_game, plot, read_map, wait_for_case }
 
 with test_tabs
 
@@ -82,8 +82,8 @@ test "the largest street fits a phone, a tablet and a small laptop" {
     expect not tab.overflows_horizontally(css("html"))
   }
 
-  for part in [".shelf", ".note"] {
-    box = tab.bounding_box(css(part))
+  for part in [css(".shelf"), note] {
+    box = tab.bounding_box(part)
     expect box.y + box.height <= 680.0
   }
 }

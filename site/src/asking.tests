@@ -1,20 +1,13 @@
 // Hint here, as a player meets it.
 import test_tabs { BrowserTab, css, role }
 import ./playing {
-  drag_through, enter, is_in_sight, open_game, open_on_phone, plot, read_map, said,
+  answer_to, drag_through, enter, is_in_sight, open_game, open_on_phone, plot, read_map, said,
   solve_first_case, tap, wait_for_case,
 }
 
 with test_tabs
 
 const ring = css(".hinted")
-
-fn answer_to(tab: BrowserTab, button: Str) -> Text {
-  tab.click(button)
-  said(tab)
-}
-
-fn ask(tab: BrowserTab) -> Text { answer_to(tab, "Hint here") }
 
 fn hint_label(tab: BrowserTab) -> Text { tab.texts(css(".tools .primary")).join("") }
 
@@ -27,59 +20,63 @@ fn strike(tab: BrowserTab, map: Str, house: Str, grade: Int) {
 test "one house can be asked about until nothing more follows" {
   tab = open_game()
   tab.click(plot("before", "A4"))
-  expect ask(tab) == "The maps have run dry for now. Look at A4 on the street."
+  expect answer_to(tab, "Hint here") == ["The maps have run dry for now. Look at A4 on the street."]
   expect tab.count(ring) == 1 and tab.count(css("#house-A4 .hinted")) == 1
   expect answer_to(tab, "Why?")
-    == "A4 ended with a 1, and no polished pot is that poor. So he skipped it."
+    == ["A4 ended with a 1, and no polished pot is that poor. So he skipped it."]
   tab.click("Write it in")
   tab.press("shift+h")
-  expect said(tab) == "Look at A4 on the Before map." and tab.is_focused(plot("before", "A4"))
+  expect said(tab) == ["Look at A4 on the Before map."] and tab.is_focused(plot("before", "A4"))
   tab.press("h")
   expect said(tab)
-    == "He skipped A4, and left its pot alone. A4 ended with a 1, so it began with a 1."
+    == ["He skipped A4, and left its pot alone. A4 ended with a 1, so it began with a 1."]
   tab.press("h")
   expect tab.name_of(plot("before", "A4")) == "Before A4: 1"
-  expect ask(tab) == "Nothing more can be worked out about A4 for now."
+  expect answer_to(tab, "Hint here") == ["Nothing more can be worked out about A4 for now."]
 }
 
 test "when nothing follows, nothing is ringed, and Hint is as it was" {
   tab = open_game()
   tab.click(plot("after", "B3"))
-  expect ask(tab) == "Nothing more can be worked out about B3 for now."
+  expect answer_to(tab, "Hint here") == ["Nothing more can be worked out about B3 for now."]
   expect tab.count(ring) == 0 and tab.is_disabled("Undo")
-  expect answer_to(tab, "Hint") == "The maps have run dry for now. Look at A2 on the street."
+  expect answer_to(tab, "Hint") == ["The maps have run dry for now. Look at A2 on the street."]
 }
 
 test "the map that the player is on comes first, and from the street the Before map does" {
   tab = open_game()
   strike(tab, "before", "A1", 1)
   strike(tab, "after", "A1", 2)
-  expect ask(tab) == "Look at A1 on the After map."
+  expect answer_to(tab, "Hint here") == ["Look at A1 on the After map."]
   expect answer_to(tab, "Why?")
-    == "The row and column of A1 already have 1, 4 and 5. You struck 2. That leaves 3."
+    == ["The row and column of A1 already have 1, 4 and 5. You struck 2. That leaves 3."]
   tab.press("s")
-  expect ask(tab) == "Look at A1 on the Before map."
+  expect answer_to(tab, "Hint here") == ["Look at A1 on the Before map."]
 }
 
 test "the street comes first when the player is on it, and otherwise last" {
   tab = open_game()
   strike(tab, "before", "A4", 4)
   tab.press("s")
-  expect ask(tab) == "Look at A4 on the street."
+  expect answer_to(tab, "Hint here") == ["Look at A4 on the street."]
   tab.click(plot("after", "A4"))
-  expect ask(tab) == "Look at A4 on the Before map."
+  expect answer_to(tab, "Hint here") == ["Look at A4 on the Before map."]
   expect answer_to(tab, "Why?")
-    == "The row and column of A4 already have 2, 3 and 5. You struck 4. That leaves 1."
+    == ["The row and column of A4 already have 2, 3 and 5. You struck 4. That leaves 1."]
 }
 
 test "a step is about the house that its nudge names" {
   tab = open_game()
   tap(tab, "A2")
   tab.press("up")
-  expect ask(tab) == "Nothing more can be worked out about A1 for now."
+  expect answer_to(tab, "Hint here") == ["Nothing more can be worked out about A1 for now."]
   tab.press("down")
-  expect ask(tab) == "The maps have run dry for now. Look at A2 on the street."
-  expect answer_to(tab, "Why?") == "He called at A2, and can only have come from A1."
+  expect answer_to(tab, "Hint here") == ["The maps have run dry for now. Look at A2 on the street."]
+  expect answer_to(tab, "Why?") == [
+    "He called at A2, and can only have come from A1.",
+    "Not from B2: it began with a 1, not a 3.",
+    "Not from A3: it began with a 5, not a 3.",
+  ]
 }
 
 test "it replaces the hint that's showing, and never goes on" {
@@ -88,15 +85,16 @@ test "it replaces the hint that's showing, and never goes on" {
 
   tab.click(plot("before", "D2"))
   for _ in 0..3 {
-    expect ask(tab) == "The maps have run dry for now. Look at D2 on the street."
+    expect answer_to(tab, "Hint here")
+      == ["The maps have run dry for now. Look at D2 on the street."]
     expect hint_label(tab) == "Why?"
   }
 
   expect tab.is_disabled("Undo") and tab.is_disabled("Start over")
   tab.click("Why?")
-  expect ask(tab).contains("Look at D2") and hint_label(tab) == "Why?"
+  expect answer_to(tab, "Hint here")[0].contains("Look at D2") and hint_label(tab) == "Why?"
   tab.click(plot("after", "B3"))
-  expect ask(tab) == "Nothing more can be worked out about B3 for now."
+  expect answer_to(tab, "Hint here") == ["Nothing more can be worked out about B3 for now."]
   expect tab.count(ring) == 0 and hint_label(tab) == "Hint"
 }
 
@@ -113,7 +111,7 @@ test "a solved case has no Hint here, and Shift+H does nothing" {
 
 test "the words stay until the board changes, and neither Undo nor going back revives them" {
   tab = open_game()
-  words = "Nothing more can be worked out about B3 for now."
+  words: List<Text> = ["Nothing more can be worked out about B3 for now."]
   tab.click(plot("after", "B3"))
   tab.press("shift+h")
   for key in "down p x x delete".words() { tab.press(key) }
@@ -124,7 +122,7 @@ test "the words stay until the board changes, and neither Undo nor going back re
   tab.click("Undo")
   expect said(tab) != words
   tab.press("up")
-  expect ask(tab) == words
+  expect answer_to(tab, "Hint here") == words
   tab.click("Later case")
   wait_for_case(tab)
   expect said(tab) != words
@@ -135,32 +133,28 @@ test "the words stay until the board changes, and neither Undo nor going back re
 
 test "the words go when another tab changes the board" {
   (first, second) = (open_game(), open_game())
-  expect ask(first) == "Nothing more can be worked out about A1 for now."
+  expect answer_to(first, "Hint here") == ["Nothing more can be worked out about A1 for now."]
   enter(second, "before", "A1", 3)
-  expect said(first).starts_with("When the maps run dry")
+  expect said(first)[0].starts_with("When the maps run dry")
 }
 
 test "the words are shown in place of a broken rule's" {
   tab = open_game()
   enter(tab, "before", "A1", 4)
-  expect said(tab).starts_with("The 4 at A1 is repeated")
+  expect said(tab)[0].starts_with("The 4 at A1 is repeated")
   tab.click(plot("after", "C3"))
-  expect ask(tab) == "Nothing more can be worked out about C3 for now."
+  expect answer_to(tab, "Hint here") == ["Nothing more can be worked out about C3 for now."]
 }
 
 test "a wrong strike is pointed out in place of what would follow from it, and only then" {
   tab = open_game()
   strike(tab, "before", "A1", 3)
-  expect ask(tab) == "Something has gone astray. Look again at A1 on the Before map."
-  expect answer_to(tab, "Why?") == "You were too quick to strike 3 from A1 on the Before map."
+  expect answer_to(tab, "Hint here")
+    == ["Something has gone astray. Look again at A1 on the Before map."]
+  expect answer_to(tab, "Why?") == ["You were too quick to strike 3 from A1 on the Before map."]
   expect hint_label(tab) == "Rub it out"
   tab.click(plot("before", "D2"))
-  expect ask(tab) == "Look at D2 on the street."
-}
-
-fn explanation(tab: BrowserTab) -> List<Text> {
-  tab.click("Why?")
-  tab.texts(css(".note p, .note li"))
+  expect answer_to(tab, "Hint here") == ["Look at D2 on the street."]
 }
 
 test "a wrong pot that bears on the way out of a house doesn't hold back the way in" {
@@ -170,7 +164,7 @@ test "a wrong pot that bears on the way out of a house doesn't hold back the way
   tab.click(plot("before", "A2"))
   tab.click("Hint here")
   expect tab.count(css("#house-A2 .hinted")) == 1
-  expect explanation(tab) == [
+  expect answer_to(tab, "Why?") == [
     "He called at A2, and can only have come from A1.",
     "Not from B2: it began with a 1, not a 3.",
     "Not from A3: it began with a 5, not a 3.",
@@ -185,7 +179,7 @@ test "nor does a wrong strike" {
   for key in ["up", "shift+h"] { tab.press(key) }
 
   expect tab.count(css("#house-B1 .hinted")) == 1
-  expect explanation(tab) == [
+  expect answer_to(tab, "Why?") == [
     "He called at B1, and can only have come from A1.",
     "Not from C1: it began with a 5, not a 3.",
     "Not from B2: it began with a 1, not a 3.",
@@ -197,14 +191,15 @@ test "a wrong mark on a neighbor isn't given as a reason" {
   for key in "s down right space space left space shift+h".words() { tab.press(key) }
 
   expect tab.count(css("#house-B2 .skipped")) == 1
-  expect explanation(tab)[1] == "Not from B2: it began with a 1, not a 3."
+  expect answer_to(tab, "Why?")[1] == "Not from B2: it began with a 1, not a 3."
 }
 
 test "a wrong pot that makes a skipped house's pot seem to have changed is pointed out" {
   tab = open_game()
   enter(tab, "before", "A1", 1)
   tab.click(plot("before", "D1"))
-  expect ask(tab) == "Something has gone astray. Look again at A1 on the Before map."
+  expect answer_to(tab, "Hint here")
+    == ["Something has gone astray. Look again at A1 on the Before map."]
 }
 
 test "asking about every house changes no pot, saved work, Undo or Redo" {
@@ -243,7 +238,7 @@ test "on a phone, it's in reach with no scrolling, and brings its house clear of
   expect tab.bounding_box(css("html")).y == 0.0 and is_in_window(tab, "Hint here", 667)
   expect button.width >= 44.0 and button.height >= 44.0
   tab.tap("Hint here")
-  expect said(tab) == "The maps have run dry for now. Look at F5 on the street."
+  expect said(tab) == ["The maps have run dry for now. Look at F5 on the street."]
   expect tab.count(css("#house-F5 .hinted")) == 1 and is_in_sight(tab, 667)
 }
 

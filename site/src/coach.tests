@@ -1,21 +1,18 @@
 import test_tabs { BrowserTab, css }
 import ./playing {
   drag_through, enter, first_after, first_before, hint_button, is_in_sight, open_game, plot,
-  read_map, read_route, tap,
+  read_map, read_route, said, tap,
 }
 
 with test_tabs
 
-const note = css(".note")
-
 test "a hint says where to look, then why, and only then makes the move" {
   tab = open_game()
   tab.click("Hint")
-  expect tab.texts(note) == ["The maps have run dry for now. Look at A2 on the street."]
+  expect said(tab) == ["The maps have run dry for now. Look at A2 on the street."]
   expect tab.count(css(".hinted")) == 1 and tab.count(css("#house-A2 .hinted")) == 1
   tab.click("Why?")
-  expect tab.texts(note)
-    == ["A2 began with a 2 and ended with a 4. The pot changed, so he called there."]
+  expect said(tab) == ["A2 began with a 2 and ended with a 4. The pot changed, so he called there."]
   expect tab.count(css("#street .cottage.visited")) == 0
   tab.click("Write it in")
   expect tab.count(css("#house-A2 .visited")) == 1 and tab.count(css(".hinted")) == 0
@@ -28,7 +25,7 @@ test "a hint lists the neighbors that it rules out" {
   tap(tab, "A2")
   tab.click("Hint")
   tab.click("Why?")
-  expect tab.texts(css(".note p, .note li")) == [
+  expect said(tab) == [
     "He called at A2, and can only have come from A1.",
     "Not from B2: it began with a 1, not a 3.",
     "Not from A3: it began with a 5, not a 3.",
@@ -54,7 +51,7 @@ test "Space leaves the street alone once a hint has pointed to a map" {
   tab = open_game()
   for key in ["s", "right", "right", "right", "space", "space", "h"] { tab.press(key) }
 
-  expect tab.texts(note) == ["Look at D1 on the Before map."]
+  expect said(tab) == ["Look at D1 on the Before map."]
   tab.press("space")
   expect tab.count(css("#house-D1 .skipped")) == 1
 }
@@ -64,9 +61,9 @@ test "a wrong grade that breaks no rule yet is found by a hint" {
   enter(tab, "after", "B3", 3)
   expect tab.count(css(".faulty")) == 0
   tab.click("Hint")
-  expect tab.texts(note) == ["Something has gone astray. Look again at B3 on the After map."]
+  expect said(tab) == ["Something has gone astray. Look again at B3 on the After map."]
   tab.click("Why?")
-  expect tab.texts(note) == ["B3 isn't a 3 on the After map."]
+  expect said(tab) == ["B3 isn't a 3 on the After map."]
   tab.click("Rub it out")
   expect tab.name_of(plot("after", "B3")) == "After B3: blank"
 }
@@ -76,14 +73,14 @@ test "a wrong step and a wrong mark are each found by a hint, and rubbed out" {
   drag_through(tab, "A1 B1")
   tap(tab, "D4")
   tab.click("Hint")
-  expect tab.texts(note) == ["Something has gone astray. Look again at A1 on the street."]
+  expect said(tab) == ["Something has gone astray. Look again at A1 on the street."]
   tab.click("Why?")
-  expect tab.texts(note) == ["He didn't go from A1 to B1."]
+  expect said(tab) == ["He didn't go from A1 to B1."]
   tab.click("Rub it out")
   expect read_route(tab) == ""
   tab.click("Hint")
   tab.click("Why?")
-  expect tab.texts(note) == ["He didn't call at D4."]
+  expect said(tab) == ["He didn't call at D4."]
   tab.click("Rub it out")
   expect tab.count(css("#street .cottage.unknown")) == 16
 }
@@ -104,7 +101,7 @@ test "on a phone, the house that a hint points at is brought clear of the desk" 
   expect tab.attribute("Strike", "aria-pressed") == "false"
   for _ in 0..7 { tab.click(hint_button) }
 
-  expect tab.has_text(note, "E5 on the street") and is_in_sight(tab, 667)
+  expect said(tab)[0].contains("E5 on the street") and is_in_sight(tab, 667)
   tab.click("Why?")
   expect tab.count(css("#house-E5 .hinted")) == 1 and is_in_sight(tab, 667)
 }

@@ -38,7 +38,7 @@ test "at the foot of the page, drawing the step that a hint has explained adds j
     tab = open_on_phone("/", width, height)
     for _ in 0..26 { tab.tap(hint_button) }
 
-    expect said(tab) == "He called at A2, and can only have gone on to B2."
+    expect said(tab)[0] == "He called at A2, and can only have gone on to B2."
     scroll_to_foot(tab)
     slide(tab, "A2", "B2")
     expect read_route(tab) == "A1>A2 B1>A1 C1>B1 A2>B2"

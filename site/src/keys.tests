@@ -34,10 +34,10 @@ fn hold(tab: BrowserTab, chord: Str, repeats: Int) {
 test "holding H counts as one press, while a held arrow key and Ctrl+Z repeat" {
   tab = open_game()
   hold(tab, "h", 30)
-  expect said(tab) == "The maps have run dry for now. Look at A2 on the street."
+  expect said(tab) == ["The maps have run dry for now. Look at A2 on the street."]
   expect tab.texts(hint_button) == ["Why?"] and tab.is_disabled("Start over")
   tab.press("h")
-  expect said(tab) == "A2 began with a 2 and ended with a 4. The pot changed, so he called there."
+  expect said(tab) == ["A2 began with a 2 and ended with a 4. The pot changed, so he called there."]
   tab.click(plot("before", "A1"))
   hold(tab, "right", 2)
   expect tab.count(css("#plot-before-D1.selected")) == 1

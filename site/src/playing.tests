@@ -29,7 +29,19 @@ pub fn scroll_to_foot(tab: BrowserTab) { tab.scroll_by(css("main"), 0.0, 5000.0)
 
 pub const hint_button = css(".tools .primary")
 
-pub fn said(tab: BrowserTab) -> Text { tab.texts(css(".note[role='status'] p")).join("") }
+pub const note = css(".note[role='status']")
+
+// All that the desk's note says: its paragraph, and then any lines that are listed under it.
+pub fn said(tab: BrowserTab) -> List<Text> {
+  lines = tab.texts(css(".note p, .note li"))
+  expect tab.texts(note) == [lines.join(" ")]
+  lines
+}
+
+pub fn answer_to(tab: BrowserTab, button: Str) -> List<Text> {
+  tab.click(button)
+  said(tab)
+}
 
 pub fn plot(map: Str, house: Str) -> Text { css("#plot-{map}-{house}") }
 

@@ -1,7 +1,7 @@
 import test_tabs { BrowserTab, css, wait }
 import ./playing {
   drag_through, fill_first_maps, first_after, first_before, first_round, open_game, plot, read_map,
-  read_route, solve_first_case,
+  read_route, said, solve_first_case,
 }
 import ./samples { houses }
 
@@ -24,7 +24,7 @@ test "full maps don't close the case, and nor does the round drawn backward" {
   set_time_limit(120s)
   tab = open_game()
   fill_first_maps(tab)
-  expect tab.texts(css(".note")) == ["Both maps are full. Now close the loop."]
+  expect said(tab) == ["Both maps are full. Now close the loop."]
   drag_through(tab, "B3 B2 A2 A1 B1 C1 C2 C3 C4 B4 B3")
 
   // Only the step from A2 to A1 happens to gain a grade this way round.

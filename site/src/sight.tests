@@ -6,7 +6,7 @@ import ./board { Board }
 import ./casebook { Case, Casebook }
 import ./hints { hint_for }
 import ./playing {
-  hint_button, open_game, open_on_phone, plot, said, scroll_to_foot, wait_for_case,
+  hint_button, note, open_game, open_on_phone, plot, said, scroll_to_foot, wait_for_case,
 }
 import ./samples { at }
 import ./setter { set_puzzle }
@@ -22,7 +22,7 @@ fn is_in_window(box: BoundingBox, width: Int, height: Int) -> Bool {
 // Expects the words, the Hint button and any ring to be in the window, with none over another.
 fn expect_in_sight(tab: BrowserTab, width: Int, height: Int) {
   desk = tab.bounding_box(css("section.desk"))
-  (words, button) = (tab.bounding_box(css(".note")), tab.bounding_box(hint_button))
+  (words, button) = (tab.bounding_box(note), tab.bounding_box(hint_button))
   expect is_in_window(words, width, height) and is_in_window(button, width, height)
   expect not words.overlaps(button)
   if tab.count(ring) == 0 { return }
@@ -36,10 +36,10 @@ test "on a large phone held sideways, what Hint here and Hint say is in sight" {
     tab = open_on_phone("/", width, height)
     tab.tap(plot("after", "B3"))
     tab.press("shift+h")
-    expect said(tab) == "Nothing more can be worked out about B3 for now."
+    expect said(tab) == ["Nothing more can be worked out about B3 for now."]
     expect_in_sight(tab, width, height)
     tab.press("h")
-    expect said(tab) == "The maps have run dry for now. Look at A2 on the street."
+    expect said(tab) == ["The maps have run dry for now. Look at A2 on the street."]
     expect tab.texts(hint_button) == ["Why?"] and tab.count(css("#house-A2 .hinted")) == 1
     expect_in_sight(tab, width, height)
   }
@@ -52,7 +52,7 @@ test "a hint that scrolls up to a map doesn't leave its words behind" {
   for press in 1..=8 {
     scroll_to_foot(tab)
     tab.tap(hint_button)
-    heard.push(said(tab))
+    heard.push(said(tab)[0])
     if press % 3 != 0 { expect_in_sight(tab, 915, 412) }
   }
 
@@ -69,8 +69,7 @@ test "on a short laptop screen, every hint of a large case is in sight" {
   for press in 1..=303 {
     tab.press("h")
     if press == 14 {
-      expect said(tab) == "He called at D4, and can only have come from E4."
-      expect tab.count(css(".note li")) == 3
+      expect said(tab) is ["He called at D4, and can only have come from E4.", _, _, _]
       expect not tab.bounding_box(css(".after .plots"))
         .overlaps(tab.bounding_box(css("section.desk")))
     }
@@ -102,7 +101,7 @@ fn ask_about_wordiest_house(tab: BrowserTab) {
   tab.focus(plot("before", "B4"))
   for key in ["s", "shift+h", "h"] { tab.press(key) }
 
-  expect tab.count(css(".note li")) == 6
+  expect said(tab)[1..].size == 6
 }
 
 // The narrowest and lowest window for each layout in the style sheets, and some common ones.

@@ -1,7 +1,7 @@
 // Striking, as a player meets it.
 import test_tabs { BrowserTab, css }
 import ./playing {
-  announcement, drag_through, enter, open_game, plot, read_route, read_struck_steps,
+  announcement, answer_to, drag_through, enter, open_game, plot, read_route, read_struck_steps,
   solve_first_case, street, tap, wait_for_case,
 }
 
@@ -20,12 +20,6 @@ fn before(tab: BrowserTab, house: Str) -> Text { tab.name_of(plot("before", hous
 fn reload(tab: BrowserTab) {
   tab.reload()
   wait_for_case(tab)
-}
-
-// Presses the Hint button, by whatever it's called now, and reads the note.
-fn ask(tab: BrowserTab, button: Str) -> List<Text> {
-  tab.click(button)
-  tab.texts(css(".note p, .note li"))
 }
 
 test "Strike is turned by its button or X, and is off whenever a case opens" {
@@ -118,8 +112,8 @@ test "two tabs share their strikes, but not the switch" {
 test "a hint builds on a struck grade, and writes its pot though Strike is on" {
   tab = open_striking()
   enter(tab, "before", "A1", 1)
-  expect ask(tab, "Hint") == ["Look at A1 on the Before map."]
-  expect ask(tab, "Why?")
+  expect answer_to(tab, "Hint") == ["Look at A1 on the Before map."]
+  expect answer_to(tab, "Why?")
     == ["The row and column of A1 already have 2, 4 and 5. You struck 1. That leaves 3."]
   tab.click("Write it in")
   expect before(tab, "A1") == "Before A1: 3" and is_striking(tab)
@@ -131,16 +125,17 @@ test "a hint finds a wrong pot, and then the wrong strike that it hid" {
   tab.click("Strike")
   tab.click("Grade 1")
   tab.click("Hint")
-  expect ask(tab, "Why?") == ["A1 isn't a 1 on the Before map."]
+  expect answer_to(tab, "Why?") == ["A1 isn't a 1 on the Before map."]
   tab.click("Rub it out")
-  expect ask(tab, "Hint") == ["Something has gone astray. Look again at A1 on the Before map."]
-  expect ask(tab, "Why?") == ["You were too quick to strike 3 from A1 on the Before map."]
+  expect answer_to(tab, "Hint")
+    == ["Something has gone astray. Look again at A1 on the Before map."]
+  expect answer_to(tab, "Why?") == ["You were too quick to strike 3 from A1 on the Before map."]
   tab.click("Rub it out")
   expect before(tab, "A1") == "Before A1: blank"
   tab.click("Strike")
   drag_through(tab, "A2 B2")
-  expect ask(tab, "Hint") == ["Something has gone astray. Look again at A2 on the street."]
-  expect ask(tab, "Why?") == ["You were too quick to strike the step from A2 to B2."]
+  expect answer_to(tab, "Hint") == ["Something has gone astray. Look again at A2 on the street."]
+  expect answer_to(tab, "Why?") == ["You were too quick to strike the step from A2 to B2."]
   tab.click("Rub it out")
   expect read_struck_steps(tab) == "" and read_route(tab) == ""
 }
@@ -150,8 +145,8 @@ test "a hint builds on struck steps, and draws its arrow though Strike is on" {
   tap(tab, "A2")
   drag_through(tab, "A2 A1")
   drag_through(tab, "A2 A3")
-  expect ask(tab, "Hint") == ["The maps have run dry for now. Look at A2 on the street."]
-  expect ask(tab, "Why?") == [
+  expect answer_to(tab, "Hint") == ["The maps have run dry for now. Look at A2 on the street."]
+  expect answer_to(tab, "Why?") == [
     "He called at A2, and can only have gone on to B2.",
     "Not to A1: you struck it.",
     "Not to A3: you struck it.",

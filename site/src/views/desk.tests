@@ -1,9 +1,9 @@
 import test_tabs { css }
-import ../playing { drag_through, enter, open_game, plot, point_at, read_map, read_route, tap }
+import ../playing {
+  drag_through, enter, open_game, plot, point_at, read_map, read_route, said, tap,
+}
 
 with test_tabs
-
-const note = css(".note")
 
 test "the desk counts the blanks and the steps" {
   tab = open_game()
@@ -19,9 +19,9 @@ test "the desk counts the blanks and the steps" {
 test "a broken rule is put into words until it's mended" {
   tab = open_game()
   enter(tab, "before", "A1", 4)
-  expect tab.texts(note) == ["The 4 at A1 is repeated in its row or column of the Before map."]
+  expect said(tab) == ["The 4 at A1 is repeated in its row or column of the Before map."]
   tab.click("Grade 3")
-  expect tab.has_text(note, "When the maps run dry")
+  expect said(tab)[0].starts_with("When the maps run dry")
 }
 
 test "a whole drag is one step to undo, and a move that changes nothing is none" {
