@@ -1,5 +1,6 @@
 import test_tabs { BrowserTab, css, open_blank_tab }
 import ./playing { enter, note, open_game, plot, read_map, wait_for_case }
+import ./windows { is_in_window, windows }
 
 with test_tabs
 
@@ -82,10 +83,7 @@ test "the largest street fits a phone, a tablet and a small laptop" {
     expect not tab.overflows_horizontally(css("html"))
   }
 
-  for part in [css(".shelf"), note] {
-    box = tab.bounding_box(part)
-    expect box.y + box.height <= 680.0
-  }
+  for part in [css(".shelf"), note] { expect is_in_window(tab.bounding_box(part), 1366, 680) }
 }
 
 test "a hint that's been explained fits a tablet on its side" {
@@ -102,8 +100,7 @@ test "a long case number fits a phone" {
   expect not tab.overflows_horizontally(css("html"))
 }
 
-// Among these are the narrowest for each of the layouts in the style sheets.
-const widths = [320, 360, 400, 481, 560, 641, 768, 901, 940, 980, 1024, 1080, 1151, 1280, 1366]
+const widths = Set.of(windows.map(window => window.0))
 
 // The widths at which one of these boxes is too narrow for what's in it. The window is a short one,
 // since that narrows the maps and the desk.

@@ -1,7 +1,7 @@
 // Hint here, as a player meets it.
 import test_tabs { BrowserTab, css, role }
 import ./playing {
-  answer_to, drag_through, enter, is_in_sight, open_game, open_on_phone, plot, read_map, said,
+  answer_to, desk, drag_through, enter, hint_button, open_game, open_on_phone, plot, read_map, said,
   solve_first_case, tap, wait_for_case,
 }
 
@@ -9,7 +9,7 @@ with test_tabs
 
 const ring = css(".hinted")
 
-fn hint_label(tab: BrowserTab) -> Text { tab.texts(css(".tools .primary")).join("") }
+fn hint_label(tab: BrowserTab) -> Text { tab.texts(hint_button).join("") }
 
 fn strike(tab: BrowserTab, map: Str, house: Str, grade: Int) {
   tab.press("x")
@@ -225,44 +225,13 @@ test "asking about every house changes no pot, saved work, Undo or Redo" {
   expect tab.is_disabled("Undo") and tab.is_disabled("Start over")
 }
 
-fn is_in_window(tab: BrowserTab, target: Str, height: Int) -> Bool {
-  box = tab.bounding_box(target)
-  box.height > 0.0 and 0.0 <= box.y <= F64(height) - box.height
-}
-
-test "on a phone, it's in reach with no scrolling, and brings its house clear of the desk" {
-  set_time_limit(120s)
-  tab = open_on_phone("/?street=square&case=2", 375, 667)
-  tab.tap(plot("after", "F5"))
-  button = tab.bounding_box("Hint here")
-  expect tab.bounding_box(css("html")).y == 0.0 and is_in_window(tab, "Hint here", 667)
-  expect button.width >= 44.0 and button.height >= 44.0
-  tab.tap("Hint here")
-  expect said(tab) == ["The maps have run dry for now. Look at F5 on the street."]
-  expect tab.count(css("#house-F5 .hinted")) == 1 and is_in_sight(tab, 667)
-}
-
-test "on any phone, the words that nothing follows are in sight" {
-  set_time_limit(120s)
-  tab = open_on_phone("/", 375, 667)
-  for (width, height) in [(375, 667), (320, 568), (375, 553), (667, 375)] {
-    tab.resize(width, height)
-    tab.tap(plot("before", "A1"))
-    for key in ["3", "delete", "shift+h"] { tab.press(key) }
-
-    expect tab.is_visible("Nothing more can be worked out about A1 for now.")
-    expect is_in_window(tab, css(".note p"), height)
-  }
-}
-
 // A screen reader may not announce a status that appears together with its words.
 test "on a phone, the status is there to be heard before it has anything to say" {
   set_time_limit(120s)
   tab = open_on_phone("/", 375, 667)
   enter(tab, "before", "A1", 3)
   expect tab.count(role(:status)) == 1 and not tab.screen().contains("When the maps run dry")
-  expect tab.bounding_box(css("section.desk")).height
-    == tab.bounding_box(css(".tools")).height + 18.0
+  expect tab.bounding_box(desk).height == tab.bounding_box(css(".tools")).height + 18.0
   tab.tap(plot("after", "B3"))
   tab.tap("Hint here")
   expect tab.texts(role(:status)) == ["Nothing more can be worked out about B3 for now."]

@@ -1,7 +1,6 @@
 import test_tabs { BrowserTab, css }
 import ./playing {
-  drag_through, enter, first_after, first_before, hint_button, is_in_sight, open_game, plot,
-  read_map, read_route, said, tap,
+  drag_through, enter, first_after, first_before, open_game, plot, read_map, read_route, said, tap,
 }
 
 with test_tabs
@@ -92,43 +91,4 @@ test "hints alone solve the case, and more presses then do nothing" {
 
   expect read_map(tab, "before") == first_before and read_map(tab, "after") == first_after
   expect tab.is_visible("Case closed")
-}
-
-test "on a phone, the house that a hint points at is brought clear of the desk" {
-  set_time_limit(120s)
-  tab = open_game("/?street=square&case=2")
-  tab.resize(375, 667)
-  expect tab.attribute("Strike", "aria-pressed") == "false"
-  for _ in 0..7 { tab.click(hint_button) }
-
-  expect said(tab)[0].contains("E5 on the street") and is_in_sight(tab, 667)
-  tab.click("Why?")
-  expect tab.count(css("#house-E5 .hinted")) == 1 and is_in_sight(tab, 667)
-}
-
-test "on any phone, each nudge and explanation is in sight with what it points at, by button or key" {
-  set_time_limit(5m)
-  tab = open_game("/?street=lane&case=1")
-  for (width, height) in [(375, 667), (320, 568), (375, 553), (667, 375)] {
-    tab.resize(width, height)
-    for turn in 0..8 {
-      for _ in 0..2 {
-        if turn % 2 == 0 { tab.press("h") } else { tab.click(hint_button) }
-        desk = tab.bounding_box(css("section.desk"))
-        expect is_in_sight(tab, height) and 0.0 <= desk.y <= F64(height) - desk.height
-      }
-
-      tab.press("h")
-    }
-  }
-}
-
-test "a hint doesn't move a page that already shows what it points at" {
-  set_time_limit(120s)
-  tab = open_game()
-  tab.resize(1366, 680)
-  for _ in 0..12 {
-    tab.click(hint_button)
-    expect tab.bounding_box(css("html")).y == 0.0
-  }
 }

@@ -3,10 +3,11 @@ import random
 import test_tabs { BrowserTab, css }
 import ./gesture { Point }
 import ./playing {
-  drag_through, fill_first_maps, hint_button, open_on_phone, read_route, read_struck_steps, said,
-  scroll_to_foot, tap,
+  desk, drag_through, fill_first_maps, hint_button, open_on_phone, read_route, read_struck_steps,
+  said, scroll_to_foot, tap,
 }
 import ./samples { small_street }
+import ./windows { common_windows, is_in_window }
 
 with test_tabs
 
@@ -61,14 +62,11 @@ test "at any speed, a drag down the street doesn't rub out its own arrow" {
   }
 }
 
-// One for each of the layouts in the style sheets.
-const windows = [(320, 568), (390, 844), (820, 1180), (844, 390), (915, 412), (1366, 650)]
-
-fn are_in_reach(tab: BrowserTab, houses: [Str], height: Int) -> Bool {
-  desk = tab.bounding_box(css("section.desk"))
+fn are_in_reach(tab: BrowserTab, houses: [Str], width: Int, height: Int) -> Bool {
+  desk_box = tab.bounding_box(desk)
   houses.all(house => {
     box = tab.bounding_box(css("#house-{house}"))
-    0.0 <= box.y <= F64(height) - box.height and not box.overlaps(desk)
+    is_in_window(box, width, height) and not box.overlaps(desk_box)
   })
 }
 
@@ -80,7 +78,7 @@ test "in any window, whatever words come or go, a drag changes only the houses t
   set_time_limit(10m)
   tab = open_on_phone("/", 390, 844)
   var rng = random.new(1)
-  for (width, height) in windows {
+  for (width, height) in common_windows {
     tab.resize(width, height)
     var drags = 0
     while drags < 8 {
@@ -90,7 +88,7 @@ test "in any window, whatever words come or go, a drag changes only the houses t
       if rng.chance(0.3) { tab.scroll_by(css("main"), 0.0, -F64(rng.below(400))) }
       house = small_street.houses()[rng.below(16)]
       (from, to) = (house.name(), rng.sample(small_street.neighbors(house), 1)[0].name())
-      if not are_in_reach(tab, [from, to], height) { continue }
+      if not are_in_reach(tab, [from, to], width, height) { continue }
       before = signs(tab)
       slide(tab, from, to)
       after = signs(tab)
@@ -108,10 +106,12 @@ test "in any window, the drag that solves the case doesn't move the street eithe
   tab = open_on_phone("/", 820, 1180)
   fill_first_maps(tab)
   drag_through(tab, "B4 C4 C3 C2 C1 B1 A1 A2 B2 B3")
-  for (width, height) in windows {
+  for (width, height) in common_windows {
     tab.resize(width, height)
     scroll_to_foot(tab)
-    while not are_in_reach(tab, ["B3", "B4"], height) { tab.scroll_by(css("main"), 0.0, -40.0) }
+    while not are_in_reach(tab, ["B3", "B4"], width, height) {
+      tab.scroll_by(css("main"), 0.0, -40.0)
+    }
 
     slide(tab, "B3", "B4")
     expect tab.is_visible("Case closed")

@@ -27,8 +27,8 @@ pub fn wait_for_case(tab: BrowserTab) {
 
 pub fn scroll_to_foot(tab: BrowserTab) { tab.scroll_by(css("main"), 0.0, 5000.0) }
 
+pub const desk = css("section.desk")
 pub const hint_button = css(".tools .primary")
-
 pub const note = css(".note[role='status']")
 
 // All that the desk's note says: its paragraph, and then any lines that are listed under it.
@@ -127,14 +127,6 @@ fn house_named(x: Int, y: Int) -> Text { "{"ABCDEF"[x / 100..x / 100 + 1]}{y / 1
 fn whole_number(tab: BrowserTab, element: Str, name: Str) -> Int {
   text = tab.attribute(element, name) else panic("there's no {name}")
   text.to_int() else panic("{name} is {text}")
-}
-
-// Whether the house or plot that's ringed is all in the window, and clear of the desk.
-pub fn is_in_sight(tab: BrowserTab, height: Int) -> Bool {
-  ringed = tab.bounding_box(css(".plot.hinted, .home:has(.hinted)"))
-  ringed.y >= 0.0
-    and ringed.y + ringed.height <= F64(height)
-    and not ringed.overlaps(tab.bounding_box(css("section.desk")))
 }
 
 // Fills in both maps of the first case by the keys.

@@ -1,33 +1,98 @@
 // All of a hint has to be in sight, with no scrolling by hand.
 import json
 import random
-import test_tabs { BoundingBox, BrowserTab, css, open_blank_tab }
+import test_tabs { BrowserTab, css, open_blank_tab }
 import ./board { Board }
 import ./casebook { Case, Casebook }
 import ./hints { hint_for }
 import ./playing {
-  hint_button, note, open_game, open_on_phone, plot, said, scroll_to_foot, wait_for_case,
+  desk, hint_button, note, open_game, open_on_phone, plot, said, scroll_to_foot, wait_for_case,
 }
 import ./samples { at }
 import ./setter { set_puzzle }
+import ./windows { is_in_window, windows }
 
 with test_tabs
 
 const ring = css(".plot.hinted, .home:has(.hinted)")
 
-fn is_in_window(box: BoundingBox, width: Int, height: Int) -> Bool {
-  0.0 <= box.x <= F64(width) - box.width and 0.0 <= box.y <= F64(height) - box.height
+// This is what "in sight" means. The desk, with its words and its Hint button, is all in the
+// window, and so is the ring if there's a hint to go on with. None of them covers another.
+fn expect_in_sight(tab: BrowserTab, width: Int, height: Int) {
+  (words, button) = (tab.bounding_box(note), tab.bounding_box(hint_button))
+  desk_box = tab.bounding_box(desk)
+  expect [desk_box, words, button].all(box => is_in_window(box, width, height))
+  expect not words.overlaps(button)
+  if tab.texts(hint_button) == ["Hint"] { return }
+  ringed = tab.bounding_box(ring)
+  expect is_in_window(ringed, width, height) and not ringed.overlaps(desk_box)
 }
 
-// Expects the words, the Hint button and any ring to be in the window, with none over another.
-fn expect_in_sight(tab: BrowserTab, width: Int, height: Int) {
-  desk = tab.bounding_box(css("section.desk"))
-  (words, button) = (tab.bounding_box(note), tab.bounding_box(hint_button))
-  expect is_in_window(words, width, height) and is_in_window(button, width, height)
-  expect not words.overlaps(button)
-  if tab.count(ring) == 0 { return }
-  ringed = tab.bounding_box(ring)
-  expect is_in_window(ringed, width, height) and not ringed.overlaps(desk)
+test "on a phone, the house that a hint points at is brought clear of the desk" {
+  set_time_limit(120s)
+  tab = open_game("/?street=square&case=2")
+  tab.resize(375, 667)
+  expect tab.attribute("Strike", "aria-pressed") == "false"
+  for _ in 0..7 { tab.click(hint_button) }
+
+  expect said(tab)[0].contains("E5 on the street")
+  expect_in_sight(tab, 375, 667)
+  tab.click("Why?")
+  expect tab.count(css("#house-E5 .hinted")) == 1
+  expect_in_sight(tab, 375, 667)
+}
+
+test "on any phone, each nudge and explanation is in sight with what it points at, by button or key" {
+  set_time_limit(5m)
+  tab = open_game("/?street=lane&case=1")
+  for (width, height) in [(375, 667), (320, 568), (375, 553), (667, 375)] {
+    tab.resize(width, height)
+    for turn in 0..8 {
+      for _ in 0..2 {
+        if turn % 2 == 0 { tab.press("h") } else { tab.click(hint_button) }
+        expect tab.count(ring) == 1
+        expect_in_sight(tab, width, height)
+      }
+
+      tab.press("h")
+    }
+  }
+}
+
+test "a hint doesn't move a page that already shows what it points at" {
+  set_time_limit(120s)
+  tab = open_game()
+  tab.resize(1366, 680)
+  for _ in 0..12 {
+    tab.click(hint_button)
+    expect tab.bounding_box(css("html")).y == 0.0
+  }
+}
+
+test "on a phone, it's in reach with no scrolling, and brings its house clear of the desk" {
+  set_time_limit(120s)
+  tab = open_on_phone("/?street=square&case=2", 375, 667)
+  tab.tap(plot("after", "F5"))
+  button = tab.bounding_box("Hint here")
+  expect tab.bounding_box(css("html")).y == 0.0 and is_in_window(button, 375, 667)
+  expect button.width >= 44.0 and button.height >= 44.0
+  tab.tap("Hint here")
+  expect said(tab) == ["The maps have run dry for now. Look at F5 on the street."]
+  expect tab.count(css("#house-F5 .hinted")) == 1
+  expect_in_sight(tab, 375, 667)
+}
+
+test "on any phone, the words that nothing follows are in sight" {
+  set_time_limit(120s)
+  tab = open_on_phone("/", 375, 667)
+  for (width, height) in [(375, 667), (320, 568), (375, 553), (667, 375)] {
+    tab.resize(width, height)
+    tab.tap(plot("before", "A1"))
+    for key in ["3", "delete", "shift+h"] { tab.press(key) }
+
+    expect tab.is_visible("Nothing more can be worked out about A1 for now.")
+    expect_in_sight(tab, width, height)
+  }
 }
 
 test "on a large phone held sideways, what Hint here and Hint say is in sight" {
@@ -70,8 +135,7 @@ test "on a short laptop screen, every hint of a large case is in sight" {
     tab.press("h")
     if press == 14 {
       expect said(tab) is ["He called at D4, and can only have come from E4.", _, _, _]
-      expect not tab.bounding_box(css(".after .plots"))
-        .overlaps(tab.bounding_box(css("section.desk")))
+      expect not tab.bounding_box(css(".after .plots")).overlaps(tab.bounding_box(desk))
     }
 
     if press % 3 != 0 { expect_in_sight(tab, 1366, 650) }
@@ -104,12 +168,6 @@ fn ask_about_wordiest_house(tab: BrowserTab) {
   expect said(tab)[1..].size == 6
 }
 
-// The narrowest and lowest window for each layout in the style sheets, and some common ones.
-const windows = [
-  (320, 480), (360, 360), (390, 844), (667, 375), (900, 360), (901, 360), (915, 412), (1280, 559),
-  (901, 560), (1024, 560), (1366, 650), (1280, 800),
-]
-
 test "in any window, wherever it's scrolled to, all of whatever a hint says and rings is in sight" {
   set_time_limit(10m)
   has_touch_screen = each(false, true)
@@ -137,6 +195,6 @@ test "in a window that can't hold them all, the words and the button come before
   for (width, height) in [(320, 400), (360, 250), (667, 250), (915, 250)] {
     tab.resize(width, height)
     ask_about_wordiest_house(tab)
-    expect is_in_window(tab.bounding_box(css("section.desk")), width, height)
+    expect is_in_window(tab.bounding_box(desk), width, height)
   }
 }
