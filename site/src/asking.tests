@@ -1,8 +1,8 @@
 // Hint here, as a player meets it.
 import test_tabs { BrowserTab, css, role }
 import ./playing {
-  answer_to, desk, drag_through, enter, hint_button, open_game, open_on_phone, plot, read_map, said,
-  solve_first_case, tap, wait_for_case,
+  answer_to, desk, drag_through, enter, first_round, hint_button, open_game, open_on_phone, plot,
+  read_map, said, solve_first_case, tap, wait_for_case,
 }
 
 with test_tabs
@@ -79,6 +79,26 @@ test "a step is about the house that its nudge names" {
   ]
 }
 
+test "a dead end is explained by the ways in, and then by the ways out" {
+  tab = open_game("/?street=mews&case=4")
+  tab.press_in(plot("before", "D4"), "s")
+  expect answer_to(tab, "Hint here") == ["Look at D4 on the street."]
+  expect answer_to(tab, "Why?") == [
+    "He could only reach and leave D4 by way of D3. He never doubles back, so he skipped it.",
+    "Not from C4: it began with a 1, not a 4.",
+    "Not to C4: it ended with a 3, not a 4.",
+  ]
+}
+
+test "a house outside the closed loop was skipped" {
+  tab = open_game()
+  drag_through(tab, first_round)
+  expect said(tab) == ["The loop is closed. Follow the pots around it to finish the maps."]
+  tab.click(plot("before", "D4"))
+  tab.click("Hint here")
+  expect answer_to(tab, "Why?") == ["The loop is closed without D4, so he skipped it."]
+}
+
 test "it replaces the hint that's showing, and never goes on" {
   tab = open_game()
   for button in ["Hint", "Why?"] { tab.click(button) }
@@ -129,6 +149,18 @@ test "the words stay until the board changes, and neither Undo nor going back re
   tab.back()
   wait_for_case(tab)
   expect said(tab) != words
+}
+
+test "Undo brings back neither those words nor the hint that they replaced" {
+  tab = open_game()
+  tab.click("Hint")
+  tab.click(plot("after", "B3"))
+  expect answer_to(tab, "Hint here") == ["Nothing more can be worked out about B3 for now."]
+  tab.click("Grade 2")
+  expect answer_to(tab, "Undo") == [
+    "Complete both maps with pots from the shelf, and drag from house to house to draw his round.",
+  ]
+  expect tab.count(ring) == 0 and hint_label(tab) == "Hint"
 }
 
 test "the words go when another tab changes the board" {
@@ -183,6 +215,25 @@ test "nor does a wrong strike" {
     "He called at B1, and can only have come from A1.",
     "Not from C1: it began with a 5, not a 3.",
     "Not from B2: it began with a 1, not a 3.",
+  ]
+}
+
+test "a house with no way out is skipped for having no way in, once a mistake bears on the first" {
+  tab = open_game("/?street=mews&case=2")
+  tab.click(plot("before", "D1"))
+  tab.click("Hint here")
+  expect answer_to(tab, "Why?") == [
+    "The pot from D1 has nowhere to go, so he skipped it.",
+    "Not to D2: it ended with a 4, not a 2.",
+    "Not to C1: it ended with a 1 or 5, not a 2.",
+  ]
+  strike(tab, "after", "C1", 5)
+  tab.click(plot("before", "D1"))
+  tab.click("Hint here")
+  expect answer_to(tab, "Why?") == [
+    "No pot could have come to D1, so he skipped it.",
+    "Not from D2: it began with a 3, 4 or 5, not a 1.",
+    "Not from C1: it began with a 5, not a 1.",
   ]
 }
 

@@ -1,6 +1,7 @@
 import test_tabs { BrowserTab, css }
 import ./playing {
-  drag_through, enter, first_after, first_before, open_game, plot, read_map, read_route, said, tap,
+  answer_to, drag_through, enter, first_after, first_before, hint_button, open_game, plot, read_map,
+  read_route, said, tap,
 }
 
 with test_tabs
@@ -37,6 +38,18 @@ test "a hint goes away when the player moves first" {
   tab.click("Why?")
   enter(tab, "before", "A1", 3)
   expect tab.is_visible("Hint") and tab.count(css(".hinted")) == 0
+}
+
+test "Undo brings back the hint that a move sent away, at the stage that it had reached" {
+  tab = open_game()
+  for button in ["Hint", "Why?"] { tab.click(button) }
+
+  enter(tab, "before", "A1", 3)
+  expect said(tab)[0].starts_with("When the maps run dry")
+  expect tab.count(css(".hinted")) == 0 and tab.texts(hint_button) == ["Hint"]
+  expect answer_to(tab, "Undo")
+    == ["A2 began with a 2 and ended with a 4. The pot changed, so he called there."]
+  expect tab.count(css("#house-A2 .hinted")) == 1 and tab.texts(hint_button) == ["Write it in"]
 }
 
 test "Space marks the house that a hint has pointed out on the street" {

@@ -1,6 +1,8 @@
 import random
-import test_tabs { BrowserTab }
-import ./playing { open_game, point_at, read_route }
+import test_tabs { BrowserTab, css }
+import ./playing {
+  drag_through, fill_first_maps, open_game, point_at, read_route, said, wait_for_case,
+}
 import ./samples { small_street }
 import ./street { House }
 
@@ -52,4 +54,57 @@ test "a drag draws on just the roads that the pointer follows, wherever it goes 
     tab.pointer_up()
     expect read_route(tab) == as_read(arrows)
   }
+}
+
+test "Undo in the middle of a drag ends the drag" {
+  tab = open_game()
+  point_at(tab, "A1")
+  tab.pointer_down()
+  point_at(tab, "B1")
+  tab.press("ctrl+z")
+  point_at(tab, "C1")
+  tab.pointer_up()
+  expect read_route(tab) == "" and tab.count(css(".cottage.unknown")) == 16
+}
+
+test "so does a hint or any other command, and what the drag had drawn stays" {
+  key = each("h", "p")
+  tab = open_game()
+  point_at(tab, "A1")
+  tab.pointer_down()
+  point_at(tab, "A2")
+  tab.press(key)
+  point_at(tab, "B2")
+  tab.pointer_up()
+  expect read_route(tab) == "A1>A2"
+  if key == "h" { expect said(tab) == ["Look at A1 on the Before map."] }
+}
+
+test "a drag ends when another case opens" {
+  tab = open_game()
+  tab.click("Later case")
+  wait_for_case(tab)
+  point_at(tab, "A1")
+  tab.pointer_down()
+  tab.back()
+  wait_for_case(tab)
+  point_at(tab, "B1")
+  tab.pointer_up()
+  expect tab.address() == "/?street=mews&case=1"
+  expect read_route(tab) == "" and tab.count(css(".cottage.unknown")) == 16
+}
+
+test "the drag that solved a case doesn't go on when another tab starts it over" {
+  set_time_limit(120s)
+  tab = open_game()
+  fill_first_maps(tab)
+  drag_through(tab, "B4 C4 C3 C2 C1 B1 A1 A2 B2 B3")
+  point_at(tab, "B3")
+  tab.pointer_down()
+  point_at(tab, "B4")
+  expect tab.is_visible("Case closed")
+  tab.store(:local, "casebook", `{"unfinished": [[{"level": "mews", "number": 1}, []]]}`)
+  point_at(tab, "C4")
+  tab.pointer_up()
+  expect read_route(tab) == "" and tab.count(css(".cottage.unknown")) == 16
 }

@@ -1,7 +1,9 @@
-import test_tabs { css }
+import test_tabs { BrowserTab, css }
 import ../playing {
-  drag_through, enter, open_game, plot, point_at, read_map, read_route, said, tap,
+  desk, drag_through, enter, note, open_game, open_on_phone, plot, point_at, read_map, read_route,
+  said, tap,
 }
+import ../windows { is_in_window }
 
 with test_tabs
 
@@ -39,17 +41,6 @@ test "a whole drag is one step to undo, and a move that changes nothing is none"
   expect read_route(tab) == "C3>C2 C4>C3" and tab.is_disabled("Redo")
 }
 
-test "Undo in the middle of a drag ends the drag" {
-  tab = open_game()
-  point_at(tab, "A1")
-  tab.pointer_down()
-  point_at(tab, "B1")
-  tab.press("ctrl+z")
-  point_at(tab, "C1")
-  tab.pointer_up()
-  expect read_route(tab) == "" and tab.count(css(".cottage.unknown")) == 16
-}
-
 test "starting over can be undone" {
   tab = open_game()
   expect tab.is_disabled("Start over")
@@ -76,4 +67,35 @@ test "a letter moves to the same house on another panel, where the pot's other p
   tab.press("a")
   expect tab.is_focused(plot("after", "A2"))
   expect tab.count(css(".twin")) == 1 and tab.count(css("#plot-before-B2.twin")) == 1
+}
+
+fn expect_under_after_map(tab: BrowserTab) {
+  (box, map) = (tab.bounding_box(desk), tab.bounding_box(css(".map.after")))
+  expect box.x == map.x and box.width == map.width and box.y > map.y + map.height
+  expect tab.texts(css(".progress dd")) == ["6 blank", "9 blank", "0 steps"]
+}
+
+test "in a low window, the desk lies along the foot for as long as a hint shows" {
+  set_time_limit(120s)
+  tab = open_on_phone("/", 915, 412)
+  expect_under_after_map(tab)
+  tab.press("h")
+  (box, words) = (tab.bounding_box(desk), tab.bounding_box(note))
+  (before, after) = (tab.bounding_box(css(".map.before")), tab.bounding_box(css(".map.after")))
+  expect box.x == before.x and box.x + box.width == after.x + after.width
+  expect box.y + box.height == 408.0
+  expect words.x + words.width <= tab.bounding_box(css(".tools")).x
+  expect not tab.is_visible(css(".progress"))
+  for _ in 0..2 { tab.press("h") }
+
+  expect_under_after_map(tab)
+}
+
+test "with no hint, the desk stays in a narrow window only if that's at least 560 px high" {
+  set_time_limit(120s)
+  tab = open_on_phone("/?street=square&case=1", 375, 560)
+  expect tab.bounding_box(css("html")).y == 0.0 and is_in_window(tab.bounding_box(desk), 375, 560)
+  tab.resize(375, 559)
+  (box, street) = (tab.bounding_box(desk), tab.bounding_box(css(".street")))
+  expect box.y >= street.y + street.height and box.y >= 559.0
 }
