@@ -1,6 +1,7 @@
 // The reasoning that solves a puzzle. Each deduction adds one fact, and uses only what's already
 // written on the sheet, so the same rules can test a set of clues and explain a hint.
 import ./heist { Heist, has_one_loop }
+import ./route { Visit }
 import ./sheet { Fact, Place, Sheet }
 import ./street { Grade, House }
 
@@ -280,21 +281,6 @@ pub fn deduce_route(sheet: Sheet, house: House) -> Deduction? {
   }
 }
 
-// What follows from the ways into a house alone. `deduce_route` looks at the ways out first, and
-// doesn't get this far if they settle something.
-pub fn deduce_arrival(sheet: Sheet, house: House) -> Deduction? {
-  require sheet.street.has(house)
-  claim if result is some(found) { follows_from(sheet, found.fact) }
-  claim if result is not none { deduce_route(sheet, house) is not none }
-
-  if sheet.route.previous(house) is not none { return none }
-  match (sheet.route.visit(house), ways_in(sheet, house)) {
-    (:unknown, []) => Deduction { fact: :skipped(house), reason: :no_way_in }
-    (:visited, [from]) => Deduction { fact: :step(from, house), reason: :only_way_in }
-    else => none
-  }
-}
-
 fn deduce_visit(sheet: Sheet, house: House) -> Deduction? {
   require sheet.street.has(house) and sheet.route.visit(house) == :unknown
   claim if result is some(found) { follows_from(sheet, found.fact) }
@@ -303,13 +289,7 @@ fn deduce_visit(sheet: Sheet, house: House) -> Deduction? {
     return Deduction { fact: :visited(house), reason: :pot_changed }
   }
 
-  Deduction { fact: :skipped(house), reason: try why_skipped(sheet, house) }
-}
-
-fn why_skipped(sheet: Sheet, house: House) -> Reason? {
-  require sheet.route.visit(house) == :unknown
-  claim if result is not none { follows_from(sheet, :skipped(house)) }
-
+  skipped = Fact.skipped(house)
   if sheet.route.closed_loop(sheet.street) is some(houses) {
     prove every heist: Heist {
       if sheet.fits(heist) { not heist.visits(house) }
@@ -317,15 +297,17 @@ fn why_skipped(sheet: Sheet, house: House) -> Reason? {
       has_one_loop(heist, houses)
     }
 
-    return :outside_the_loop
+    return Deduction { fact: skipped, reason: :outside_the_loop }
   }
 
   exits = ways_out(sheet, house)
-  if exits.is_empty() { return :no_way_out }
+  if exits.is_empty() { return Deduction { fact: skipped, reason: :no_way_out } }
   entries = ways_in(sheet, house)
-  if entries.is_empty() { return :no_way_in }
-  if exits is [neighbor] and entries == exits { return :dead_end(neighbor) }
-  none
+  if exits is [neighbor] and entries == exits {
+    return Deduction { fact: skipped, reason: :dead_end(neighbor) }
+  }
+
+  settled_by_entries(house, :unknown, entries)
 }
 
 fn deduce_step(sheet: Sheet, house: House) -> Deduction? {
@@ -336,9 +318,24 @@ fn deduce_step(sheet: Sheet, house: House) -> Deduction? {
     return Deduction { fact: :step(house, to), reason: :only_way_out }
   }
 
-  if sheet.route.previous(house) is none and ways_in(sheet, house) is [from] {
-    return Deduction { fact: :step(from, house), reason: :only_way_in }
-  }
+  deduce_arrival(sheet, house)
+}
 
-  none
+// What follows from the ways into a house alone. It's the last thing that `deduce_route` tries.
+pub fn deduce_arrival(sheet: Sheet, house: House) -> Deduction? {
+  require sheet.street.has(house)
+  claim if result is some(found) { follows_from(sheet, found.fact) }
+  claim if result is not none { deduce_route(sheet, house) is not none }
+
+  if sheet.route.previous(house) is not none { return none }
+  settled_by_entries(house, sheet.route.visit(house), ways_in(sheet, house))
+}
+
+// It's given the ways in, since they're slow to find and a dead end needs them too.
+fn settled_by_entries(house: House, visit: Visit, entries: [House]) -> Deduction? {
+  match (visit, entries) {
+    (:unknown, []) => Deduction { fact: :skipped(house), reason: :no_way_in }
+    (:visited, [from]) => Deduction { fact: :step(from, house), reason: :only_way_in }
+    else => none
+  }
 }
