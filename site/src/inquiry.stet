@@ -7,7 +7,7 @@ import ./deduction {
 import ./hints { Hint, hint_for }
 import ./sheet { Fact, Panel, Place, Sheet }
 import ./street { House }
-import ./wording { Explanation, explain, explain_quoting }
+import ./wording { explain, explain_quoting }
 
 // A deduction about this house, from the panel that the player is on if it has one. It's made from
 // the board without its mistakes, and one is pointed out only when they bear on every deduction.
@@ -15,11 +15,11 @@ pub fn hint_about(board: Board, house: House, panel: Panel) -> Hint? {
   require board.sheet.street.has(house)
   spec sheet = board.sheet
   spec heist = board.puzzle.heist
-  spec right = board.without_mistakes().sheet
+  spec corrected = board.without_mistakes().sheet
 
   // It has nothing to say only when no panel has a deduction about the house. Then it points out no
   // mistake, though it may find a deduction that one was hiding.
-  spec is_dry = every tried: Panel { deduce_on(sheet, tried, house) is none }
+  spec is_dry = first_deduction(sheet, house, panel) is none
   claim if result is none { is_dry }
   claim if is_dry {
     result is none or (result is some(:next(_)) and not sheet.fits(heist))
@@ -39,14 +39,11 @@ pub fn hint_about(board: Board, house: House, panel: Panel) -> Hint? {
 
   // It builds on no mistake, and no mistake keeps back a deduction that doesn't rest on it.
   claim if result is some(:next(found)) {
-    deductions_on(right, found.fact.panel(), house).has(found)
-      and is_unaffected(sheet, right, found)
+    deductions_about(corrected, house, panel).has(found) and is_unaffected(sheet, corrected, found)
   }
 
-  claim every tried: Panel {
-    every found in deductions_on(right, tried, house) {
-      if is_unaffected(sheet, right, found) { result is some(:next(_)) }
-    }
+  claim every found in deductions_about(corrected, house, panel) {
+    if is_unaffected(sheet, corrected, found) { result is some(:next(_)) }
   }
 
   // What it calls a mistake is one, and the move that it offers is never refused.
@@ -57,80 +54,48 @@ pub fn hint_about(board: Board, house: House, panel: Panel) -> Hint? {
 
   claim if result is some(hint) { board.allows(hint.fact()) }
 
-  panels = [panel, :map(:before), :map(:after), :street]
   corrected = board.without_mistakes().sheet
-  sound = panels.filter_map(tried => deduce_soundly(board.sheet, corrected, tried, house))
-  prove if sheet.fits(heist) { sound.first() == first_deduction(sheet, house, panel) }
-  if sound.first() is some(found) { return :next(found) }
-  if panels.all(tried => deduce_on(board.sheet, tried, house) is none) { return none }
-  prove not sheet.fits(heist)
+  sound = deductions_about(corrected, house, panel)
+    .first_where(found => is_unaffected(board.sheet, corrected, found))
+  if sound is some(found) { return :next(found) }
+  if deductions_about(board.sheet, house, panel).is_empty() { return none }
   hint_for(board, house)
-}
-
-// The reasons come from the board without its mistakes, as the deduction did.
-pub fn explanation_on(board: Board, hint: Hint) -> Explanation {
-  explain(board.without_mistakes().sheet, hint)
 }
 
 spec fn first_deduction(sheet: Sheet, house: House, panel: Panel) -> Deduction? {
   require sheet.street.has(house)
 
-  if deduce_on(sheet, panel, house) is some(found) { return found }
+  on_own_panel = match panel {
+    :map(time) => deduce_grade(sheet, Place { time, house })
+    :street => deduce_route(sheet, house)
+  }
+
+  if on_own_panel is some(found) { return found }
   if deduce_grade(sheet, Place { time: :before, house }) is some(found) { return found }
   if deduce_grade(sheet, Place { time: :after, house }) is some(found) { return found }
   deduce_route(sheet, house)
 }
 
-fn deduce_on(sheet: Sheet, panel: Panel, house: House) -> Deduction? {
+// The deductions about a house, in the order that they're tried by a player on this panel. A
+// mistake can bear on the ways out of a house and not on the ways in, so the street may have two.
+fn deductions_about(sheet: Sheet, house: House, panel: Panel) -> List<Deduction> {
   require sheet.street.has(house)
-  claim if result is some(found) {
-    found.fact.panel() == panel and Hint.next(found).subject() == house
-  }
-
-  claim if result is some(found) {
-    follows_from(sheet, found.fact) and not sheet.has(found.fact) and is_open(sheet, found.fact)
-  }
-
-  match panel {
-    :map(time) => deduce_grade(sheet, Place { time, house })
-    :street => deduce_route(sheet, house)
-  }
-}
-
-// The panel's first deduction that holds both with the sheet's mistakes and without them.
-fn deduce_soundly(sheet: Sheet, corrected: Sheet, panel: Panel, house: House) -> Deduction? {
-  require corrected.street.has(house)
-  claim if identical(sheet, corrected) { result == deduce_on(sheet, panel, house) }
-  claim if result is some(found) {
-    deductions_on(corrected, panel, house).has(found) and is_unaffected(sheet, corrected, found)
-  } else {
-    every found in deductions_on(corrected, panel, house) {
-      not is_unaffected(sheet, corrected, found)
-    }
-  }
-
-  claim if result is some(found) {
-    found.fact.panel() == panel
-      and Hint.next(found).subject() == house
-      and follows_from(corrected, found.fact)
-  }
-
-  deductions_on(corrected, panel, house)
-    .first_where(found => is_unaffected(sheet, corrected, found))
-}
-
-// A mistake can bear on the ways out of a house and not on the ways in, so the street may have two.
-fn deductions_on(sheet: Sheet, panel: Panel, house: House) -> List<Deduction> {
-  require sheet.street.has(house)
-  claim result.first() == deduce_on(sheet, panel, house)
+  claim result.first() == first_deduction(sheet, house, panel)
+  claim if result.first() is some(found) { is_open(sheet, found.fact) }
   claim every found in result {
-    found.fact.panel() == panel
-      and Hint.next(found).subject() == house
-      and follows_from(sheet, found.fact)
+    Hint.next(found).subject() == house and follows_from(sheet, found.fact)
   }
 
-  arrival = if panel == :street { deduce_arrival(sheet, house) } else { none }
-  [deduce_on(sheet, panel, house), arrival].filter_map(found => found)
+  before = deduce_grade(sheet, Place { time: :before, house })
+  after = deduce_grade(sheet, Place { time: :after, house })
+  (route, arrival) = (deduce_route(sheet, house), deduce_arrival(sheet, house))
+  in_order = match panel {
+    :map(:before) => [before, after, route, arrival]
+    :map(:after) => [after, before, route, arrival]
+    :street => [route, arrival, before, after]
+  }
+
+  in_order.filter_map(found => found)
 }
 
 // Whether none of the sheet's mistakes bears on a deduction that was made without them. One does if

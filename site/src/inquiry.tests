@@ -6,7 +6,7 @@ import ./samples { after_at, at, before_at, first_case }
 import ./scribbles { scribbled, with_strikes }
 import ./setter { Level, set_puzzle }
 import ./sheet { Fact, answer_facts }
-import ./wording { nudge }
+import ./wording { explanation_on, nudge }
 
 const panels: List<Panel> = [:map(:before), :map(:after), :street]
 
@@ -61,13 +61,13 @@ test "so does a true deduction whose explanation would quote a wrong strike" {
   // It would now say that A3 ended with a 2 or 3.
   five = Fact.grade(after_at("A3"), 5)
   board.play(:strike(five))
-  expect deduce_on(board.sheet, :street, at("B3"))?.fact == :step(at("B3"), at("B4"))
+  expect deduce_route(board.sheet, at("B3"))?.fact == :step(at("B3"), at("B4"))
   expect offered(board, "B3", :street) == :lift(five)
 }
 
 test "a deduction that rests on a mistake is passed over for one that doesn't" {
   board = after_moves([:strike(:grade(before_at("A1"), 3)), :strike(:grade(after_at("A1"), 2))])
-  expect deduce_on(board.sheet, :map(:before), at("A1"))?.fact == :grade(before_at("A1"), 1)
+  expect deduce_grade(board.sheet, before_at("A1"))?.fact == :grade(before_at("A1"), 1)
   expect offered(board, "A1", :map(:before)) == :write(:grade(after_at("A1"), 3))
 }
 
@@ -161,24 +161,27 @@ test "on a board with mistakes, it gives the first deduction that's true both wi
   written = scribbled(set_puzzle(level, seed), rng.below(40), rng.below(6), edit rng)
   board = with_strikes(written, rng.below(100), rng.below(4), edit rng)
   heist = board.puzzle.heist
-  right = Board.restore(
+  corrected = Board.restore(
     board.puzzle,
     board.entries().filter(fact => fact.is_true_of(heist)),
     strikes: board.sheet.strikes.keys().filter(fact => not fact.is_true_of(heist)),
   )
-  expect board.without_mistakes() == right
+  expect board.without_mistakes() == corrected
   for house in board.sheet.street.houses() {
     panel = panels[rng.below(3)]
     answer = hint_about(board, house, panel)
-    unaffected = every_hint_about(right.sheet, house, panel).first_where(hint => {
+    unaffected = every_hint_about(corrected.sheet, house, panel).first_where(hint => {
       is_undecided(board.sheet, hint.fact())
-        and lines_of(right.sheet, hint).all(text => is_still_true(board, hint.fact(), house, text))
+        and lines_of(corrected.sheet, hint)
+          .all(text => is_still_true(board, hint.fact(), house, text))
     })
 
     if unaffected is some(hint) {
       expect answer == hint and hint.fact().is_true_of(heist)
-      expect explanation_on(board, hint) == explain(right.sheet, hint)
-      for text in lines_of(right.sheet, hint) { _ = check_words(right, hint.fact(), house, text) }
+      expect explanation_on(board, hint) == explain(corrected.sheet, hint)
+      for text in lines_of(corrected.sheet, hint) {
+        _ = check_words(corrected, hint.fact(), house, text)
+      }
     } else if named_by_nudges(board.sheet, house, panel).is_empty() {
       expect answer is none
     } else {

@@ -1,4 +1,5 @@
 // Puts a hint into words.
+import ./board { Board }
 import ./deduction { Deduction, impossible_if_visited, is_in_line, obstacle, options }
 import ./hints { Hint, deductions }
 import ./sheet { Fact, Place, Sheet }
@@ -23,6 +24,11 @@ pub fn nothing_more(house: House) -> Text {
 
 // `details` has a line for each neighbor that's ruled out.
 pub data Explanation { summary: Text, details: List<Text> = [] }
+
+// A deduction is made from the board without its mistakes, so that's where its reasons come from.
+pub fn explanation_on(board: Board, hint: Hint) -> Explanation {
+  explain(board.without_mistakes().sheet, hint)
+}
 
 pub fn explain(sheet: Sheet, hint: Hint) -> Explanation { explain_quoting(sheet, sheet, hint) }
 

@@ -1,7 +1,6 @@
 import codec
 import random
 import sha256 { sha256 }
-import ./board { Board }
 import ./deduction { deduce_grade, deduce_route }
 import ./hints { hint_for }
 import ./reader { check_words, clause_count }

@@ -5,7 +5,6 @@ import ../coach { Advice }
 import ../commands { Command, run }
 import ../game
 import ../heist { Time }
-import ../inquiry { explanation_on }
 import ../sheet { Place, Sheet }
 
 pub view Desk() {
@@ -86,7 +85,7 @@ view Note() {
   >
     if coach.advice is some(shown) {
       if shown.is_explained {
-        explanation = explanation_on(game.board, shown.hint)
+        explanation = wording.explanation_on(game.board, shown.hint)
         <p>{explanation.summary}</p>
         <ul>
           for detail in explanation.details { <li>{detail}</li> }
