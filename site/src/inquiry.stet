@@ -4,10 +4,10 @@ import ./deduction {
   Deduction, could_be_one_pot, could_hold, deduce_arrival, deduce_grade, deduce_route, follows_from,
   obstacle,
 }
+import ./evidence { evidence_for }
 import ./hints { Hint, hint_for }
 import ./sheet { Fact, Panel, Place, Sheet }
 import ./street { House }
-import ./wording { explain, explain_quoting }
 
 // A deduction about this house, from the panel that the player is on if it has one. It's made from
 // the board without its mistakes, and one is pointed out only when they bear on every deduction.
@@ -99,10 +99,12 @@ fn deductions_about(sheet: Sheet, house: House, panel: Panel) -> List<Deduction>
 }
 
 // Whether none of the sheet's mistakes bears on a deduction that was made without them. One does if
-// it rules out the move, or changes a pot or a pencil mark that the explanation quotes.
+// it rules out the move, fills its place, or changes a pot or pencil mark that "Why?" would quote.
 fn is_unaffected(sheet: Sheet, corrected: Sheet, found: Deduction) -> Bool {
   is_open(sheet, found.fact)
-    and explain_quoting(corrected, sheet, :next(found)) == explain(corrected, :next(found))
+    and evidence_for(corrected, found)
+      .quotes()
+      .all(quote => quote.grades(sheet) == quote.grades(corrected))
 }
 
 // Whether the sheet has yet to settle this, either way.

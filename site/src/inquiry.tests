@@ -2,11 +2,11 @@ import random
 import ./board { Move }
 import ./hints { deductions }
 import ./reader { check_words, is_still_true }
-import ./samples { after_at, at, before_at, first_case }
+import ./samples { after_at, at, before_at, first_case, sheet_of }
 import ./scribbles { scribbled, with_strikes }
 import ./setter { Level, set_puzzle }
 import ./sheet { Fact, answer_facts }
-import ./wording { explanation_on, nudge }
+import ./wording { explain, explanation_on, nudge }
 
 const panels: List<Panel> = [:map(:before), :map(:after), :street]
 
@@ -89,6 +89,17 @@ test "a wrong arrow or mark doesn't hold back the last grade that a row and colu
 test "a mistake that only adds to the reasons against a neighbor holds nothing back" {
   board = after_moves([:write(:visited(at("A2"))), :write(:skipped(at("B2")))])
   expect offered(board, "A2", :street) == :write(:step(at("A1"), at("A2")))
+}
+
+test "a pencil mark that no step could carry isn't quoted, so a mistake about it has no bearing" {
+  // Before A1 could be 4 or 5, and "Why?" says that neither neighbor ended with a 5.
+  corrected = sheet_of(".123", ".2.. 3...")
+  found = Deduction { fact: :skipped(at("A1")), reason: :no_way_out }
+  expect deduce_route(corrected, at("A1")) == found
+  for grade in [4, 5] {
+    mistaken = Sheet { ..corrected, strikes: Set.of([Fact.grade(before_at("A1"), grade)]) }
+    expect is_unaffected(mistaken, corrected, found) == (grade == 5)
+  }
 }
 
 // A deduction is about the house that its nudge names. These are in the order that the panels are

@@ -1,6 +1,8 @@
-// Puts a hint into words.
+// Puts a hint into words. Nothing here has a say in which hint is given, so any of it can be
+// reworded. To quote another pot or pencil mark, add it in evidence.stet, where it does have a say.
 import ./board { Board }
-import ./deduction { Deduction, impossible_if_visited, is_in_line, obstacle, options }
+import ./deduction { Deduction, Reason, impossible_if_visited, is_in_line }
+import ./evidence { ClosedWay, Evidence, Quote, evidence_for }
 import ./hints { Hint, deductions }
 import ./sheet { Fact, Place, Sheet }
 import ./street { House }
@@ -30,17 +32,19 @@ pub fn explanation_on(board: Board, hint: Hint) -> Explanation {
   explain(board.without_mistakes().sheet, hint)
 }
 
-pub fn explain(sheet: Sheet, hint: Hint) -> Explanation { explain_quoting(sheet, sheet, hint) }
-
-// Takes its reasons from `sheet`, but the pots and pencil marks that it quotes from `quoted`.
-pub fn explain_quoting(sheet: Sheet, quoted: Sheet, hint: Hint) -> Explanation {
+pub fn explain(sheet: Sheet, hint: Hint) -> Explanation {
   match hint {
     :mistake(fact) => Explanation { summary: denial(fact) }
     :wrong_strike(fact) => Explanation { summary: "You were too quick to strike {struck(fact)}." }
-    :next(found) => if found.fact is :grade(place, grade) {
-      Explanation { summary: explain_grade(sheet, quoted, place, grade, found.reason) }
-    } else {
-      explain_route(sheet, quoted, hint.subject(), found)
+    :next(found) => {
+      Evidence { pots, closed_ways } = evidence_for(sheet, found)
+      summary = if found.fact is :grade(place, grade) {
+        explain_grade(sheet, place, grade, found.reason, pots)
+      } else {
+        explain_route(sheet, hint.subject(), found, pots)
+      }
+
+      Explanation { summary, details: closed_ways.map(closed => ruling_out(sheet, closed)) }
     }
   }
 }
@@ -62,13 +66,7 @@ fn struck(fact: Fact) -> Text {
   }
 }
 
-fn explain_grade(
-  sheet: Sheet,
-  quoted: Sheet,
-  place: Place,
-  grade: Int,
-  reason: deduction.Reason,
-) -> Text {
+fn explain_grade(sheet: Sheet, place: Place, grade: Int, reason: Reason, pots: [Quote]) -> Text {
   (:same_pot(twin) | :only_grade_for_both(twin)) =
     reason else return explain_last_grade(sheet, place, grade)
   (before, after) = if place.time == :before { (place, twin) } else { (twin, place) }
@@ -78,14 +76,8 @@ fn explain_grade(
     "He carried a pot from {before.house.name()} to {after.house.name()}, adding one grade."
   }
 
-  known = if reason is :same_pot(_) {
-    holding(quoted, twin)
-  } else {
-    both_holdings(quoted, before, after)
-  }
-
   who = if twin.house == place.house { "it" } else { place.house.name() }
-  "{link} {known}, so {who} {verb(place)} with a {grade}."
+  "{link} {holdings(sheet, pots)}, so {who} {verb(place)} with a {grade}."
 }
 
 fn explain_last_grade(sheet: Sheet, place: Place, grade: Int) -> Text {
@@ -109,104 +101,61 @@ fn explain_last_grade(sheet: Sheet, place: Place, grade: Int) -> Text {
   "{sentences.join(" ")} That leaves {grade}."
 }
 
-fn explain_route(sheet: Sheet, quoted: Sheet, house: House, found: Deduction) -> Explanation {
+fn explain_route(sheet: Sheet, house: House, found: Deduction, pots: [Quote]) -> Text {
   name = house.name()
-  (before, after) = (Place { time: :before, house }, Place { time: :after, house })
-  (exits, entries) = (closed_exits(sheet, quoted, house), closed_entries(sheet, quoted, house))
   match (found.reason, found.fact) {
-    (:pot_changed, _) => Explanation {
-      summary: "{both_holdings(quoted, before, after)}. The pot changed, so he called there.",
-    }
-    (:no_way_out, _) if options(sheet, before) == [sheet.street.top_grade()] => Explanation {
-      summary: "{holding(quoted, before)}, which can't be improved. So he skipped it.",
-    }
-    (:no_way_in, _) if options(sheet, after) == [1] => Explanation {
-      summary: "{holding(quoted, after)}, and no polished pot is that poor. So he skipped it.",
-    }
-    (:no_way_out, _) => Explanation {
-      summary: "The pot from {name} has nowhere to go, so he skipped it.",
-      details: exits,
-    }
-    (:no_way_in, _) => Explanation {
-      summary: "No pot could have come to {name}, so he skipped it.",
-      details: entries,
-    }
-    (:dead_end(neighbor), _) => Explanation {
-      summary: "He could only reach and leave {name} by way of {neighbor.name()}. He never doubles back, so he skipped it.",
-      details: entries + exits,
-    }
-    (:only_way_out, :step(_, to)) => Explanation {
-      summary: "He called at {name}, and can only have gone on to {to.name()}.",
-      details: exits,
-    }
-    (:only_way_in, :step(from, _)) => Explanation {
-      summary: "He called at {name}, and can only have come from {from.name()}.",
-      details: entries,
-    }
-    else => Explanation { summary: "The loop is closed without {name}, so he skipped it." }
+    (:pot_changed, _) => "{holdings(sheet, pots)}. The pot changed, so he called there."
+    (:no_way_out, _) if pots.is_empty() =>
+      "The pot from {name} has nowhere to go, so he skipped it."
+    (:no_way_out, _) => "{holdings(sheet, pots)}, which can't be improved. So he skipped it."
+    (:no_way_in, _) if pots.is_empty() => "No pot could have come to {name}, so he skipped it."
+    (:no_way_in, _) =>
+      "{holdings(sheet, pots)}, and no polished pot is that poor. So he skipped it."
+    (:dead_end(neighbor), _) => "He could only reach and leave {name} by way of {neighbor.name()}. He never doubles back, so he skipped it."
+    (:only_way_out, :step(_, to)) =>
+      "He called at {name}, and can only have gone on to {to.name()}."
+    (:only_way_in, :step(from, _)) =>
+      "He called at {name}, and can only have come from {from.name()}."
+    else => "The loop is closed without {name}, so he skipped it."
   }
 }
 
-fn closed_exits(sheet: Sheet, quoted: Sheet, from: House) -> List<Text> {
-  sheet.street.neighbors(from).filter_map(to => {
-    why = match try obstacle(sheet, from, to) {
-      :skipped => "he skipped it"
-      :turns_back => "he came from there"
-      :already_left | :already_entered => "its pot came from elsewhere"
-      :closes_too_soon => "the loop would close too soon"
-      :struck => "you struck it"
-      :wrong_grade => {
-        gifts = options(quoted, Place { time: :before, house: from }).map(grade => grade + 1)
-        "it ended with {choices(quoted, Place { time: :after, house: to })}, not {on_scale(sheet, gifts)}"
-      }
+fn ruling_out(sheet: Sheet, closed: ClosedWay) -> Text {
+  why = match (closed.obstacle, closed.way) {
+    (:skipped, _) => "he skipped it"
+    (:turns_back, :exit) => "he came from there"
+    (:turns_back, :entry) => "he went there next"
+    (:already_left | :already_entered, :exit) => "its pot came from elsewhere"
+    (:already_left | :already_entered, :entry) => "its pot went elsewhere"
+    (:closes_too_soon, _) => "the loop would close too soon"
+    (:struck, _) => "you struck it"
+    (:wrong_grade, _) => {
+      (held, needed) = closed.grades_compared()
+      "it {holding(sheet, held)}, not {choices(sheet, needed)}"
     }
-
-    "Not to {to.name()}: {why}."
-  })
-}
-
-fn closed_entries(sheet: Sheet, quoted: Sheet, to: House) -> List<Text> {
-  sheet.street.neighbors(to).filter_map(from => {
-    why = match try obstacle(sheet, from, to) {
-      :skipped => "he skipped it"
-      :turns_back => "he went there next"
-      :already_left | :already_entered => "its pot went elsewhere"
-      :closes_too_soon => "the loop would close too soon"
-      :struck => "you struck it"
-      :wrong_grade => {
-        needs = options(quoted, Place { time: :after, house: to }).map(grade => grade - 1)
-        "it began with {choices(quoted, Place { time: :before, house: from })}, not {on_scale(sheet, needs)}"
-      }
-    }
-
-    "Not from {from.name()}: {why}."
-  })
-}
-
-// As in "B2 began with a 3 or 4". For a blank, those are the grades that the pencil shows.
-fn holding(sheet: Sheet, place: Place) -> Text {
-  "{place.house.name()} {verb(place)} with {choices(sheet, place)}"
-}
-
-fn both_holdings(sheet: Sheet, before: Place, after: Place) -> Text {
-  if before.house != after.house {
-    return "{holding(sheet, before)} and {holding(sheet, after)}"
   }
 
-  "{holding(sheet, before)} and ended with {choices(sheet, after)}"
+  preposition = if closed.way == :exit { "to" } else { "from" }
+  "Not {preposition} {closed.neighbor.name()}: {why}."
 }
+
+// As in "A1 began with a 2 and B1 ended with a 3". A house is named only once.
+fn holdings(sheet: Sheet, pots: [Quote]) -> Text {
+  if pots is [before, after] and before.place.house == after.place.house {
+    return "{before.place.house.name()} {holding(sheet, before)} and {holding(sheet, after)}"
+  }
+
+  pots.map(pot => "{pot.place.house.name()} {holding(sheet, pot)}").join(" and ")
+}
+
+// As in "began with a 3 or 4".
+fn holding(sheet: Sheet, pot: Quote) -> Text { "{verb(pot.place)} with {choices(sheet, pot)}" }
 
 fn verb(place: Place) -> Str {
   if place.time == :before { "began" } else { "ended" }
 }
 
-fn choices(sheet: Sheet, place: Place) -> Text {
-  "a {listed(options(sheet, place).map(grade => Int(grade)), "or")}"
-}
-
-fn on_scale(sheet: Sheet, grades: [Int]) -> Text {
-  "a {listed(grades.filter(grade => 1 <= grade <= sheet.street.top_grade()), "or")}"
-}
+fn choices(sheet: Sheet, quote: Quote) -> Text { "a {listed(quote.grades(sheet), "or")}" }
 
 // As in "2, 4 or 5".
 pub fn listed(numbers: [Int], conjunction: Str) -> Text {

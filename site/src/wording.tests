@@ -81,18 +81,22 @@ test "an empty row and column aren't mentioned" {
     == ["You struck 1, 2, 4 and 5. That leaves 3."]
 }
 
+fn ways_not_in(sheet: Sheet, name: Str) -> List<Text> {
+  evidence.closed_ways(sheet, at(name), :entry).map(closed => ruling_out(sheet, closed))
+}
+
 test "a struck step is the reason only where there's no other, and the pencil marks are quoted" {
   var sheet = without_grades(sheet_of(".... .1..", ".3", ["B1 A1"]), before_at("C1"), [2])
   sheet.strikes.add(:step(at("A1"), at("B1")))
   sheet.strikes.add(:step(at("B2"), at("B1")))
-  expect closed_entries(sheet, sheet, at("B1")) == [
+  expect ways_not_in(sheet, "B1") == [
     "Not from C1: it began with a 1, 3, 4 or 5, not a 2.",
     "Not from B2: it began with a 1, not a 2.",
     "Not from A1: he went there next.",
   ]
   sheet.strikes.swap_remove(:grade(before_at("C1"), 2))
   sheet.strikes.add(:step(at("C1"), at("B1")))
-  expect closed_entries(sheet, sheet, at("B1"))[0] == "Not from C1: you struck it."
+  expect ways_not_in(sheet, "B1")[0] == "Not from C1: you struck it."
 }
 
 test "a wrong strike is named" {
