@@ -68,7 +68,7 @@ view Table() {
     <div class="controls" style.height={if sight.held_controls is some(box) { "{box.height}px" }}>
       if game.is_solved { <ReplayControls/> } else { <Shelf/> }
     </div>
-    <div class="desk" class.in-play={not game.is_solved} class.hinting={coach.is_speaking}>
+    <div class="desk" class.in-play={not game.is_solved} class.hinting={coach.remark is not none}>
       if game.is_solved { <Verdict/> } else { <Desk/> }
     </div>
     <div class="rules"><Rules top_grade={game.sheet.street.top_grade()}/></div>

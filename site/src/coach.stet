@@ -1,4 +1,4 @@
-// The hint that's on show. It's given in stages, so that a nudge needn't spoil the deduction.
+// What Hint and Hint here are saying.
 import ./game
 import ./hints { Hint, hint_for }
 import ./inquiry { hint_about }
@@ -6,38 +6,36 @@ import ./sheet { Panel, Sheet }
 import ./sight
 import ./street { House }
 
-pub data Advice { sheet: Sheet, hint: Hint, is_explained: Bool = false }
+// A hint is given in stages, so that its nudge needn't spoil the deduction.
+pub type Remark = nudge(hint: Hint) | explanation(hint: Hint) | nothing_more(house: House)
 
-var latest: Advice? = none
+data Spoken { remark: Remark, sheet: Sheet }
 
-// Advice is about the sheet as it was, so it goes away when the sheet changes.
-pub live advice: Advice? = if @latest?.sheet == game.sheet { @latest } else { none }
+var latest: Spoken? = none
 
-// The house that the player asked about, if nothing more could be worked out about it.
-pub var stumped_by: House? = none
+// A remark is about the sheet as it was. So it goes when the sheet changes, and a hint comes back
+// if the sheet does, as by Undo.
+pub live remark: Remark? = if @latest?.sheet == game.sheet { @latest?.remark } else { none }
 
-task forget_being_stumped {
+// "Nothing more" doesn't come back.
+task forget_nothing_more {
   restart on game.sheet
 
-  @stumped_by = none
+  if @latest?.remark is some(:nothing_more(_)) { @latest = none }
 }
-
-pub live is_speaking = @advice is not none or @stumped_by is not none
 
 // Says where to look, then why, and then makes the move.
 pub fn go_on() {
   if game.is_solved { return }
-  match @advice {
-    none =>
-      nudge(hint_for(game.board, game.cursor) else panic("an unsolved board always has a hint"))
-    some(shown) if not shown.is_explained => @latest = Advice { ..shown, is_explained: true }
-    some(shown) => {
+  match @remark {
+    none | some(:nothing_more(_)) =>
+      begin(hint_for(game.board, game.cursor) else panic("an unsolved board always has a hint"))
+    some(:nudge(hint)) => say(:explanation(hint))
+    some(:explanation(hint)) => {
       @latest = none
-      game.play(shown.hint.move())
+      game.play(hint.move())
     }
   }
-
-  if @advice is not none { sight.bring_into_sight() }
 }
 
 // Starts afresh, with a hint about the house that's picked out.
@@ -48,23 +46,23 @@ pub fn ask_here() {
   claim never uses Storage
 
   if game.is_solved { return }
-  if hint_about(game.board, game.cursor, game.panel) is some(hint) {
-    nudge(hint)
-  } else {
-    @latest = none
-    @stumped_by = game.cursor
+  match hint_about(game.board, game.cursor, game.panel) {
+    some(hint) => begin(hint)
+    none => say(:nothing_more(game.cursor))
   }
+}
 
+fn begin(hint: Hint) {
+  game.select(hint.fact().panel(), hint.subject())
+  say(:nudge(hint))
+}
+
+fn say(new: Remark) {
+  @latest = Spoken { remark: new, sheet: game.sheet }
   sight.bring_into_sight()
 }
 
-fn nudge(hint: Hint) {
-  @stumped_by = none
-  @latest = Advice { sheet: game.sheet, hint }
-  game.select(hint.fact().panel(), hint.subject())
-}
-
 pub fn points_at(panel: Panel, house: House) -> Bool {
-  hint = @advice?.hint else return false
+  some(:nudge(hint) | :explanation(hint)) = @remark else return false
   panel == hint.fact().panel() and house == hint.subject()
 }

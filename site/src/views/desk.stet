@@ -1,7 +1,7 @@
 // The tools, and a note on how the case is going.
 import icons { Icon }
 import ../wording
-import ../coach { Advice }
+import ../coach { Remark }
 import ../commands { Command, run }
 import ../game
 import ../heist { Time }
@@ -11,7 +11,7 @@ pub view Desk() {
   <section class="desk" aria-label="Your desk">
     <div class="tools">
       <button class="primary" on.click={run(:hint)}>
-        <Icon name={icons.lightbulb}/>{hint_label(coach.advice)}
+        <Icon name={icons.lightbulb}/>{hint_label(coach.remark)}
       </button>
       <button
         class="here"
@@ -79,22 +79,22 @@ pub view Desk() {
 view Note() {
   <div
     class="note"
-    class.hint={coach.is_speaking}
+    class.hint={coach.remark is not none}
     class.fault={not game.faults.is_empty()}
     role="status"
   >
-    if coach.advice is some(shown) {
-      if shown.is_explained {
-        explanation = wording.explanation_on(game.board, shown.hint)
-        <p>{explanation.summary}</p>
-        <ul>
-          for detail in explanation.details { <li>{detail}</li> }
-        </ul>
-      } else {
-        <p>{wording.nudge(shown.sheet, shown.hint)}</p>
+    if coach.remark is some(remark) {
+      match remark {
+        :nudge(hint) => <p>{wording.nudge(game.sheet, hint)}</p>
+        :explanation(hint) => {
+          explanation = wording.explanation_on(game.board, hint)
+          <p>{explanation.summary}</p>
+          <ul>
+            for detail in explanation.details { <li>{detail}</li> }
+          </ul>
+        }
+        :nothing_more(house) => <p>{wording.nothing_more(house)}</p>
       }
-    } else if coach.stumped_by is some(house) {
-      <p>{wording.nothing_more(house)}</p>
     } else if game.faults.first() is some(fault) {
       <p>{fault.text()}</p>
     } else if guidance(game.sheet, game.is_untouched) is some(text) {
@@ -107,14 +107,12 @@ view Note() {
   </div>
 }
 
-fn hint_label(advice: Advice?) -> Str {
-  shown = advice else return "Hint"
-  if not shown.is_explained {
-    "Why?"
-  } else if shown.hint is :next(_) {
-    "Write it in"
-  } else {
-    "Rub it out"
+fn hint_label(remark: Remark?) -> Str {
+  match remark {
+    none | some(:nothing_more(_)) => "Hint"
+    some(:nudge(_)) => "Why?"
+    some(:explanation(:next(_))) => "Write it in"
+    some(:explanation(_)) => "Rub it out"
   }
 }
 
