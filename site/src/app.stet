@@ -6,7 +6,6 @@ import ./game
 import ./keys
 import ./navigation
 import ./pen
-import ./sight
 import ./views/desk { Desk }
 import ./views/help { Help }
 import ./views/map { MapSheet }
@@ -44,11 +43,11 @@ view Page() {
   // A stroke's end is heard here, since the one that solves a case takes the street's plan away.
   <div
     class="page dark"
-    style.width={if sight.held_page is some(box) { "{box.width}px" }}
-    style.height={if sight.held_page is some(box) { "{box.height}px" }}
+    style.width={if pen.held_page is some(box) { "{box.width}px" }}
+    style.height={if pen.held_page is some(box) { "{box.height}px" }}
     on.keydown={press(event)}
     on.pointerup={pen.release(event.id)}
-    on.pointercancel={pen.lift()}
+    on.pointercancel={pen.interrupt()}
   >
     <Masthead case={navigation.wanted}/>
     if navigation.is_loading { <p class="loading" role="status">"Casing the street…"</p> }
@@ -65,7 +64,7 @@ view Table() {
       if game.is_solved { <Stage/> } else { <StreetPlan/> }
     </div>
     <div class="after"><MapSheet time={:after}/></div>
-    <div class="controls" style.height={if sight.held_controls is some(box) { "{box.height}px" }}>
+    <div class="controls" style.height={if pen.held_controls is some(box) { "{box.height}px" }}>
       if game.is_solved { <ReplayControls/> } else { <Shelf/> }
     </div>
     <div class="desk" class.in-play={not game.is_solved} class.hinting={coach.remark is not none}>

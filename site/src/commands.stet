@@ -35,7 +35,7 @@ pub var shows_help = false
 pub fn close_help() { @shows_help = false }
 
 pub fn run(command: Command) {
-  pen.lift()
+  pen.interrupt()
   match command {
     :hint => coach.go_on()
     :hint_here => coach.ask_here()

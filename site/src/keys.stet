@@ -34,10 +34,8 @@ table direction_of(key: Str) -> Direction? {
 }
 
 pub fn focus_cursor() {
-  // Taking the focus can scroll the page, which mustn't happen under a drag.
-  if pen.is_down { return }
-  match game.panel {
-    :map(time) => Window.focus("plot-{time.name}-{game.cursor.name()}")
-    :street => Window.focus("street")
-  }
+  pen.focus_unless_down(match game.panel {
+    :map(time) => "plot-{time.name}-{game.cursor.name()}"
+    :street => "street"
+  })
 }

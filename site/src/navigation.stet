@@ -3,7 +3,6 @@ import router
 import worker
 import ./casebook { Case }
 import ./game
-import ./pen
 import ./setter { set_puzzle }
 
 live named = Case.parse(router.query("street") else "", router.query("case") else "1")
@@ -20,6 +19,5 @@ task open_wanted_case {
 
   // The largest street can take a second or two to set, so that's done off the page's thread.
   found = await worker.run(() => set_puzzle(case.level, case.number))
-  pen.lift()
   game.open(case, found else set_puzzle(case.level, case.number))
 }

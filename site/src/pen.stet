@@ -1,4 +1,10 @@
 // Drawing on the street, by pointer or by key.
+//
+// A stroke begins when the street is pressed. It ends when it's let go or interrupted, when another
+// case opens, or when a solved case comes back into play. Until then the street has to stay where
+// it is, or the pointer would cross the wrong houses. So the page keeps its size, and the focus
+// stays.
+import page { Rect }
 import ./board { Move }
 import ./game
 import ./gesture { Point }
@@ -8,7 +14,6 @@ import ./street { Direction, House }
 // A press that strays further than this many houses is a drag, even if it draws nothing.
 const tap_distance = 0.25
 
-// A press on the street, from when it begins until it's let go.
 data Stroke {
   pointer: Int,
   start: Point,
@@ -16,17 +21,34 @@ data Stroke {
   house: House,
   is_tap: Bool = true,
   has_drawn: Bool = false,
+  // These were measured as it began.
+  page_box: Rect?,
+  controls_box: Rect?,
 }
 
 var stroke: Stroke? = none
 
-pub live is_down = @stroke is not none
+// The sizes to keep. A page that got shorter would scroll or lose its scroll bar, and on a phone
+// the controls are above the street.
+pub live held_page: Rect? = @stroke?.page_box
+pub live held_controls: Rect? = @stroke?.controls_box
+
+// Taking the focus can scroll the page.
+pub fn focus_unless_down(id: Str) {
+  if @stroke is none { Window.focus(id) }
+}
 
 pub fn press(pointer: Int, start: Point) {
   if @stroke is some(held) and held.pointer != pointer { return }
   house = gesture.nearest_house(game.sheet.street, start) else return
   game.select(:street, house)
-  @stroke = Stroke { pointer, start, house }
+  @stroke = Stroke {
+    pointer,
+    start,
+    house,
+    page_box: page.rect(".page"),
+    controls_box: page.rect(".controls"),
+  }
 }
 
 pub fn drag(pointer: Int, point: Point) {
@@ -55,14 +77,29 @@ fn step_move(from: House, to: House) -> Move {
 pub fn release(pointer: Int) {
   held = @stroke else return
   if held.pointer != pointer { return }
-  lift()
+  @stroke = none
   if held.is_tap {
     game.play(gesture.tap_move(game.sheet.street, game.sheet.route, held.start) else return)
   }
 }
 
-// Ends a stroke that's been interrupted. What it has drawn stays.
-pub fn lift() { @stroke = none }
+// A stroke is interrupted by any command, or by the browser taking the pointer away. What it has
+// drawn stays.
+pub fn interrupt() { @stroke = none }
+
+task end_when_another_case_opens {
+  restart on game.case
+
+  @stroke = none
+}
+
+// The stroke that solves a case goes on holding the page still, and isn't heard to end if it's let
+// go outside the page.
+task end_when_back_in_play {
+  run while not game.is_solved
+
+  @stroke = none
+}
 
 pub fn step(direction: Direction) {
   to = game.sheet.street.next_door(game.cursor, direction) else return

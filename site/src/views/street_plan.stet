@@ -14,9 +14,6 @@ pub view StreetPlan() {
   live street = game.sheet.street
   live verb = if game.is_striking { "strikes" } else { "draws" }
 
-  // The stroke that solves a case isn't heard to end if it's let go outside the page.
-  task forget_last_stroke { pen.lift() }
-
   <svg
     id="street"
     viewBox={view_box(@street)}
