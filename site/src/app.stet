@@ -1,4 +1,3 @@
-import widgets/shortcuts
 import widgets/tooltips { Tooltips }
 import ./coach
 import ./commands
@@ -17,22 +16,9 @@ import ./views/stage { Stage }
 import ./views/street_plan { StreetPlan }
 import ./views/verdict { Verdict }
 
-var listener = shortcuts.Listener()
-
 fn press(event: KeyEvent) {
-  if navigation.is_loading { return }
-  if @listener.press(event, commands.all) is some(command) {
-    is_hint = command is :hint | :hint_here
-
-    // A held key would run through one hint after another, and give the answer away.
-    if is_hint and event.repeat { return }
-    commands.run(command)
-
-    // The focus follows a hint's cursor only here, since a button that's pressed has to keep it.
-    if is_hint and not game.is_solved { keys.focus_cursor() }
-  } else if keys.press_at_cursor(event) {
-    event.prevent_default()
-  }
+  if navigation.is_loading or commands.press(event) { return }
+  if keys.press_at_cursor(event) { event.prevent_default() }
 }
 
 view Page() {

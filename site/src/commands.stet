@@ -31,8 +31,26 @@ pub const all: List<shortcuts.Command<Command>> = [
 ]
 
 pub var shows_help = false
+var listener = shortcuts.Listener()
 
 pub fn close_help() { @shows_help = false }
+
+// Returns false if the key is no command's shortcut.
+pub fn press(event: KeyEvent) -> Bool {
+  command = @listener.press(event, all) else return false
+  if command is :hint | :hint_here { press_for_hint(command, event.repeat) } else { run(command) }
+  true
+}
+
+fn press_for_hint(command: Command, is_repeat: Bool) {
+  // A held key would run through one hint after another, and give the answer away.
+  if is_repeat { return }
+  run(command)
+
+  // The focus follows a hint's cursor only after a key, since a button that's pressed has to keep
+  // it.
+  if not game.is_solved { focus_cursor() }
+}
 
 pub fn run(command: Command) {
   pen.interrupt()
