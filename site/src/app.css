@@ -4,7 +4,7 @@
 main {
   /* The street is as large as will leave room for the heading and the shelf. */
   --street: clamp(22rem, min(100dvh - 13.5rem, 43vw), 46rem);
-  /* Likewise, a map leaves room for the desk. */
+  /* Likewise, a map leaves room for the desk. Where that goes is in views/desk.css. */
   --map: minmax(0, clamp(16rem, 100dvh - 23.5rem, 28rem));
   display: grid;
   grid-template:
@@ -28,8 +28,6 @@ main {
   background: radial-gradient(circle at 50% 35%, #2b3770, #1d2550 75%);
   box-shadow: 0 0 0 1px var(--edge), 0 16px 40px #0007;
 }
-
-.desk { grid-area: desk }
 
 /* Most cases are set at once, so the wait only shows after a moment. */
 main[inert] { opacity: 0.25; transition: opacity 0.2s 0.15s }
@@ -59,17 +57,4 @@ main[inert] { opacity: 0.25; transition: opacity 0.2s 0.15s }
 
   .street { justify-self: center; width: min(100%, 32rem) }
   .rules { padding: 0.5rem }
-}
-
-/* The note stays in sight, since it may be about either the maps or the street. */
-@media (max-width: 900px) and (min-height: 560px) {
-  .desk.in-play { position: sticky; z-index: 3; bottom: 0.25rem }
-}
-
-/* A hint may scroll away from the desk, so in every window the desk follows it. */
-.desk.hinting { position: sticky; z-index: 3; bottom: 0.25rem }
-
-/* A low window can't hold a long hint in a column, so the desk lies along its foot instead. */
-@media (min-width: 901px) and (max-height: 559px) {
-  .desk.hinting { grid-area: 4 / 1 / auto / -1 }
 }

@@ -1,5 +1,4 @@
 import widgets/tooltips { Tooltips }
-import ./coach
 import ./commands
 import ./game
 import ./keys
@@ -53,9 +52,7 @@ view Table() {
     <div class="controls" style.height={if pen.held_controls is some(box) { "{box.height}px" }}>
       if game.is_solved { <ReplayControls/> } else { <Shelf/> }
     </div>
-    <div class="desk" class.in-play={not game.is_solved} class.hinting={coach.remark is not none}>
-      if game.is_solved { <Verdict/> } else { <Desk/> }
-    </div>
+    if game.is_solved { <Verdict/> } else { <Desk/> }
     <div class="rules"><Rules top_grade={game.sheet.street.top_grade()}/></div>
   </main>
 }

@@ -65,7 +65,7 @@ dd { margin: 0; font-weight: 600 }
 
 .note p { margin: 0 }
 .note.fault { border-color: var(--fault); color: #ffd2ce }
-.note.hint { border-color: var(--hint); color: #d5fbf3 }
+.hinting .note { border-color: var(--hint); color: #d5fbf3 }
 .note ul { margin: 0.3rem 0 0; padding: 0; color: #a9d8d4; font-size: 0.85rem; list-style: none }
 .note li { margin: 0 }
 
@@ -74,31 +74,49 @@ dd { margin: 0; font-weight: 600 }
   .note ul { font-size: 0.78rem }
 }
 
-@media (max-width: 900px) {
-  .desk { gap: 0.4rem; padding: 0.5rem; box-shadow: 0 -4px 16px #0008 }
-  .tools { order: 1 }
+/* The rest says where the desk goes. Its dock has the "desk" area of the grid in app.css, and is
+   .hinting while Hint or Hint here has something to say.
+
+   Window           Place                  Sticky           Compact
+   Wide             under the After map    if hinting       no
+   Wide and low     the same, or along     if hinting       if hinting
+                    the foot if hinting
+   Narrow           under the street       always           yes
+   Narrow and low   under the street       if hinting       yes */
+
+/* A sticky desk stays above the foot of the window. sight.stet allows for the same gap. */
+.dock { grid-area: desk; position: sticky; z-index: 3; bottom: 0.25rem }
+
+/* With no hint to follow, it's sticky only in a narrow window that has height to spare. */
+@media (width > 900px), (height < 560px) {
+  .dock:not(.hinting) { position: static; z-index: auto }
+}
+
+/* A layout asks for these rules by naming the dock "compact". The width is always met. */
+@container compact (min-width: 0px) {
+  .desk { padding: 0.5rem; box-shadow: 0 -4px 16px #0008 }
   .progress { display: none }
   .note { min-height: 0; font-size: 0.85rem }
   .note ul { font-size: 0.78rem }
+}
+
+@media (max-width: 900px) {
+  .dock { container: compact / inline-size }
+  .desk { gap: 0.4rem }
+  .tools { order: 1 }
   .note .reminder { display: none }
 
   /* The empty note takes no room, but stays, so that a screen reader hears what's put in it. */
   .note:has(.reminder) { position: absolute; width: 1px; height: 1px; padding: 0; border: 0 }
 }
 
-/* Along the foot of a low window, the tools are beside the note, and stay put as it grows. */
+/* A low window can't hold a long hint in a column, so the desk lies along its foot instead. The
+   tools are beside the note, and stay put as it grows. */
 @media (min-width: 901px) and (max-height: 559px) {
-  .desk:has(.hint) {
-    grid-template-columns: 1fr auto;
-    align-items: end;
-    padding: 0.5rem;
-    box-shadow: 0 -4px 16px #0008;
-  }
-
-  .desk:has(.hint) .progress { display: none }
-  .note.hint { order: -1; align-self: center; min-height: 0; font-size: 0.85rem }
-  .note.hint ul { font-size: 0.78rem }
+  .dock.hinting { grid-area: 4 / 1 / auto / -1; container: compact / inline-size }
+  .hinting .desk { grid-template-columns: 1fr auto; align-items: end }
+  .hinting .note { order: -1; align-self: center }
 
   /* Hint stays below its usual place, so that a second tap there doesn't land on Undo. */
-  .desk:has(.hint) .tools > button.icon { order: -1 }
+  .hinting .tools > button.icon { order: -1 }
 }

@@ -8,81 +8,82 @@ import ../heist { Time }
 import ../sheet { Place, Sheet }
 
 pub view Desk() {
-  <section class="desk" aria-label="Your desk">
-    <div class="tools">
-      <button class="primary" on.click={run(:hint)}>
-        <Icon name={icons.lightbulb}/>{hint_label(coach.remark)}
-      </button>
-      <button
-        class="here"
-        data-tip="Ask about the house that's picked out"
-        on.click={run(:hint_here)}
-      >
-        "Hint here"
-      </button>
-      <button
-        class="icon"
-        aria-label="Pencil"
-        aria-pressed={game.shows_pencil}
-        data-tip="Pencil in the grades that each blank could hold"
-        on.click={run(:pencil)}
-      >
-        <Icon name={icons.pencil}/>
-      </button>
-      <button
-        class="icon strike"
-        aria-label="Strike"
-        aria-pressed={game.is_striking}
-        data-tip="Strike out the grades and steps that you've ruled out"
-        on.click={run(:strike)}
-      >
-        <Icon name={icons.strikethrough}/>
-      </button>
-      <button
-        class="icon"
-        aria-label="Undo"
-        data-tip="Undo"
-        disabled={not game.can_undo}
-        on.click={run(:undo)}
-      >
-        <Icon name={icons.undo_2}/>
-      </button>
-      <button
-        class="icon"
-        aria-label="Redo"
-        data-tip="Redo"
-        disabled={not game.can_redo}
-        on.click={run(:redo)}
-      >
-        <Icon name={icons.redo_2}/>
-      </button>
-      <button
-        class="icon"
-        aria-label="Start over"
-        data-tip="Start over"
-        disabled={game.is_untouched}
-        on.click={run(:start_over)}
-      >
-        <Icon name={icons.rotate_ccw}/>
-      </button>
-    </div>
-    <dl class="progress">
-      for time in Time.all {
-        <div><dt>{time.title}</dt><dd>"{blanks(game.sheet, time)} blank"</dd></div>
-      }
-      <div><dt>"Route"</dt><dd>{route_progress(game.sheet)}</dd></div>
-    </dl>
-    <Note/>
-  </section>
+  <div class="dock" class.hinting={coach.remark is not none}>
+    <section class="desk" aria-label="Your desk">
+      <Tools/>
+      <dl class="progress">
+        for time in Time.all {
+          <div><dt>{time.title}</dt><dd>"{blanks(game.sheet, time)} blank"</dd></div>
+        }
+        <div><dt>"Route"</dt><dd>{route_progress(game.sheet)}</dd></div>
+      </dl>
+      <Note/>
+    </section>
+  </div>
+}
+
+view Tools() {
+  <div class="tools">
+    <button class="primary" on.click={run(:hint)}>
+      <Icon name={icons.lightbulb}/>{hint_label(coach.remark)}
+    </button>
+    <button
+      class="here"
+      data-tip="Ask about the house that's picked out"
+      on.click={run(:hint_here)}
+    >
+      "Hint here"
+    </button>
+    <button
+      class="icon"
+      aria-label="Pencil"
+      aria-pressed={game.shows_pencil}
+      data-tip="Pencil in the grades that each blank could hold"
+      on.click={run(:pencil)}
+    >
+      <Icon name={icons.pencil}/>
+    </button>
+    <button
+      class="icon strike"
+      aria-label="Strike"
+      aria-pressed={game.is_striking}
+      data-tip="Strike out the grades and steps that you've ruled out"
+      on.click={run(:strike)}
+    >
+      <Icon name={icons.strikethrough}/>
+    </button>
+    <button
+      class="icon"
+      aria-label="Undo"
+      data-tip="Undo"
+      disabled={not game.can_undo}
+      on.click={run(:undo)}
+    >
+      <Icon name={icons.undo_2}/>
+    </button>
+    <button
+      class="icon"
+      aria-label="Redo"
+      data-tip="Redo"
+      disabled={not game.can_redo}
+      on.click={run(:redo)}
+    >
+      <Icon name={icons.redo_2}/>
+    </button>
+    <button
+      class="icon"
+      aria-label="Start over"
+      data-tip="Start over"
+      disabled={game.is_untouched}
+      on.click={run(:start_over)}
+    >
+      <Icon name={icons.rotate_ccw}/>
+    </button>
+  </div>
 }
 
 view Note() {
-  <div
-    class="note"
-    class.hint={coach.remark is not none}
-    class.fault={not game.faults.is_empty()}
-    role="status"
-  >
+  <div class="note" class.fault={not game.faults.is_empty()} role="status">
     if coach.remark is some(remark) {
       match remark {
         :nudge(hint) => <p>{wording.nudge(game.sheet, hint)}</p>

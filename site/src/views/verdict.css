@@ -1,4 +1,5 @@
 .verdict {
+  grid-area: desk;
   display: grid;
   gap: 0.8rem;
   margin: 0;
