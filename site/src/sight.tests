@@ -95,6 +95,26 @@ test "on any phone, the words that nothing follows are in sight" {
   }
 }
 
+// A phone that's 600 px high and not yet scrolled, with a desk of this height at its foot.
+fn phone_layout(desk_height: F64, ring_top: F64) -> Layout {
+  Layout {
+    window_height: 600.0,
+    scrolled: 0.0,
+    below_masthead: Rect { x: 0.0, y: 100.0, width: 400.0, height: 1200.0 },
+    after_plots: Rect { x: 200.0, y: 120.0, width: 180.0, height: 180.0 },
+    desk: Rect { x: 0.0, y: max(596.0 - desk_height, 100.0), width: 400.0, height: desk_height },
+    ringed: Rect { x: 50.0, y: ring_top, width: 40.0, height: 40.0 },
+  }
+}
+
+test "the page scrolls just far enough for the ring, unless the desk needs it to go further" {
+  expect phone_layout(96.0, 450.0).distance_to_scroll() == 0.0
+  expect phone_layout(96.0, 700.0).distance_to_scroll() == 250.0
+
+  // The ring allows no more than 110 px, but this desk needs 114 to clear the masthead.
+  expect phone_layout(610.0, 120.0).distance_to_scroll() == 114.0
+}
+
 test "on a large phone held sideways, what Hint here and Hint say is in sight" {
   set_time_limit(120s)
   for (width, height) in [(915, 412), (932, 430)] {
