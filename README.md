@@ -1,86 +1,154 @@
 # The Improving Thief
 
-A logic puzzle in a web page. A courteous burglar walks a loop of houses, takes each one's teapot, polishes it, and leaves it next door. You have two incomplete maps of the pots' grades, from before and after. Complete them and draw his round, and then watch him make it.
+This is a logic puzzle in a web page, for people who enjoy the likes of sudoku. A courteous burglar walks a loop of houses, takes each one's teapot, polishes it, and leaves it next door. You have two incomplete maps of the pots' grades, from before and after. You complete them and draw his round, and then you watch him make it.
 
-    stet run --watch    # serves it at http://127.0.0.1:8080
-    stet test           # runs the tests, some of them in Chromium
-    stet prove          # proves the claims
-    stet release        # writes the site to site/dist
+## Try it
 
-It's written in Stet, whose pages are experimental. It has only been tried in Chromium.
+Run this in the project's folder:
+
+    stet run --watch
+
+Then open http://127.0.0.1:8080/?street=mews&case=1, which is Mews case 1, and make its first three moves. Columns have letters and rows have numbers, so A2 is the second house down on the left.
+
+1. A2 began with a 2 and ended with a 4, so he called there. Tap A2 on the street to mark it.
+2. The pot that he left there began as a 3. B2 began with a 1 and A3 with a 5, so it came from A1. Drag from A1 to A2.
+3. That means that A1 began with a 3. Pick A1 on the Before map, and press 3.
+
+If you get stuck after that, press Hint.
+
+The page is written in Stet, whose pages are experimental, and it has only been tried in Chromium. `stet test` runs the tests, `stet prove` proves the claims, and `stet release` writes the site to site/dist.
+
+## The puzzle's rules
+
+1. The route is one closed loop of neighboring houses, with no diagonal steps and no house twice. It has a direction, and at least four houses.
+2. Each pot on the route goes to the next house, exactly one grade better. Grades never wrap around. A visited house can end with the grade that it began with.
+3. A house that isn't visited doesn't change.
+4. Neither map repeats a grade in a row or a column. A street that's n houses wide has n + 1 grades, since with only n, both maps would add up to the same total and no pot could have been improved.
+5. The clues make progress alternate between the maps and the route.
+
+SPEC.md left three of those points open, and they were decided here: the route's direction and least length, that a visited house may seem unchanged, and the number of grades.
 
 ## How to play
 
 - **On a map,** pick a blank and then a pot from the shelf, or use the arrow keys and the digits.
-- **On the street,** drag from house to house, the way that he went. A drag that cuts a corner leaves a gap there, and the street keeps still until you let go. Tap an arrow, or drag against it, to rub it out. Tap a house to note that he called there or skipped it. Each house's windows show its two grades.
-- **Hint** says where to look, then why, and then makes the move. Whenever it or Hint here says something, all the words, the Hint button and the ringed house or plot are brought into sight, if [the window can hold them](#small-windows). Holding H or Shift+H counts as one press. **Pencil** shows what each blank could hold. `?` lists the keys.
+- **On the street,** drag from house to house, the way that he went. A drag that cuts a corner leaves a gap there. Tap an arrow, or drag against it, to rub it out. Tap a house to note that he called there or skipped it. Each house's windows show its two grades.
+- **Hint,** or H, says where to look, then why, and then makes the move.
+- **Hint here,** or Shift+H, asks about the house that's picked out.
+- **Pencil** shows what each blank could hold.
+- **Strike,** or X, lets you note the grades and steps that you've ruled out.
 
-There are four streets, from 4×4 to 6×6, each with numbered cases. A case's address always gives the same puzzle, so it can be shared. Your work is saved in the browser.
+There are four streets, from 4×4 to 6×6, and each has numbered cases. You can share a case by its address, and your work is saved in the browser. Press `?` to list the keys.
+
+## What's proved
+
+The proofs cover the game's rules and reasoning. What the page draws, and what its buttons and keys do, is only tested. No proof says that the code always finishes, or never panics. Indexes, arithmetic and a few `require`s are checked at run time wherever the compiler hasn't proved them.
+
+In this section and the next, **the rules in bold always have to hold,** whatever else is changed.
+
+### Puzzles
+
+The page makes up puzzles, and throws away those that fail a check. These are proved of every puzzle that passes.
+
+- Its answer keeps rules 1 to 4, and its clues are true.
+- It has exactly one answer.
+- It can't be solved without both the maps and the route. [That's not quite all of rule 5.](#how-far-rule-5-is-guaranteed)
+
+### Playing
+
+- A board counts as solved exactly when its maps and its route keep rules 1 to 4.
+- No move changes a clue, and a drawn route never forks, merges or leaps.
+- Anything true can be written, and anything that the player wrote can be rubbed out. Writing removes only what contradicts it. Rubbing out removes nothing else.
+- **Nothing is ever both written and struck, and striking or lifting a strike never changes a pot, an arrow or a house's mark.**
+- Any grade can be struck from a blank, and any step that isn't drawn can be struck. Nothing else can. A strike goes only when it's lifted, or when that very grade or step is written.
+- If nothing that's written is wrong, no fault is found, whatever is struck. So there's nothing to show in red.
+- If both maps are full and a loop is closed, but the case isn't solved, a fault is found at some pot, arrow or house. Until then, a wrong entry may show no red.
+
+### Hints
+
+A *mistake* is a wrong pot, arrow or mark, or a strike of part of the answer.
+
+- **No hint builds on a mistake.** Hint deduces nothing while there's one on the board. Hint here deduces from the board with every mistake taken away.
+- **Hint always has something to give on an unsolved board,** whatever marks, strikes and mistakes are on it.
+- What a hint deduces follows from what's written and struck, so it's never a guess. It's true of the answer, isn't written yet, and can be written.
+- What a hint calls a mistake is on the board, is wrong, and can be taken away. If it's a strike, no pot hides it.
+- No hint offers to strike.
+
+Hint here looks at one deduction about the house from each map, and at up to two from the street, since it tries the ways in as well as the ways out.
+
+- What it deduces is about that house. On a board with no mistakes, it tries the player's panel first, and then the Before map, the After map and the street.
+- **A mistake holds a deduction back only if it [bears on it](#asking-about-one-house).** That's checked on every call. If any deduction that Hint here looks at passes the check, it gives one that does.
+- It says "Nothing more" only when no panel has a deduction about the house. When none has, it points out no mistake, and on a board without mistakes it always says "Nothing more".
+- **Pressing it never changes the board, the saved work or what Undo would do.** It's proved that the code that answers it never plays a move, undoes, redoes, starts over or uses the browser's storage. The button and the key are only tested.
+
+### The replay
+
+- At every moment, the right pot is in each window, and the right ones are out of doors.
+- The thief stands at each house of the round in order, and walks from it to the next on the route, along the road. He carries that house's pot, which gains its grade halfway.
+- It ends with the After map, and he keeps nothing.
+
+### Saving
+
+Work is recorded in a *casebook*.
+
+- **Unfinished work comes back just as it was left,** including a house's mark that an arrow hides and the strikes that a pot hides. That's proved of the casebook, and keeping the casebook in the browser is only tested.
+- Recording one case's work changes no other case, and never forgets that a case was solved.
+- A case that the casebook has no record of opens with just its clues.
+
+## What's only tested
+
+- **A street and a case number give the same puzzle for good,** since links and saved work name nothing else. Making a puzzle ends, and it has its street's size and can be solved in just its number of turns.
+- **Work that an earlier version saved still opens.** Tabs share their work, and a solved case comes back solved.
+- **A drag draws, strikes or rubs out only along the houses that it moved across. From its start to its end the street stays where it is on the screen,** whatever words come or go.
+- **A hint that's asked for can be read without scrolling, in [any window that can hold it](#small-windows).** The Hint button and the ringed house or plot are brought into sight with it.
+- **On any board, a screen reader is told the pencil marks, strikes, arrows and red that are drawn at the place it's on, and none that aren't.** The tests read that text from the page, and it hasn't been tried with a real screen reader.
+- A hint's words and reasons are true. A reader takes them apart and checks each clause against the board, on generated boards that have marks, strikes and mistakes.
+- The easiest hint comes first, the hints make use of right strikes, and following them reaches the end. "Write it in" and "Rub it out" make the move that the hint describes.
+- Hint here looks at all the deductions that it needs to, and judges rightly whether a mistake bears on one. On generated boards, it has to give the first that the reader finds true both with the mistakes and without them.
+- Just the right pots, arrows and houses are red, and each fault has the right words.
+- The replay has the right captions and timing, and the pots take the right paths as they're swapped.
+- The page fits its window. All that it draws is only tested, and so are the pointer, the keys, Undo, links and the fine points below.
+
+## The fine points
+
+### Hints that come and go
+
+- If you make a move of your own, the hint goes. It comes back if you undo the move before you ask for another.
+- "Nothing more…" goes when the board changes or another hint is asked for, and Undo doesn't bring it back.
+- Holding H or Shift+H counts as one press.
+- A hint ends a drag that's under way, as does any other tool on the desk or shortcut in the help. What the drag has drawn stays.
+- Hints point out a wrong strike after any wrong pots, arrows and marks.
+- They say "you struck" only where nothing else rules the thing out, mistakes aside, and they leave out a row and column that have no pots.
 
 ### Asking about one house
 
-**Hint here**, or Shift+H, asks about the house that's picked out. A solved case doesn't have it.
-
-- **It gives a deduction about that house,** if one can be made from what's on the board, whatever Hint would have said first. A deduction is about the house that its nudge names. It tries the panel that you're on, then the Before map, the After map and the street. That includes marking a house outside the closed loop, which Hint doesn't bother with once the house has both its pots.
-- **From there it's an ordinary hint,** and Hint or H goes on to "Why?" and "Write it in". Hint here never does. It always asks afresh, and replaces any hint that's showing.
-- **If there's no such deduction,** it says "Nothing more can be worked out about B3 for now.", and rings nothing. That doesn't mean that the house is right. The words go when the board changes or another hint is asked for, and Undo doesn't bring them back.
-- **It never builds on a mistake.** It makes the deduction, and finds its reasons, with every wrong pot, arrow, mark and strike taken away. On the street it tries the ways into the house as well as the ways out.
-- **A mistake holds a deduction back only if it bears on it.** A mistake bears on a deduction if it rules out the move, fills its place, or changes a pot or pencil mark that "Why?" would quote.
-- **It points out a mistake** only when the board as it stands has a deduction about the house, and every one is held back or needs a mistake. Then it points out the one that Hint would.
+- A deduction is about the house that its nudge names. Hint here gives one whatever Hint would have said first. That includes marking a house outside the closed loop, which Hint doesn't bother with once the house has both its pots.
+- Its reasons, like the deduction, are found with the mistakes taken away.
+- From there it's an ordinary hint, and Hint goes on to "Why?" and "Write it in". Hint here never does. It always asks afresh, and replaces any hint that's showing. A solved case doesn't have it.
+- If there's no deduction, it says "Nothing more can be worked out about B3 for now.", and rings nothing. That doesn't mean that the house is right, and a player may still work out more by reasoning that the hints don't use.
+- A mistake *bears on* a deduction if it rules out the move, fills its place, or changes a pot or pencil mark that "Why?" would quote. One that makes a house's pot seem to have changed rules out skipping that house.
+- Hint here points out a mistake only when the board as it stands has a deduction about the house, and every one is held back or needs a mistake. Then it points out the one that Hint would.
 
 ### Striking out
 
-Turn on **Strike**, or press X, to note what you've ruled out. It's off whenever a case opens.
-
-- **A digit, or a pot from the shelf,** strikes that grade from the selected blank. The blank shows it with a line through it, and it's no longer a pencil mark.
-- **A drag, or Shift with an arrow key,** strikes each step that it takes, in that direction only. Its sign is a pale line that sets out from the first house and ends in a cross.
-- **Striking the same thing again** lifts the strike, and so does writing that grade or drawing that step. A pot hides its plot's other strikes until it's rubbed out.
-- Striking does nothing on a filled plot, or along an arrow the way that it points. Taps, Space, Delete, Rub out and "Write it in" work as they do with Strike off.
+- Strike is off whenever a case opens.
+- With it on, a digit or a pot from the shelf strikes that grade from the selected blank. The blank shows it with a line through it, and it's no longer a pencil mark. A pot hides its plot's other strikes until it's rubbed out.
+- A drag, or Shift with an arrow key, strikes each step that it takes, in that direction only. Its sign is a pale line that sets out from the first house and ends in a cross.
+- Striking the same thing again lifts the strike.
+- The switch has no effect on taps, Space, Delete, Rub out or "Write it in".
 - Strikes are undone, saved, shared between tabs and cleared like other work. They're never red, don't change what is, and have no say in whether a case is solved.
-- **Hints** build on right strikes, and never offer one. Striking part of the answer is a mistake, which they point out after any wrong pots, arrows and marks. They say "you struck" only where nothing else rules the thing out, mistakes aside, and leave out a row and column that have no pots.
 
 ### Small windows
 
-While a hint shows, the desk stays above the foot of the window. On a laptop the page first scrolls its masthead away, and after that the desk rides up over the After map. In a window that's under 560 px high, it lies along the foot.
+While a hint shows, the desk stays above the foot of the window. On a laptop the page first scrolls its masthead away, and after that the desk rides up over the After map. In a wide window that's under 560 px high, it lies along the foot. In a narrow window that's at least 560 px high, it stays in sight even with no hint.
 
-- **The longest hint, the Hint button and the ring all fit** in a window of at least 360 by 360 px, or 320 by 480.
-- **In a smaller one the words and the button come first,** and the desk may cover the ring. They fit down to 360 by 250, or 320 by 400. Below that, a long explanation has to be scrolled to.
-
-Those sizes are for the browser's usual size of text.
+The longest hint, the Hint button and the ring all fit in a window of at least 360 by 360 px, or 320 by 480. In a smaller one the words and the button come first, and the desk may cover the ring. They fit down to 360 by 250, or 320 by 400. Below that, a long explanation has to be scrolled to. Those sizes are for the browser's usual size of text.
 
 ### With a screen reader
 
-- **A plot's name** has its grade, and says if that's a clue. With Pencil on, a blank's ends with the marks that it shows, in rising order: "Before B4: blank, could be 2, 4 or 5". If it has none, it ends with "nothing fits".
-- **The street announces** the house at its cursor, with its grades and its arrows: "B1: blank before, 5 after, comes from A1, leads to C1". A house with no arrows is "visited", "skipped" or "unknown".
-- **Strikes** come after those. A blank adds its struck grades in rising order: ", not 2 or 5". A house adds ", not from B1" and then ", not to B1 or A2", with its neighbors by row and then column.
-- **Red** adds ", breaks a rule" to the name of a red pot, and to the announcement of a house that's ringed in red or is at either end of a red arrow. It's said once, however many rules are broken.
-
-## The rules
-
-1. The route is one closed loop of neighboring houses, with no diagonal steps and no house twice.
-2. Each pot on the route goes to the next house, exactly one grade better. Grades never wrap around.
-3. A house that isn't visited doesn't change.
-4. Neither map repeats a grade in a row or a column.
-5. The clues make progress alternate between the maps and the route.
-
-The brief left three things open, and they were decided like this:
-
-- A street that's n houses wide has n + 1 grades. With only n, both maps would add up to the same total, and no pot could have been improved.
-- The route has a direction, and at least four houses. Two neighbors swapping pots isn't a loop.
-- A visited house can end with the grade that it began with.
-
-Ten more rules always have to hold:
-
-- A street and a case number give the same puzzle for good, since links and saved work name nothing else.
-- Unfinished work comes back just as it was left, including a house's mark that an arrow hides and the strikes that a pot hides. Work that an earlier version saved still opens.
-- Nothing is ever both written and struck, and striking never changes a pot, an arrow or a house's mark.
-- A drag draws, strikes or rubs out only along the houses that it moved across. From its start to its end the street stays where it is on the screen, whatever words come or go.
-- Whatever is struck, an unsolved board has a hint, and no hint builds on a wrong strike.
-- A hint that's asked for can be read without scrolling, in any window that can hold it.
-- Hint here never builds on a mistake, and a mistake that has no bearing on a deduction never holds it back.
-- Pressing Hint here never changes the board, the saved work or what Undo would do.
-- A player who never presses Hint here gets the same hints as before it was added.
-- On any board, a screen reader is told the pencil marks, strikes, arrows and red that are drawn at the place it's on, and none that aren't. Arrows are told on the street. Their tracings on the maps lie between the plots, and aren't in a plot's name.
+- A plot's name has its grade, and says if that's a clue. With Pencil on, a blank's ends with the marks that it shows, in rising order: "Before B4: blank, could be 2, 4 or 5". If it has none, it ends with "nothing fits".
+- The street announces the house at its cursor, with its grades and its arrows: "B1: blank before, 5 after, comes from A1, leads to C1". A house with no arrows is "visited", "skipped" or "unknown". The arrows' tracings on the maps lie between the plots, and aren't in a plot's name.
+- Strikes come after those. A blank adds its struck grades in rising order: ", not 2 or 5". A house adds ", not from B1" and then ", not to B1 or A2", with its neighbors by row and then column.
+- Red adds ", breaks a rule" to the name of a red pot, and to the announcement of a house that's ringed in red or is at either end of a red arrow. It's said once, however many rules are broken.
 
 ## Limits
 
@@ -94,57 +162,6 @@ Three more stay, because lifting any of them would change which puzzles the case
 1. **Rule 5 is measured by the hints' deductions,** with neither side settled by its own rules. Reasoning about whole loops shortens a few cases, about 1 in 100 on the Mews. In Mews case 51 only one loop suits the opening pencil marks, so a player who sees that can draw it and then finish the maps, in two turns. [How far rule 5 is guaranteed](#how-far-rule-5-is-guaranteed) lists them.
 2. **Marking a house counts as a turn on the street.** A player who keeps the marks in their head can finish about half of the Mews cases in three turns, and not four. The same section has the figures for each street.
 3. **Two cases may share an answer,** though their clues differ. Mews cases 5 and 10 have the same maps, and so do Lane cases 2 and 7. The first 1,000 cases of both streets have only 304 pairs of maps between them. The first 100 cases have 78 different pairs on the Mews, 78 on the Lane, 96 on the Crescent and 100 on the Square.
-
-## What's proved
-
-The proofs cover the game's rules and reasoning. What the page draws, and what its buttons and keys do, is only tested, apart from the last line under Hint here. No proof says that the code always finishes, or never panics.
-
-**Puzzles.** The page makes up puzzles, and throws away those that fail a check. These are proved of every puzzle that passes:
-
-- Its answer keeps rules 1 to 4, and its clues are true.
-- It has exactly one answer.
-- It keeps rule 5 as far as the next section says.
-
-**Playing**
-
-- A board counts as solved exactly when its maps and its route keep rules 1 to 4.
-- No move changes a clue, and a drawn route never forks, merges or leaps.
-- Anything true can be written, and anything that the player wrote can be rubbed out. Writing removes only what contradicts it. Rubbing out removes nothing else.
-- Nothing is ever both written and struck, and striking or lifting never changes a pot, an arrow or a mark.
-- Any grade can be struck from a blank, and any step that isn't drawn can be struck. Nothing else can. A strike goes only when it's lifted, or when that very grade or step is written.
-- If nothing that's written is wrong, no fault is found, whatever is struck. So there's nothing to show in red.
-- If both maps are full and a loop is closed, but the case isn't solved, a fault is found at some pot, arrow or house. Until then, a wrong entry may show no red.
-
-**Hints.** These hold for both Hint and Hint here. The reasons that "Why?" gives are only tested, and so is that "Write it in" and "Rub it out" make the move that the hint describes.
-
-- What a hint deduces follows from what's written and struck, so it's never a guess. It's true of the answer, isn't written yet, and can be written.
-- What a hint calls a mistake is on the board, is wrong, and can be taken away. If it's a strike, no pot hides it.
-- No hint offers to strike.
-
-**Hint**
-
-- It always has something to give on an unsolved board, whatever marks, strikes and mistakes are on it.
-- It deduces nothing while there's a mistake on the board, or part of the answer is struck.
-
-**Hint here.** It looks at a deduction about the house from each map, and up to two from the street. That those are all that it needs is only tested, and so is the check of whether a mistake bears on one.
-
-- It says "Nothing more" only when no panel has one, and on a board with no mistakes it always does then. A player may still work out more by reasoning that the hints don't use.
-- What it deduces is about that house. On a board with no mistakes, it tries the player's panel first, and then the Before map, the After map and the street.
-- It never builds on a mistake. What it deduces is found on the board with every mistake taken away. That no mistake bears on it is checked on every call.
-- If any deduction that it looks at passes that check, it gives one, and points out no mistake. Nor does it point one out when no panel has a deduction.
-- The code that answers it never plays a move, undoes, redoes, starts over or uses the browser's storage.
-
-**The replay**
-
-- At every moment, the right pot is in each window, and the right ones are out of doors.
-- The thief stands at each house of the round in order, and walks from it to the next on the route, along the road. He carries that house's pot, which gains its grade halfway.
-- It ends with the After map, and he keeps nothing.
-
-**Saving.** Work is recorded in a *casebook*. Keeping the casebook in the browser is only tested.
-
-- An unsolved board that's recorded in the casebook comes back from it exactly, with all its strikes.
-- Recording one case's work changes no other case, and never forgets that a case was solved.
-- A case that the casebook has no record of opens with just its clues.
 
 ## How far rule 5 is guaranteed
 
@@ -164,32 +181,24 @@ So everyone needs both the maps and the route. But nothing stops a player from t
 
 A search that isn't among the tests counted turns without the marks, using the hints' deductions. Three turns were enough for 477 of the first 1,000 Mews cases, 27 of 1,000 on the Lane, 2 of 300 on the Crescent and none of 100 on the Square. Two were never enough. Other short cuts haven't been searched for.
 
-## What's only tested
+## How much the tests try
 
-- That making a puzzle ends, that it's the size that its street says, and that it can be solved in just its number of turns.
-- That a case number keeps its puzzle. The clues and answers are pinned for the first 1,000 cases of the Mews, 500 of the Lane, 200 of the Crescent and 100 of the Square, and for seven large numbers on each.
-- A hint's words. A reader takes them apart and checks each clause against the board, on generated boards that have marks, strikes and mistakes.
-- Which hint comes first, that the hints make use of right strikes, and that following them reaches the end. With nothing struck, the hints for 100 boards are pinned as they were before there were strikes.
-- Which deduction Hint here gives on a board with mistakes. On generated boards, it has to be the first that the reader finds true both with them and without. Which mistake it points out, and when its words go, are also only tested. That the button and the key leave the board, the saved work and Undo alone is tested on the page.
-- Just which pots, arrows and houses are red, that strikes don't change which, and the words for each fault.
-- What a screen reader is told. Every plot's name and every house's announcement is compared with what's drawn, on generated boards of each street. The tests read that text from the page, and it hasn't been tried with a real screen reader.
-- The replay's captions and timing, and the paths that the pots take as they're swapped.
-- Writing the casebook to the browser and reading it back, sharing it between tabs, opening an earlier version's, and that a solved case comes back solved.
-- That the street keeps still during a drag, on random drags in six sizes of window.
-- That a hint's words, its button and its ring are in sight. That's tried on the longest explanation that a search found, and on others at random, in twelve sizes of window.
-- All that the page draws, that it fits the window, the pointer and the keys, the Strike switch, Undo and links.
-
-Indexes, arithmetic and a few `require`s are checked at run time wherever the compiler hasn't proved them. Nothing claims that the page never panics.
+- The clues and answers are pinned for the first 1,000 cases of the Mews, 500 of the Lane, 200 of the Crescent and 100 of the Square, and for seven large numbers on each.
+- The hints are pinned for 100 boards with nothing struck.
+- Random drags are tried in six sizes of window.
+- The longest explanation that a search found, and others at random, are looked for in 24 sizes of window.
+- Every plot's name and every house's announcement is compared with what's drawn, on generated boards of each street.
 
 ## The code
 
-It's all in site/src.
+It's all in site/src. The tests share the helpers in samples.tests, scribbles.tests, playing.tests and windows.tests.
 
 | Files | What they have |
 |-|-|
 | street, heist | The grid, and rules 1 to 4 |
 | route, sheet, board, faults | What's been written down and struck out, a player's moves, and the rules that those break |
-| deduction, solver, hints, inquiry, wording | The reasoning, which both tests the clues and gives the hints |
+| deduction, solver, hints, inquiry | The reasoning, which both tests the clues and chooses the hints |
+| evidence, wording | What an explanation cites, which a mistake can bear on, and its words, which decide nothing |
 | progress, turns | Proofs only: knowing more never loses a deduction, and so no order of them beats the solver |
 | rounds, planner, decoys, puzzle, setter | Making puzzles |
 | gesture, night, choreography, casebook | What a drag means, the replay's scenes, and what's saved |

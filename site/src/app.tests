@@ -1,5 +1,7 @@
 import test_tabs { BrowserTab, css, open_blank_tab }
-import ./playing { enter, note, open_game, plot, read_map, wait_for_case }
+import ./playing {
+  answer_to, drag_through, enter, note, open_game, plot, read_map, read_route, tap, wait_for_case,
+}
 import ./windows { is_in_window, windows }
 
 with test_tabs
@@ -10,6 +12,23 @@ test "the maps open with their clues" {
   expect read_map(tab, "after") == ".5.1 4..5 ...4 1..3"
   expect tab.name_of(plot("after", "B1")) == "After B1: 5, a clue"
   expect tab.count(css(".plot.clue")) == 17
+}
+
+fn explain_next_move(tab: BrowserTab) -> Text {
+  tab.click("Hint")
+  answer_to(tab, "Why?")[0]
+}
+
+test "the first moves in README.md can be made, and are those that Hint would give" {
+  tab = open_game("/?street=mews&case=1")
+  expect explain_next_move(tab).ends_with("The pot changed, so he called there.")
+  tap(tab, "A2")
+  expect explain_next_move(tab) == "He called at A2, and can only have come from A1."
+  drag_through(tab, "A1 A2")
+  expect explain_next_move(tab).ends_with("so A1 began with a 3.")
+  tab.click(plot("before", "A1"))
+  tab.press("3")
+  expect read_route(tab) == "A1>A2" and read_map(tab, "before") == "3.4. 2135 5314 ...3"
 }
 
 test "a grade is written from the shelf, changed and rubbed out, on one map only" {
